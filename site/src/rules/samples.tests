@@ -1,0 +1,25 @@
+// Small towns, written out by hand, for the other tests.
+import ./streets { Exit, Streets, Ways }
+import ./town { Town }
+
+// Reads an exit such as "B2", which is slot 2 of corner 1.
+pub fn exit(name: Str) -> Exit {
+  Exit { corner: Int(name[0] - 'A'), slot: Int(name[1] - '0') }
+}
+
+// Reads streets such as "A0-B0 A1-A2".
+pub fn streets_of(text: Str) -> Streets {
+  var streets = Streets()
+  for word in text.words() { expect streets.join(exit(word[..2]), exit(word[3..])) }
+  streets
+}
+
+pub fn town_of(ways: Ways, size: Size, text: Str) -> Town {
+  Town.of(ways, size, streets_of(text)) else panic("that isn't a town")
+}
+
+// A is in the middle of a ring road, on which B, C and D come in clockwise order.
+pub const wheel = "A0-B0 A1-C0 A2-D0 B1-D2 C1-B2 D1-C2"
+
+// Two streets join A and B, a third leads from each to C, and D is a loop on a stalk from C.
+pub const keyhole = "A0-B0 A1-B2 A2-C0 B1-C2 C1-D0 D1-D2"
