@@ -1,0 +1,145 @@
+// The driver, the cart and the two bottles, out in the town.
+import json { Json }
+import ./streets { Exit, Turn, Ways }
+import ./town { Town }
+
+// The two bottles are told apart by their foil tops.
+pub type Bottle = gold | blue
+pub Bottle is Json
+
+pub type Place = on_cart | at(corner: Size)
+
+// Where the bottles are. Each has one field, so there are exactly two, and each is in one place.
+pub data Bottles { gold: Place = :on_cart, blue: Place = :on_cart }
+
+pub fn Bottles.place(self, bottle: Bottle) -> Place {
+  match bottle {
+    :gold => @gold
+    :blue => @blue
+  }
+}
+
+pub fn Bottles.put(edit self, bottle: Bottle, place: Place) {
+  match bottle {
+    :gold => @gold = place
+    :blue => @blue = place
+  }
+}
+
+// A drive counts exits clockwise from the road just used, so a turn of 0 goes back along it.
+pub type Move = drive(Turn) | set_down(Bottle) | collect(Bottle)
+pub Move is Json
+
+// What the driver can tell about a bottle.
+pub type Seen = on_cart | here | out_of_sight
+
+// All that the fog lets the driver see. It has nothing that says which corner this is.
+pub data Sight { gold: Seen = :on_cart, blue: Seen = :on_cart }
+
+pub fn Sight.of(self, bottle: Bottle) -> Seen {
+  match bottle {
+    :gold => @gold
+    :blue => @blue
+  }
+}
+
+// `cart` is the exit that the cart came in by, at the corner where it stands. The fields are
+// private, so that the rest of the page has to go by `sight`, as the driver does.
+pub type Round { town: Town, cart: Exit, bottles: Bottles }
+  claim @town.has(@cart)
+  claim every bottle: Bottle {
+    if @bottles.place(bottle) is :at(corner) { corner < @town.size }
+  }
+
+// Every round begins at the town's first exit.
+pub const start = Exit { corner: 0, slot: 0 }
+
+pub fn Round.new(town: Town) -> Round {
+  claim result.cart == start and every bottle: Bottle { result.bottles.place(bottle) == :on_cart }
+
+  Round { town, cart: start, bottles: Bottles {} }
+}
+
+pub fn Round.sight(self) -> Sight {
+  claim every bottle: Bottle {
+    (result.of(bottle) == :here) == (@bottles.place(bottle) == :at(@cart.corner))
+      and (result.of(bottle) == :on_cart) == (@bottles.place(bottle) == :on_cart)
+  }
+
+  Sight { gold: @look_for(@bottles.gold), blue: @look_for(@bottles.blue) }
+}
+
+fn Round.look_for(self, place: Place) -> Seen {
+  match place {
+    :on_cart => :on_cart
+    :at(corner) => if corner == @cart.corner { :here } else { :out_of_sight }
+  }
+}
+
+// Returns false, and changes nothing, if the move can't be made.
+pub fn Round.make(edit self, move: Move) -> Bool {
+  claim identical(@town, old @town)
+  claim result or identical(self, old self)
+  claim if move is :drive(turn) {
+    result == (turn < @town.ways)
+      and (not result or @town.streets.far_end(@cart) == (old @cart).turned(turn, @town.ways))
+  } else {
+    @cart == old @cart
+  }
+
+  claim if move is :set_down(bottle) {
+    result == (old @bottles.place(bottle) == :on_cart)
+      and (not result or @bottles.place(bottle) == :at(@cart.corner))
+  }
+
+  claim if move is :collect(bottle) {
+    result == (old @bottles.place(bottle) == :at(@cart.corner))
+      and (not result or @bottles.place(bottle) == :on_cart)
+  }
+
+  // A bottle stays where it is unless the driver handles that very bottle.
+  claim every bottle: Bottle {
+    move == :set_down(bottle)
+      or move == :collect(bottle)
+      or @bottles.place(bottle) == old @bottles.place(bottle)
+  }
+
+  match move {
+    :drive(turn) if turn < @town.ways => @cart = @town.across(@cart.turned(turn, @town.ways))
+    :set_down(bottle) if @sight().of(bottle) == :on_cart => @bottles.put(bottle, :at(@cart.corner))
+    :collect(bottle) if @sight().of(bottle) == :here => @bottles.put(bottle, :on_cart)
+    else => return false
+  }
+
+  true
+}
+
+// Nobody is ever stranded: after any drive, going back returns to the corner that was left.
+pub proof fn going_back_returns(before: Round, turn: Turn) {
+  require turn < before.town.ways
+  claim after(after(before, :drive(turn)), :drive(0)).cart
+    == before.cart.turned(turn, before.town.ways)
+}
+
+fn after(before: Round, move: Move) -> Round {
+  var round = before
+  _ = round.make(move)
+  round
+}
+
+// A line of the driver's notebook: a move, and what could be seen once it was made.
+pub data Note { move: Move, sight: Sight }
+
+// Makes the moves from the start, and leaves out any that can't be made.
+pub fn take_notes(town: Town, moves: [Move]) -> List<Note> {
+  var round = Round(town), notes = List<Note>()
+  for move in moves {
+    if round.make(move) { notes.push(Note { move, sight: round.sight() }) }
+  }
+
+  notes
+}
+
+pub fn last_sight(notes: [Note]) -> Sight { notes.last()?.sight else Sight {} }
+
+pub fn streets_driven(notes: [Note]) -> Int { notes.count(note => note.move is :drive(_)) }

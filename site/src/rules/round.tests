@@ -1,0 +1,37 @@
+import ./samples { keyhole, town_of, wheel }
+
+fn gold_after(streets: Str, moves: [Move]) -> List<Seen> {
+  take_notes(town_of(3, 4, streets), moves).map(note => note.sight.gold)
+}
+
+test "a bottle is found again after going round a block" {
+  moves: List<Move> = [:set_down(:gold), :drive(1), :drive(1), :drive(1), :collect(:gold)]
+  expect gold_after(wheel, moves) == [:here, :out_of_sight, :out_of_sight, :here, :on_cart]
+}
+
+test "a bottle is found again after going back" {
+  moves: List<Move> = [:set_down(:gold), :drive(2), :drive(0)]
+  expect gold_after(wheel, moves) == [:here, :out_of_sight, :here]
+}
+
+test "a loop comes straight back to its own corner" {
+  moves: List<Move> = [:drive(2), :drive(1), :set_down(:gold), :drive(1), :drive(1)]
+  expect gold_after(keyhole, moves) == [:on_cart, :on_cart, :here, :here, :out_of_sight]
+}
+
+test "a bottle can't be set down twice, or collected from afar" {
+  var round = Round(town_of(3, 4, wheel))
+  expect not round.make(:collect(:blue))
+  expect round.make(:set_down(:blue)) and not round.make(:set_down(:blue))
+  expect round.make(:drive(1))
+  expect not round.make(:collect(:blue)) and not round.make(:set_down(:blue))
+  expect round.sight() == Sight { gold: :on_cart, blue: :out_of_sight }
+}
+
+test "a move that can't be made isn't noted or counted" {
+  notes =
+    take_notes(town_of(3, 4, wheel), [:drive(3), :drive(1), :collect(:gold), :set_down(:gold)])
+  expect notes.map(note => note.move) == [:drive(1), :set_down(:gold)]
+  expect streets_driven(notes) == 1
+  expect last_sight(notes) == Sight { gold: :here }
+}
