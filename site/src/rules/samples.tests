@@ -1,4 +1,6 @@
-// Small towns, written out by hand, for the other tests.
+// Small towns and maps, written out by hand, for the other tests.
+import ../shapes/point { Point }
+import ./sketch { Sketch }
 import ./streets { Exit, Streets, Ways }
 import ./town { Town }
 
@@ -16,6 +18,14 @@ pub fn streets_of(text: Str) -> Streets {
 
 pub fn town_of(ways: Ways, size: Size, text: Str) -> Town {
   Town.of(ways, size, streets_of(text)) else panic("that isn't a town")
+}
+
+// The corners are drawn in a row.
+pub fn sketch_of(ways: Ways, size: Size, text: Str) -> Sketch {
+  var sketch = Sketch(ways)
+  for corner in 1..size { _ = sketch.add_corner(Point { x: 150.0 * F64(corner) }) }
+  for (a, b) in streets_of(text).pairs() { expect sketch.join(a, b) }
+  sketch
 }
 
 // A is in the middle of a ring road, on which B, C and D come in clockwise order.

@@ -1,0 +1,102 @@
+// The player's map. It may be unfinished or wrong, but its streets keep the same rules as real
+// ones.
+import json { Json }
+import ../shapes/point { Point }
+import ./round { start }
+import ./streets { Exit, Streets, Ways, exits_of }
+
+// Each corner is named by a letter, so this many fit on a sheet.
+pub const max_corners = 26
+
+// `corners` says where on the sheet each corner is drawn.
+pub type Sketch {
+  pub readonly ways: Ways,
+  pub readonly corners: Map<Size, Point>,
+  pub readonly streets: Streets,
+}
+  claim @corners.has(start.corner)
+  claim every corner, _ in @corners { corner < max_corners }
+  // No street is left hanging from a corner that has been rubbed out.
+  claim every near, _ in @streets.ends { @corners.has(near.corner) and near.slot < @ways }
+
+pub Sketch is Json
+
+// A new sheet has only the corner where the round began.
+pub fn Sketch.new(ways: Ways) -> Sketch {
+  var corners = Map<Size, Point>()
+  corners[start.corner] = Point {}
+  Sketch { ways, corners, streets: Streets() }
+}
+
+pub fn letter(corner: Size) -> Text { "{Char('A' + u8(corner))}" }
+
+pub fn Sketch.has(self, exit: Exit) -> Bool { @corners.has(exit.corner) and exit.slot < @ways }
+
+pub fn Sketch.is_loose(self, exit: Exit) -> Bool { @has(exit) and not @streets.ends.has(exit) }
+
+pub fn Sketch.is_full(self) -> Bool { @corners.size >= max_corners }
+
+// The exits that have no street yet.
+pub fn Sketch.loose_ends(self) -> List<Exit> {
+  @corners.keys()
+    .sorted()
+    .flat_map(corner => exits_of(corner, @ways))
+    .filter(exit => @is_loose(exit))
+}
+
+// Draws a corner with the first letter that's free. Returns none if the sheet is full.
+pub fn Sketch.add_corner(edit self, at: Point) -> Size? {
+  claim identical(@streets, old @streets) and @ways == old @ways
+  claim if result is some(corner) { @corners.has(corner) and not old @corners.has(corner) }
+
+  for corner in 0..max_corners {
+    if not @corners.has(corner) {
+      @corners[corner] = at
+      return corner
+    }
+  }
+
+  none
+}
+
+// Draws a street from a loose end to a new corner, and returns its end there.
+pub fn Sketch.extend(edit self, from: Exit, to: Point) -> Exit? {
+  if not @is_loose(from) { return none }
+  arrival = Exit { corner: try @add_corner(to), slot: 0 }
+  _ = @join(from, arrival)
+  arrival
+}
+
+pub fn Sketch.move_corner(edit self, corner: Size, to: Point) {
+  // Rearranging the drawing never changes what it says.
+  claim identical(@streets, old @streets) and @ways == old @ways
+  claim @corners.keys() == old @corners.keys()
+
+  if @corners.has(corner) { @corners[corner] = to }
+}
+
+// Returns false unless these are two different loose ends.
+pub fn Sketch.join(edit self, a: Exit, b: Exit) -> Bool {
+  claim result == (a != b and old @is_loose(a) and old @is_loose(b))
+  claim if result { @streets.far_end(a) == b } else { identical(self, old self) }
+
+  @has(a) and @has(b) and @streets.join(a, b)
+}
+
+pub fn Sketch.rub_out_street(edit self, exit: Exit) { @streets.remove(exit) }
+
+// A corner's streets go with it. The starting corner can't be rubbed out.
+pub fn Sketch.rub_out_corner(edit self, corner: Size) {
+  if corner == start.corner { return }
+  for slot in 0..@ways {
+    invariant every near, _ in @streets.ends {
+      @corners.has(near.corner)
+        and near.slot < @ways
+        and (near.corner != corner or near.slot >= slot)
+    }
+
+    @streets.remove(Exit { corner, slot })
+  }
+
+  @corners.swap_remove(corner)
+}
