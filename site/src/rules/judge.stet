@@ -1,0 +1,130 @@
+// Decides whether a sketch is a true map of a town.
+//
+// A *pairing* is a list with an entry for each of the town's corners. It gives the exit on the
+// sketch that stands for that corner's first exit. The corner's other exits follow on clockwise.
+import ./sketch { Sketch, max_corners }
+import ./streets { Exit, Ways }
+import ./town { Town }
+
+// What it means for a map to be true. This is for the proofs, and shares no code with the judge.
+// It says nothing of where corners are drawn, what their letters are or which way they face.
+spec fn shows_town(sketch: Sketch, town: Town, pairing: [Exit]) -> Bool {
+  sketch.ways == town.ways
+    and sketch.corners.size == town.size
+    and pairing.size == town.size
+    and (every drawn in pairing { sketch.corners.has(drawn.corner) and drawn.slot < town.ways })
+    and (every b in 0..town.size {
+      every a in 0..b { pairing[a].corner != pairing[b].corner }
+    })
+    and every corner in 0..town.size {
+      every slot in 0..town.ways { shows_street(sketch, town, pairing, Exit { corner, slot }) }
+    }
+}
+
+spec fn shows_street(sketch: Sketch, town: Town, pairing: [Exit], near: Exit) -> Bool {
+  town.streets.ends.get(near) is some(far)
+    and pairing.get(near.corner) is some(near_first)
+    and pairing.get(far.corner) is some(far_first)
+    and sketch.streets.ends.get(clockwise(near_first, near.slot, town.ways))
+      == clockwise(far_first, far.slot, town.ways)
+}
+
+spec fn clockwise(first: Exit, places: Size, ways: Ways) -> Exit {
+  Exit { corner: first.corner, slot: (first.slot + places) % ways }
+}
+
+// Returns a pairing under which the sketch is the town, or none if there isn't one.
+pub fn find_pairing(sketch: Sketch, town: Town) -> List<Exit>? {
+  // A map that's accepted is true.
+  claim if result is some(pairing) { shows_town(sketch, town, pairing) }
+
+  // A map that's true is accepted, however it's drawn.
+  claim every pairing: List<Exit> {
+    if shows_town(sketch, town, pairing) { result is not none }
+  }
+
+  for corner in 0..max_corners {
+    invariant every right: List<Exit> {
+      if shows_town(sketch, town, right) { right[0].corner >= corner }
+    }
+
+    for slot in 0..sketch.ways {
+      invariant every right: List<Exit> {
+        if shows_town(sketch, town, right) { right[0].corner != corner or right[0].slot >= slot }
+      }
+
+      pairing = pair_from(sketch, town, Exit { corner, slot }) else continue
+      if holds(sketch, town, pairing) { return pairing }
+    }
+  }
+
+  none
+}
+
+// Once the town's first exit is paired, the streets leave no choice about the rest.
+fn pair_from(sketch: Sketch, town: Town, first: Exit) -> List<Exit>? {
+  claim every right: List<Exit> {
+    if shows_town(sketch, town, right) and right[0] == first { result == right }
+  }
+
+  var pairing: List<Exit> = [first]
+  for corner in 1..town.size {
+    invariant pairing.size == corner
+    invariant every right: List<Exit> {
+      if shows_town(sketch, town, right) and right[0] == first { pairing == right[..corner] }
+    }
+
+    earlier = town.across(Exit { corner, slot: 0 })
+    pairing.push(try sketch.streets.far_end(drawn_exit(pairing, earlier, town.ways)))
+  }
+
+  pairing
+}
+
+fn holds(sketch: Sketch, town: Town, pairing: [Exit]) -> Bool {
+  claim result == shows_town(sketch, town, pairing)
+
+  if sketch.ways != town.ways or sketch.corners.size != town.size { return false }
+  if pairing.size != town.size { return false }
+  for corner, drawn in pairing {
+    if not sketch.has(drawn) { return false }
+    if pairing[..corner].any(other => other.corner == drawn.corner) { return false }
+    for slot in 0..town.ways {
+      near = Exit { corner, slot }
+      drawn_far = sketch.streets.far_end(drawn_exit(pairing, near, town.ways))
+      if drawn_far != drawn_exit(pairing, town.across(near), town.ways) { return false }
+    }
+  }
+
+  true
+}
+
+fn drawn_exit(pairing: [Exit], real: Exit, ways: Ways) -> Exit {
+  pairing[real.corner].turned(real.slot, ways)
+}
+
+pub type Fault = too_few_corners | too_many_corners | mirrored | wrong_streets
+
+// Says what's wrong with a map, or none if it's true.
+pub fn find_fault(sketch: Sketch, town: Town) -> Fault? {
+  claim (result is none) == any pairing: List<Exit> { shows_town(sketch, town, pairing) }
+
+  if find_pairing(sketch, town) is not none { return none }
+  if sketch.corners.size < town.size { return :too_few_corners }
+  if sketch.corners.size > town.size { return :too_many_corners }
+  if find_pairing(mirror(sketch), town) is not none { :mirrored } else { :wrong_streets }
+}
+
+// The same connections, with every corner's exits in the opposite order.
+fn mirror(sketch: Sketch) -> Sketch {
+  var mirrored = sketch
+  streets = sketch.streets.pairs()
+  for (near, _) in streets { mirrored.rub_out_street(near) }
+  for (near, far) in streets {
+    _ = mirrored.join(flip(near, sketch.ways), flip(far, sketch.ways))
+  }
+
+  mirrored
+}
+
+fn flip(exit: Exit, ways: Ways) -> Exit { Exit { ..exit, slot: ways - 1 - exit.slot } }
