@@ -1,5 +1,6 @@
 // Small towns and maps, written out by hand, for the other tests.
 import ../shapes/point { Point }
+import ./round { Move }
 import ./sketch { Sketch }
 import ./streets { Exit, Streets, Ways }
 import ./town { Town }
@@ -33,3 +34,15 @@ pub const wheel = "A0-B0 A1-C0 A2-D0 B1-D2 C1-B2 D1-C2"
 
 // Two streets join A and B, a third leads from each to C, and D is a loop on a stalk from C.
 pub const keyhole = "A0-B0 A1-B2 A2-C0 B1-C2 C1-D0 D1-D2"
+
+// Reads moves such as "G 1 1 0 g", where a capital sets a bottle down and a small letter collects
+// it.
+pub fn moves_of(text: Str) -> List<Move> {
+  text.words().list().map(word => match word {
+    "G" => :set_down(:gold)
+    "B" => :set_down(:blue)
+    "g" => :collect(:gold)
+    "b" => :collect(:blue)
+    else => :drive(Int(word[0] - '0'))
+  })
+}

@@ -1,0 +1,64 @@
+// Follows the notebook across the sketch, to work out where the sketch puts the cart and the
+// bottles, and where the two disagree. It knows only what the player does, and never sees the town.
+import ./round { Bottle, Bottles, Move, Note, start }
+import ./sketch { Sketch, max_corners }
+import ./streets { Exit, Streets, Ways }
+
+// A bottle was found at a corner other than the one where it was left, so those two are the same.
+// `arrival` is the exit that the cart came in by when it found the bottle.
+pub data Lead { bottle: Bottle, stop: Size, arrival: Exit, left_at: Size }
+
+// The sketch leads back to a bottle's corner, but the bottle wasn't there, so the sketch is wrong.
+pub data Clash { bottle: Bottle, stop: Size }
+
+// `stops` has the exit that the cart came in by at each stop, and begins with the start. `lead` and
+// `clash` are the earliest of their kinds.
+pub data Trail {
+  stops: List<Exit> = [start],
+  bottles: Bottles = Bottles {},
+  lead: Lead? = none,
+  clash: Clash? = none,
+}
+
+// Past a loose end, the trail goes on through unseen corners, which are numbered from after the
+// last letter. That lets it find its way back onto the sheet if the driver turns round.
+pub fn is_on_sheet(corner: Size) -> Bool { corner < max_corners }
+
+pub fn trace(sketch: Sketch, notes: [Note]) -> Trail {
+  var trail = Trail {}, streets = copy sketch.streets
+  for note in notes {
+    match note.move {
+      :drive(turn) => trail.drive(edit streets, trail.last_stop().turned(turn, sketch.ways), note)
+      :set_down(bottle) => trail.bottles.put(bottle, :at(trail.last_stop().corner))
+      :collect(bottle) => trail.bottles.put(bottle, :on_cart)
+    }
+  }
+
+  trail
+}
+
+fn Trail.last_stop(self) -> Exit { @stops[@stops.size - 1] }
+
+// Where the cart is now, or none if it's off the edge of the map.
+pub fn Trail.cart(self) -> Exit? {
+  if is_on_sheet(@last_stop().corner) { @last_stop() } else { none }
+}
+
+fn Trail.drive(edit self, edit streets: Streets, leaving: Exit, note: Note) {
+  unseen = Exit { corner: max_corners + @stops.size, slot: 0 }
+  arrival = streets.far_end(leaving) else unseen
+  if arrival == unseen { _ = streets.join(leaving, unseen) }
+  @stops.push(arrival)
+  for bottle in Bottle.all { @compare(bottle, note.sight.of(bottle) == :here) }
+}
+
+// Compares where the sketch has a bottle with whether it was seen at the latest stop.
+fn Trail.compare(edit self, bottle: Bottle, was_seen: Bool) {
+  :at(left_at) = @bottles.place(bottle) else return
+  (stop, arrival) = (@stops.size - 1, @last_stop())
+  if left_at == arrival.corner {
+    if not was_seen and @clash is none { @clash = Clash { bottle, stop } }
+  } else if was_seen and @lead is none and is_on_sheet(left_at) and is_on_sheet(arrival.corner) {
+    @lead = Lead { bottle, stop, arrival, left_at }
+  }
+}
