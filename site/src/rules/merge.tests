@@ -1,0 +1,73 @@
+import ../planning/district { District }
+import ../planning/plan { plan_town }
+import ../shapes/point { Point }
+import ./judge { find_fault }
+import ./samples { exit, sketch_of, streets_of }
+import ./streets { Streets }
+import ./town { Town }
+
+fn streets_after(size: Size, streets: Str, gone: Str, kept: Str) -> Streets? {
+  merged(sketch_of(3, size, streets), exit(gone), exit(kept))?.streets
+}
+
+test "merging the ends of a trail closes a loop, whichever way round is chosen" {
+  trail = "A1-B0 B1-C0 C1-D0"
+  expect streets_after(4, trail, "D0", "A0") == streets_of("A1-B0 B1-C0 C1-A0")
+  expect streets_after(4, trail, "D0", "A2") == streets_of("A1-B0 B1-C0 C1-A2")
+}
+
+test "a second lap is folded onto the first, and its side streets are kept" {
+  laps = sketch_of(3, 7, "A1-B0 B1-C0 C1-D0 D1-E0 E1-F0 E2-G0")
+  folded = merged(laps, exit("D0"), exit("A0")) else panic("the laps fit")
+  expect folded.streets == streets_of("A1-B0 B1-C0 C1-A0 B2-G0")
+  expect folded.corners.keys().sorted() == [0, 1, 2, 6]
+}
+
+test "the corner that's named second is kept, unless the other is the start" {
+  expect streets_after(3, "A1-B0 B1-C0", "B2", "C0") == streets_of("A1-C1 C0-C2")
+  expect streets_after(2, "A1-B0", "A0", "B0") == streets_of("A0-A1")
+}
+
+test "a street can't be folded back on itself, and a corner can't face two ways" {
+  expect streets_after(2, "A1-B0", "B0", "A1") is none
+  expect streets_after(3, "A1-B0 B1-C0", "C0", "A1") is none
+  expect streets_after(2, "A1-B0", "B0", "B1") is none
+  expect streets_after(2, "A1-B0", "C0", "B1") is none
+}
+
+// The real exit that a drawn one stands for, given that of each drawn corner's first exit.
+fn real_exit(town: Town, real: Map<Size, Exit>, drawn: Exit) -> Exit {
+  real[drawn.corner].turned(drawn.slot, town.ways)
+}
+
+// Finds two drawn corners that are really one, and gives an exit of each that's really the same.
+fn true_twins(town: Town, sketch: Sketch, real: Map<Size, Exit>) -> (Exit, Exit)? {
+  for a, _ in sketch.corners {
+    for b, _ in sketch.corners {
+      if a != b and real[a].corner == real[b].corner {
+        slot = real[b].turn_to(real[a], town.ways)
+        return (Exit { corner: a, slot: 0 }, Exit { corner: b, slot })
+      }
+    }
+  }
+
+  none
+}
+
+test "merges that are true always work, and end in a true map" (district: District, seed: u8) {
+  town = plan_town(district, seed).town
+  var sketch = Sketch(town.ways), real = Map.of([start], first => (first.corner, first))
+  while sketch.loose_ends().first() is not none {
+    for _ in 0..1 + seed % 9 {
+      loose = sketch.loose_ends().last() else break
+      arrival = sketch.extend(loose, Point {}) else break
+      real[arrival.corner] = town.across(real_exit(town, real, loose))
+    }
+
+    while true_twins(town, sketch, real) is some((gone, kept)) {
+      sketch = merged(sketch, gone, kept) else panic("a true merge was refused")
+    }
+  }
+
+  expect find_fault(sketch, town) is none
+}
