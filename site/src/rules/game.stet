@@ -1,0 +1,22 @@
+// One round, from setting out until the fog lifts. This is what's saved. The town, the cart and the
+// bottles are worked out from it, so that no saved text can break their rules.
+import json { Json }
+import ../planning/district { District }
+import ./round { Move }
+
+// The number that picks one of a district's towns.
+pub type Seed = Int where 0 <= it < seed_count
+
+pub const seed_count = 1_000_000
+
+pub type Game {
+  pub readonly district: District,
+  pub readonly seed: Seed,
+  pub readonly moves: List<Move> = [],
+}
+
+pub Game is Json
+
+pub fn Game.new(district: District, seed: Seed) -> Game { Game { district, seed } }
+
+pub fn Game.make(edit self, move: Move) { @moves.push(move) }

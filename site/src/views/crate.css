@@ -1,0 +1,31 @@
+.crate { display: grid; grid-template-columns: 1fr 1fr; gap: 0.6rem; --bottle-height: 2.4rem; }
+
+button {
+  display: flex;
+  align-items: center;
+  gap: 0.65rem;
+  min-height: 3.5rem;
+  padding: 0.3rem 0.75rem;
+  border: 1px solid transparent;
+  border-radius: 0.75rem;
+  background: var(--paper);
+  color: var(--ink);
+  font-size: 0.9rem;
+  font-weight: 600;
+  line-height: 1.2;
+  text-align: start;
+  white-space: normal;
+}
+
+button:hover { background: #fff; }
+button.here { background: #ffe9b0; }
+
+button:disabled {
+  border: 1px dashed #6f8294;
+  background: none;
+  color: #b4c2cf;
+  font-weight: 400;
+  opacity: 1;
+}
+
+button:disabled :global(svg) { opacity: 0.4; }
