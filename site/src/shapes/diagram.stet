@@ -1,0 +1,115 @@
+// How a sketch looks. A corner's exits are always evenly spaced in their clockwise order, and the
+// corner swivels as a whole to face its neighbors. So no arrangement can show a false order.
+import math { pi, tau }
+import ../rules/sketch { Sketch }
+import ../rules/streets { Exit, Ways, exits_of }
+import ./frame { Frame }
+import ./point { Point }
+
+pub const corner_radius = 20.0
+pub const loose_length = 48.0
+pub const street_length = 135.0
+
+// `facings` has the angle of each corner's first exit.
+pub type Diagram { pub readonly sketch: Sketch, facings: Map<Size, F64> }
+
+pub fn Diagram.new(take sketch: Sketch) -> Diagram {
+  facings = Map.of(sketch.corners.keys(), corner => (corner, facing(sketch, corner)))
+  Diagram { sketch, facings }
+}
+
+fn spread(exit: Exit, ways: Ways) -> F64 { tau * F64(exit.slot) / F64(ways) }
+
+// Each street pulls its own exit toward the corner at its far end.
+fn facing(sketch: Sketch, corner: Size) -> F64 {
+  var pull = Point {}
+  for near in exits_of(corner, sketch.ways) {
+    far = sketch.streets.far_end(near) else continue
+    direction = (sketch.corners[far.corner] - sketch.corners[corner]).unit()
+
+    // Pulls can cancel out. This small bias settles that, and is the same at a street's two ends.
+    bias = 1.0 + 0.01 * F64(min(near, far).slot)
+    pull += direction.rotated(-spread(near, sketch.ways)) * bias
+  }
+
+  if pull.length() == 0.0 { pi / 2.0 } else { pull.angle() }
+}
+
+pub fn Diagram.angle(self, exit: Exit) -> F64 { @facings[exit.corner] + spread(exit, @sketch.ways) }
+
+// The point at this distance from a corner's middle, in the direction of one of its exits.
+pub fn Diagram.along(self, exit: Exit, distance: F64) -> Point {
+  @sketch.corners[exit.corner] + Point.toward(@angle(exit)) * distance
+}
+
+// A cubic Bézier curve.
+pub data Curve { from: Point, leaving: Point, arriving: Point, to: Point }
+
+pub fn Curve.at(self, part: F64) -> Point {
+  middle = @leaving.blend(@arriving, part)
+  first = @from.blend(@leaving, part).blend(middle, part)
+  first.blend(middle.blend(@arriving.blend(@to, part), part), part)
+}
+
+pub fn Curve.path(self) -> Text {
+  "M{@from.svg()}C{@leaving.svg()} {@arriving.svg()} {@to.svg()}"
+}
+
+pub fn Diagram.curve(self, near: Exit, far: Exit) -> Curve {
+  Curve {
+    from: @along(near, corner_radius),
+    leaving: @along(near, @reach(near, far)),
+    arriving: @along(far, @reach(far, near)),
+    to: @along(far, corner_radius),
+  }
+}
+
+// How far a street has to turn, from 0 if this exit points straight at the far corner to 2 if it
+// points away.
+pub fn Diagram.bend(self, near: Exit, far: Exit) -> F64 {
+  direction = (@sketch.corners[far.corner] - @sketch.corners[near.corner]).unit()
+  1.0 - direction.dot(Point.toward(@angle(near)))
+}
+
+// A street that has far to turn swings out wide, to clear its own corner.
+fn Diagram.reach(self, near: Exit, far: Exit) -> F64 {
+  if near.corner == far.corner { return 125.0 }
+  distance = @sketch.corners[near.corner].distance_to(@sketch.corners[far.corner])
+  corner_radius + 12.0 + distance * 0.24 + @bend(near, far) * (30.0 + distance * 0.1)
+}
+
+pub fn Diagram.frame(self, least: F64 = 460.0) -> Frame {
+  bulges = @sketch.streets.pairs().map(((near, far)) => @curve(near, far).at(0.5))
+  Frame.around(@sketch.corners.values() + bulges, 76.0, least: least)
+}
+
+// Where to draw the corner that a loose end leads to: straight ahead, unless that's crowded.
+pub fn Diagram.room_beyond(self, loose: Exit) -> Point {
+  var places = List<Point>()
+  for stretch in [1.0, 1.4, 1.9] {
+    for swerve in [0.0, 0.35, -0.35, 0.7, -0.7] {
+      offset = Point.toward(@angle(loose) + swerve) * (street_length * stretch)
+      places.push(@sketch.corners[loose.corner] + offset)
+    }
+  }
+
+  @roomiest(places)
+}
+
+// Where to draw a corner that isn't joined to anything yet.
+pub fn Diagram.free_room(self) -> Point {
+  middle = @frame().middle
+  @roomiest(List.filled_by(80, i => middle + Point.toward(F64(i) * 2.4) * (12.0 * F64(i))))
+}
+
+// The first of these places that has enough room, or else the one that has most.
+fn Diagram.roomiest(self, places: [Point]) -> Point {
+  best = places.min_by(place => -min(@clearance(place), street_length * 0.9).to_int_clamped())
+  best else panic("there are always places to try")
+}
+
+fn Diagram.clearance(self, place: Point) -> F64 {
+  var nearest = F64.infinity()
+  for _, other in @sketch.corners { nearest = min(nearest, place.distance_to(other)) }
+  nearest
+}

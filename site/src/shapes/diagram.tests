@@ -1,0 +1,37 @@
+import ../rules/samples { exit, keyhole, sketch_of }
+
+test "a lone corner has the road just used at the bottom, and its next exit on the left" {
+  diagram = Diagram(Sketch(4))
+  expect diagram.along(exit("A0"), 10.0).distance_to(Point { y: 10.0 }) < 0.001
+  expect diagram.along(exit("A1"), 10.0).distance_to(Point { x: -10.0 }) < 0.001
+}
+
+test "two corners that share one street face each other" {
+  curve = Diagram(sketch_of(3, 2, "A2-B1")).curve(exit("A2"), exit("B1"))
+  expect curve.from.distance_to(Point { x: 20.0 }) < 0.001
+  expect curve.at(0.5).distance_to(Point { x: 75.0 }) < 0.001
+  expect curve.to.distance_to(Point { x: 130.0 }) < 0.001
+}
+
+test "streets leave a corner in clockwise order, wherever the corners are" (places: [(i8, i8)]) {
+  var sketch = sketch_of(3, 4, keyhole)
+  for corner, (x, y) in places { sketch.move_corner(corner, Point { x: F64(x), y: F64(y) }) }
+  diagram = Diagram(sketch)
+  for near, far in sketch.streets.ends {
+    next = near.turned(1, 3)
+    middle = sketch.corners[near.corner]
+    first = diagram.curve(near, far).from - middle
+    second = diagram.curve(next, sketch.streets.ends[next]).from - middle
+    expect first.cross(second) > 0.0
+  }
+}
+
+test "a trail that keeps turning one way doesn't land on itself" {
+  var sketch = Sketch(3), arrival = exit("A0")
+  for _ in 0..12 {
+    loose = arrival.turned(1, 3)
+    place = Diagram(sketch).room_beyond(loose)
+    expect sketch.corners.all((_, other) => other.distance_to(place) > 100.0)
+    arrival = sketch.extend(loose, place) else panic("there's room")
+  }
+}
