@@ -37,3 +37,20 @@ body { background: var(--night); }
 }
 
 .street { display: grid; gap: 0.6rem; }
+
+.sheet {
+  display: flex;
+  flex-direction: column;
+  grid-area: 1 / 2 / 3;
+  overflow: hidden;
+  border-radius: 1rem;
+  background: var(--paper);
+  color: var(--ink);
+}
+
+.paper {
+  position: relative;
+  flex: 1;
+  min-height: 0;
+  background: radial-gradient(#d9d0b8 1px, transparent 1.4px) center / 22px 22px;
+}

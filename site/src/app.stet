@@ -1,5 +1,7 @@
 import ./views/corner { Corner }
 import ./views/crate { Crate }
+import ./views/map { MapView }
+import ./views/notebook { Notebook }
 
 view Page() {
   <div class="page light">
@@ -9,6 +11,10 @@ view Page() {
         <Corner/>
         <Crate/>
       </section>
+      <section class="sheet" aria-label="Your map">
+        <div class="paper"><MapView/></div>
+      </section>
+      <Notebook/>
     </main>
   </div>
 }

@@ -1,4 +1,5 @@
 import test_tabs { css, open_tab }
+import ./helpers { corners, drive, places }
 
 with test_tabs
 
@@ -25,4 +26,15 @@ test "going back returns to the bottle, even after a reload" {
   expect tab.is_disabled("The blue top is out in the fog")
   tab.click("Go back")
   expect tab.is_visible("Collect blue top")
+}
+
+test "the pencil and the notebook follow the cart" {
+  tab = open_tab("/")
+  expect corners(tab) == "A" and tab.count(css("#map .knob")) == 3
+  drive(tab, "G 1 B 2 0 b 1")
+  expect corners(tab) == "ABC" and places(tab) == "ABCBA"
+  expect tab.count(css("#map .street-mark")) == 2 and tab.count(css("#map .knob")) == 5
+  expect tab.texts(css(".notebook .how")) == ["Set out", "Exit 1", "Exit 2", "Back", "Exit 1"]
+  expect tab.texts(css(".notebook .deed"))
+    == ["Left gold", "Left blue", "Found blue", "Took blue", "Found gold"]
 }

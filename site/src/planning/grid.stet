@@ -91,7 +91,7 @@ fn ring_road(width: Int, height: Int, edit rng: Rng) -> Grid {
 
 // Wanders from a plain stretch of road until it meets another, or meets itself and makes a loop.
 fn with_side_street(before: Grid, edit rng: Rng) -> Grid? {
-  var grid = before
+  var grid = copy before
   var spot = try rng.choice(grid.spots().filter(spot => grid.headings_at(spot).size == 2))
   loop {
     heading = try rng.choice(Heading.all.filter(heading => grid.can_pave(spot, heading)))

@@ -2,7 +2,9 @@
 // bottles are worked out from it, so that no saved text can break their rules.
 import json { Json }
 import ../planning/district { District }
-import ./round { Move }
+import ./round { Move, turns_of }
+import ./sheet { Sheet }
+import ./sketch { Sketch }
 
 // The number that picks one of a district's towns.
 pub type Seed = Int where 0 <= it < seed_count
@@ -13,10 +15,16 @@ pub type Game {
   pub readonly district: District,
   pub readonly seed: Seed,
   pub readonly moves: List<Move> = [],
+  pub readonly sheet: Sheet,
 }
 
 pub Game is Json
 
-pub fn Game.new(district: District, seed: Seed) -> Game { Game { district, seed } }
+pub fn Game.new(district: District, seed: Seed) -> Game {
+  Game { district, seed, sheet: Sheet { sketch: Sketch(district.ways) } }
+}
 
-pub fn Game.make(edit self, move: Move) { @moves.push(move) }
+pub fn Game.make(edit self, move: Move) {
+  @moves.push(move)
+  @sheet.catch_up(turns_of(@moves))
+}

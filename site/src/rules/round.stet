@@ -143,3 +143,7 @@ pub fn take_notes(town: Town, moves: [Move]) -> List<Note> {
 pub fn last_sight(notes: [Note]) -> Sight { notes.last()?.sight else Sight {} }
 
 pub fn streets_driven(notes: [Note]) -> Int { notes.count(note => note.move is :drive(_)) }
+
+pub fn turns_of(moves: [Move]) -> List<Turn> {
+  moves.filter_map(move => if move is :drive(turn) { turn } else { none })
+}

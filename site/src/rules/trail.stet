@@ -1,8 +1,8 @@
 // Follows the notebook across the sketch, to work out where the sketch puts the cart and the
 // bottles, and where the two disagree. It knows only what the player does, and never sees the town.
-import ./round { Bottle, Bottles, Move, Note, start }
+import ./round { Bottle, Bottles, Move, Note, start, turns_of }
 import ./sketch { Sketch, max_corners }
-import ./streets { Exit, Streets, Ways }
+import ./streets { Exit, Turn }
 
 // A bottle was found at a corner other than the one where it was left, so those two are the same.
 // `arrival` is the exit that the cart came in by when it found the bottle.
@@ -14,7 +14,7 @@ pub data Clash { bottle: Bottle, stop: Size }
 // `stops` has the exit that the cart came in by at each stop, and begins with the start. `lead` and
 // `clash` are the earliest of their kinds.
 pub data Trail {
-  stops: List<Exit> = [start],
+  stops: List<Exit>,
   bottles: Bottles = Bottles {},
   lead: Lead? = none,
   clash: Clash? = none,
@@ -24,12 +24,29 @@ pub data Trail {
 // last letter. That lets it find its way back onto the sheet if the driver turns round.
 pub fn is_on_sheet(corner: Size) -> Bool { corner < max_corners }
 
+// The exit that the cart comes in by at each stop, if it makes these turns from the start.
+pub fn follow(sketch: Sketch, turns: [Turn]) -> List<Exit> {
+  var stops: List<Exit> = [start], cart = start, streets = copy sketch.streets
+  for turn in turns {
+    leaving = cart.turned(turn, sketch.ways)
+    unseen = Exit { corner: max_corners + stops.size, slot: 0 }
+    cart = streets.far_end(leaving) else unseen
+    if cart == unseen { _ = streets.join(leaving, unseen) }
+    stops.push(cart)
+  }
+
+  stops
+}
+
 pub fn trace(sketch: Sketch, notes: [Note]) -> Trail {
-  var trail = Trail {}, streets = copy sketch.streets
+  var trail = Trail { stops: follow(sketch, turns_of(notes.map(note => note.move))) }, stop = 0
   for note in notes {
     match note.move {
-      :drive(turn) => trail.drive(edit streets, trail.last_stop().turned(turn, sketch.ways), note)
-      :set_down(bottle) => trail.bottles.put(bottle, :at(trail.last_stop().corner))
+      :drive(_) => {
+        stop += 1
+        for bottle in Bottle.all { trail.compare(stop, bottle, note.sight.of(bottle) == :here) }
+      }
+      :set_down(bottle) => trail.bottles.put(bottle, :at(trail.stops[stop].corner))
       :collect(bottle) => trail.bottles.put(bottle, :on_cart)
     }
   }
@@ -37,25 +54,16 @@ pub fn trace(sketch: Sketch, notes: [Note]) -> Trail {
   trail
 }
 
-fn Trail.last_stop(self) -> Exit { @stops[@stops.size - 1] }
-
 // Where the cart is now, or none if it's off the edge of the map.
 pub fn Trail.cart(self) -> Exit? {
-  if is_on_sheet(@last_stop().corner) { @last_stop() } else { none }
+  last = try @stops.last()
+  if is_on_sheet(last.corner) { last } else { none }
 }
 
-fn Trail.drive(edit self, edit streets: Streets, leaving: Exit, note: Note) {
-  unseen = Exit { corner: max_corners + @stops.size, slot: 0 }
-  arrival = streets.far_end(leaving) else unseen
-  if arrival == unseen { _ = streets.join(leaving, unseen) }
-  @stops.push(arrival)
-  for bottle in Bottle.all { @compare(bottle, note.sight.of(bottle) == :here) }
-}
-
-// Compares where the sketch has a bottle with whether it was seen at the latest stop.
-fn Trail.compare(edit self, bottle: Bottle, was_seen: Bool) {
+// Compares where the sketch has a bottle with whether it was seen at this stop.
+fn Trail.compare(edit self, stop: Size, bottle: Bottle, was_seen: Bool) {
   :at(left_at) = @bottles.place(bottle) else return
-  (stop, arrival) = (@stops.size - 1, @last_stop())
+  arrival = @stops[stop]
   if left_at == arrival.corner {
     if not was_seen and @clash is none { @clash = Clash { bottle, stop } }
   } else if was_seen and @lead is none and is_on_sheet(left_at) and is_on_sheet(arrival.corner) {

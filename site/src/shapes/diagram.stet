@@ -7,8 +7,8 @@ import ./frame { Frame }
 import ./point { Point }
 
 pub const corner_radius = 20.0
-pub const loose_length = 48.0
-pub const street_length = 135.0
+pub const loose_length = 58.0
+pub const street_length = 150.0
 
 // `facings` has the angle of each corner's first exit.
 pub type Diagram { pub readonly sketch: Sketch, facings: Map<Size, F64> }
@@ -36,6 +36,9 @@ fn facing(sketch: Sketch, corner: Size) -> F64 {
 }
 
 pub fn Diagram.angle(self, exit: Exit) -> F64 { @facings[exit.corner] + spread(exit, @sketch.ways) }
+
+// The angle halfway between this exit and the next, where there's room to draw something.
+pub fn Diagram.gap_angle(self, exit: Exit) -> F64 { @angle(exit) + pi / F64(@sketch.ways) }
 
 // The point at this distance from a corner's middle, in the direction of one of its exits.
 pub fn Diagram.along(self, exit: Exit, distance: F64) -> Point {

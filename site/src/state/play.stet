@@ -3,6 +3,7 @@ import storage
 import ../planning/plan { plan_town }
 import ../rules/game { Game }
 import ../rules/round { Bottle, Move, last_sight, streets_driven, take_notes }
+import ../rules/trail { trace }
 
 // Everyone's first round is in the same small town.
 live saved = storage.slot("round", Game(:buttercup, 2))
@@ -14,6 +15,8 @@ live plan = plan_town(@district, @seed)
 pub live notes = take_notes(@plan.town, @game.moves)
 pub live sight = last_sight(@notes)
 pub live stop = streets_driven(@notes)
+pub live sketch = @game.sheet.sketch
+pub live trail = trace(@sketch, @notes)
 
 pub fn make(move: Move) { @saved.change(game => game.make(move)) }
 

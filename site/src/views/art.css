@@ -1,8 +1,8 @@
-.top-gold { --foil: var(--gold); --initial: #3d2c00; }
-.top-blue { --foil: var(--blue); --initial: #fff; }
+.top-gold { --foil: var(--gold); --emblem: #3d2c00; }
+.top-blue { --foil: var(--blue); --emblem: #fff; }
 .glass { fill: #fffef9; stroke: #33424f; stroke-width: 1.5; }
 .foil { fill: var(--foil); stroke: #33424f; stroke-width: 1.2; }
-.initial { fill: none; stroke: var(--initial); stroke-width: 1.6; stroke-linejoin: round; }
+.emblem { fill: var(--emblem); }
 .bottle-icon { flex: none; width: auto; height: var(--bottle-height, 1.5em); }
 
 .tires { stroke: #161d24; stroke-width: 5; stroke-linecap: round; }

@@ -1,7 +1,7 @@
 // Small drawings that several views share. Each is drawn round the origin.
 import ../rules/round { Bottle }
 
-// It's 44 units tall. The letter is for anyone who can't tell the colors apart.
+// It's 44 units tall. The star and the drop are for anyone who can't tell the colors apart.
 pub view BottleArt(bottle: Bottle) {
   <g class="bottle top-{bottle.name}">
     <path
@@ -11,10 +11,10 @@ pub view BottleArt(bottle: Bottle) {
     <rect class="foil" x="-6.5" y="-22" width="13" height="6" rx="2"/>
     <rect class="foil" x="-11" y="2" width="22" height="14"/>
     <path
-      class="initial"
+      class="emblem"
       d={match bottle {
-        :gold => "M2.6 6.2a3.8 3.8 0 1 0 .8 3.2h-3"
-        :blue => "M-2.5 5v8h3a2.1 2.1 0 0 0 0-4.2h-3h2.5a1.9 1.9 0 0 0 0-3.8z"
+        :gold => "M0 3.8l1.5 3.4 3.7.4-2.8 2.5.8 3.6L0 11.8l-3.2 1.9.8-3.6-2.8-2.5 3.7-.4z"
+        :blue => "M0 4l2.8 4.6a3.3 3.3 0 1 1-5.6 0z"
       }}
     />
   </g>

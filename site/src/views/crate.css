@@ -3,6 +3,7 @@
 button {
   display: flex;
   align-items: center;
+  justify-content: start;
   gap: 0.65rem;
   min-height: 3.5rem;
   padding: 0.3rem 0.75rem;

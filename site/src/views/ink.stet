@@ -1,0 +1,63 @@
+// The marks that a sketch is drawn with.
+import ../rules/round { Bottle, start }
+import ../rules/sketch { letter }
+import ../rules/streets { Exit }
+import ../rules/trail { Trail }
+import ../shapes/diagram { Curve, Diagram, corner_radius, loose_length }
+import ../shapes/point { Point }
+import ./art { BottleArt, CartArt }
+
+// The paper-colored gap makes one street pass over another where they cross.
+pub view StreetInk(curve: Curve) {
+  <path class="gap" d={curve.path()}/>
+  <path class="curb" d={curve.path()}/>
+  <path class="road" d={curve.path()}/>
+}
+
+pub view LooseInk(diagram: Diagram, exit: Exit) {
+  live tip = diagram.along(exit, loose_length)
+
+  <path class="stub" d="M{diagram.along(exit, corner_radius).svg()}L{@tip.svg()}"/>
+  <circle class="knob" cx={@tip.x} cy={@tip.y} r="7"/>
+}
+
+pub view CornerInk(corner: Size, at: Point) {
+  <g transform="translate({at.svg()})">
+    <circle class="ring" class.start={corner == start.corner} r={corner_radius}/>
+    <text class="letter">{letter(corner)}</text>
+  </g>
+}
+
+// The cart and the bottles, where the sketch has them. The exits at the cart's corner are numbered
+// as they are in the street.
+pub view TrailInk(diagram: Diagram, trail: Trail) {
+  <g class="trail">
+    if trail.cart() is some(cart) {
+      heading = diagram.angle(cart).to_degrees() - 90.0
+      <g
+        class="token"
+        transform="translate({diagram.along(cart, 36.0).svg()}) rotate({heading}) scale(0.5)"
+      >
+        <CartArt/>
+      </g>
+      for turn in 1..diagram.sketch.ways {
+        place = diagram.along(cart.turned(turn, diagram.sketch.ways), 31.0)
+        <g class="exit-number" transform="translate({place.svg()})">
+          <circle r="8"/>
+          <text>"{turn}"</text>
+        </g>
+      }
+    }
+    for bottle in Bottle.all {
+      :at(corner) = trail.bottles.place(bottle) else continue
+      middle = diagram.sketch.corners.get(corner) else continue
+      gap = diagram.gap_angle(Exit { corner, slot: Int(bottle) })
+      <g
+        class="marker"
+        transform="translate({(middle + Point.toward(gap) * 37.0).svg()}) scale(0.62)"
+      >
+        <BottleArt bottle={bottle}/>
+      </g>
+    }
+  </g>
+}
