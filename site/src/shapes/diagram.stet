@@ -18,7 +18,8 @@ pub fn Diagram.new(take sketch: Sketch) -> Diagram {
   Diagram { sketch, facings }
 }
 
-fn spread(exit: Exit, ways: Ways) -> F64 { tau * F64(exit.slot) / F64(ways) }
+// The angle from a corner's first exit round to this one.
+pub fn spread(exit: Exit, ways: Ways) -> F64 { tau * F64(exit.slot) / F64(ways) }
 
 // Each street pulls its own exit toward the corner at its far end.
 fn facing(sketch: Sketch, corner: Size) -> F64 {

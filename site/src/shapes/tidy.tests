@@ -1,0 +1,43 @@
+import ../planning/district { District }
+import ../planning/plan { plan_town }
+import ../rules/samples { sketch_of, wheel }
+
+// A true map of a town, with its corners in a row.
+fn tangle(district: District, seed: Int) -> Sketch {
+  town = plan_town(district, seed).town
+  var sketch = sketch_of(town.ways, town.size, "")
+  for (near, far) in town.streets.pairs() { expect sketch.join(near, far) }
+  sketch
+}
+
+fn closest_corners(sketch: Sketch) -> F64 {
+  places = sketch.corners.values()
+  var closest = F64.infinity()
+  for index, a in places {
+    for b in places[..index] { closest = min(closest, a.distance_to(b)) }
+  }
+
+  closest
+}
+
+test "a tangled wheel is drawn with no crossings" {
+  sketch = sketch_of(3, 4, wheel)
+  expect crossings(Diagram(sketch)) > 0
+  expect crossings(Diagram(tidied(sketch))) == 0
+}
+
+test "tidying keeps every street, and gives each corner room" {
+  for district in District.all {
+    for seed in 0..5 {
+      sketch = tangle(district, seed)
+      neat = tidied(sketch)
+      expect neat.streets == sketch.streets and closest_corners(neat) > 80.0
+    }
+  }
+}
+
+test "corners that are piled up, and joined to nothing, are spread out" {
+  var sketch = sketch_of(4, 6, "")
+  for corner in 0..6 { sketch.move_corner(corner, Point {}) }
+  expect closest_corners(tidied(sketch)) > 80.0
+}
