@@ -42,6 +42,7 @@ body { background: var(--night); }
   display: flex;
   flex-direction: column;
   grid-area: 1 / 2 / 3;
+  container-type: inline-size;
   overflow: hidden;
   border-radius: 1rem;
   background: var(--paper);

@@ -1,7 +1,9 @@
+import ./views/advice { Advice }
 import ./views/corner { Corner }
 import ./views/crate { Crate }
 import ./views/map { MapView }
 import ./views/notebook { Notebook }
+import ./views/toolbar { Toolbar }
 
 view Page() {
   <div class="page light">
@@ -12,7 +14,9 @@ view Page() {
         <Crate/>
       </section>
       <section class="sheet" aria-label="Your map">
+        <Toolbar/>
         <div class="paper"><MapView/></div>
+        <Advice/>
       </section>
       <Notebook/>
     </main>

@@ -23,3 +23,28 @@ pub fn corners(tab: BrowserTab) -> Text { tab.texts(css("#map .letter")).sorted(
 
 // Where the notebook puts each stop, such as "ABA".
 pub fn places(tab: BrowserTab) -> Text { tab.texts(css(".notebook .place")).join("") }
+
+fn road(name: Str) -> Text { "road {name[1..]} of {name[..1]}" }
+
+// A loose end such as "B2", which is the second road of corner B.
+pub fn loose_end(name: Str) -> Text { "Loose end, {road(name)}" }
+
+// A street such as "A2-B1".
+pub fn street(name: Str) -> Text { "Street from {road(name[..2])} to {road(name[3..])}" }
+
+// Draws streets such as "A2-B1 A3-C1", by picking their loose ends.
+pub fn join(tab: BrowserTab, streets: Str) {
+  for word in streets.words() {
+    tab.press_in(loose_end(word[..2]), "enter")
+    tab.press_in(loose_end(word[3..]), "enter")
+  }
+}
+
+// Whether the map has these streets and no others.
+pub fn has_streets(tab: BrowserTab, streets: Str) -> Bool {
+  names = streets.words().list()
+  tab.count(css("#map .street-mark")) == names.size
+    and names.all(name => tab.count(street(name)) == 1)
+}
+
+pub fn advice(tab: BrowserTab) -> Text { tab.texts(css(".advice p")).join(" ") }

@@ -3,7 +3,7 @@
 import json { Json }
 import ../planning/district { District }
 import ./round { Move, turns_of }
-import ./sheet { Sheet }
+import ./sheet { Edit, Sheet }
 import ./sketch { Sketch }
 
 // The number that picks one of a district's towns.
@@ -16,6 +16,8 @@ pub type Game {
   pub readonly seed: Seed,
   pub readonly moves: List<Move> = [],
   pub readonly sheet: Sheet,
+  // Whether the pencil follows the cart. Without it, the whole map is drawn by hand.
+  pub has_pencil: Bool = true,
 }
 
 pub Game is Json
@@ -26,5 +28,18 @@ pub fn Game.new(district: District, seed: Seed) -> Game {
 
 pub fn Game.make(edit self, move: Move) {
   @moves.push(move)
-  @sheet.catch_up(turns_of(@moves))
+  @catch_up()
+}
+
+pub fn Game.draw(edit self, change: Edit) { @sheet.apply(change, turns_of(@moves)) }
+
+// Goes back to another version of the sheet. What has been driven since then still counts.
+pub fn Game.restore(edit self, take sheet: Sheet) {
+  @sheet = sheet
+  @catch_up()
+}
+
+fn Game.catch_up(edit self) {
+  turns = turns_of(@moves)
+  if @has_pencil { @sheet.catch_up(turns) } else { @sheet.drives = turns.size }
 }

@@ -2,8 +2,10 @@
 // the pencil draws a new corner. It never guesses that it has been there before.
 import json { Json }
 import ../shapes/diagram { Diagram }
+import ../shapes/point { Point }
+import ../shapes/tidy { tidied }
 import ./sketch { Sketch }
-import ./streets { Turn }
+import ./streets { Exit, Turn }
 import ./trail { follow, is_on_sheet }
 
 // `drives` is how many drives the pencil has dealt with. Undo brings back an old sheet, and this
@@ -19,16 +21,45 @@ pub fn Sheet.catch_up(edit self, turns: [Turn]) {
   if not is_on_sheet(cart.corner) { return }
   for turn in turns[done..] {
     leaving = cart.turned(turn, @sketch.ways)
-    if @sketch.is_loose(leaving) {
-      _ = @sketch.extend(leaving, Diagram(copy @sketch).room_beyond(leaving))
-    }
-
+    @extend(leaving)
     cart = @sketch.streets.far_end(leaving) else return
   }
 }
 
 // Draws whatever is missing of the whole trail.
-pub fn Sheet.retrace(edit self, turns: [Turn]) {
+fn Sheet.retrace(edit self, turns: [Turn]) {
   @drives = 0
   @catch_up(turns)
+}
+
+fn Sheet.extend(edit self, from: Exit) {
+  if @sketch.is_loose(from) { _ = @sketch.extend(from, Diagram(@sketch).room_beyond(from)) }
+}
+
+// What the player can do to the sheet. An edit that makes no sense changes nothing.
+pub type Edit =
+  | add_corner
+  | extend(Exit)
+  | extend_to(Exit, Point)
+  | join(Exit, Exit)
+  | move(Size, Point)
+  | rub_out_corner(Size)
+  | rub_out_street(Exit)
+  | tidy
+  | retrace
+  | clear
+
+pub fn Sheet.apply(edit self, change: Edit, turns: [Turn]) {
+  match change {
+    :add_corner => _ = @sketch.add_corner(Diagram(@sketch).free_room())
+    :extend(from) => @extend(from)
+    :extend_to(from, to) => _ = @sketch.extend(from, to)
+    :join(a, b) => _ = @sketch.join(a, b)
+    :move(corner, to) => @sketch.move_corner(corner, to)
+    :rub_out_corner(corner) => @sketch.rub_out_corner(corner)
+    :rub_out_street(exit) => @sketch.rub_out_street(exit)
+    :tidy => @sketch = tidied(@sketch)
+    :retrace => @retrace(turns)
+    :clear => @sketch = Sketch(@sketch.ways)
+  }
 }

@@ -1,12 +1,16 @@
 // The round that's being played, which is saved at every change.
 import storage
+import extra/undo
 import ../planning/plan { plan_town }
 import ../rules/game { Game }
 import ../rules/round { Bottle, Move, last_sight, streets_driven, take_notes }
+import ../rules/sheet { Edit, Sheet }
 import ../rules/trail { trace }
 
 // Everyone's first round is in the same small town.
-live saved = storage.slot("round", Game(:buttercup, 2))
+live saved = storage.slot("round", Game(:buttercup, 2), on.outside_change: @history.clear())
+
+pub var history = undo.History<Sheet>.new(max_steps: 200)
 
 pub live game = @saved.value
 pub live district = @game.district
@@ -28,3 +32,21 @@ pub fn handle(bottle: Bottle) {
     :out_of_sight => {}
   }
 }
+
+pub fn draw(change: Edit) {
+  before = copy @game.sheet
+  @saved.change(game => game.draw(change))
+  if @sketch != before.sketch { @history.record(before) }
+}
+
+pub fn undo_edit() {
+  var sheet = copy @game.sheet
+  if @history.undo(edit sheet) { @saved.change(game => game.restore(sheet)) }
+}
+
+pub fn redo_edit() {
+  var sheet = copy @game.sheet
+  if @history.redo(edit sheet) { @saved.change(game => game.restore(sheet)) }
+}
+
+pub fn set_pencil(is_on: Bool) { @saved.change(game => game.has_pencil = is_on) }

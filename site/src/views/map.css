@@ -1,1 +1,11 @@
-svg { display: block; width: 100%; height: 100%; }
+svg { display: block; width: 100%; height: 100%; outline: none; user-select: none; }
+
+.reach { fill: transparent; }
+.mark { cursor: pointer; outline: none; -webkit-tap-highlight-color: transparent; }
+.joining .loose-mark { --line: var(--red); }
+.mark:focus-visible { --line: var(--blue); --fill: #d5e4fb; }
+.mark[aria-pressed="true"] { --line: var(--red); --fill: #f9c9a8; }
+
+@media (hover: hover) {
+  .mark:hover { --line: var(--red); }
+}

@@ -18,7 +18,18 @@ header, li {
 }
 
 header { padding-top: 0.55rem; color: #a3b3c2; font-size: 0.7rem; letter-spacing: 0.08em; text-transform: uppercase; }
-ol { flex: 1; min-height: 0; margin: 0; padding: 0; overflow-y: auto; list-style: none; scrollbar-color: #566a7d transparent; }
+
+/* A reversed column stays scrolled to its end, where the latest stop is. */
+.pages {
+  display: flex;
+  flex: 1;
+  flex-direction: column-reverse;
+  min-height: 0;
+  overflow-y: auto;
+  scrollbar-color: #566a7d transparent;
+}
+
+ol { margin: 0 0 auto; padding: 0; list-style: none; }
 li { border-top: 1px solid rgb(255 255 255 / 0.07); }
 li.clash { background: rgb(181 57 42 / 0.45); }
 

@@ -33,24 +33,30 @@ fn lines_of(notes: [Note]) -> List<Line> {
 pub view Notebook() {
   <section class="notebook" aria-label="Notebook">
     <header><span>"Stop"</span><span>"Notebook"</span><span>"On your map"</span></header>
-    <ol follow={play.notes.size} tabindex="0" aria-label="Stops">
-      for stop, line in lines_of(play.notes) key stop {
-        corner = play.trail.stops[stop].corner
-        <li class.clash={play.trail.clash?.stop == stop}>
-          <span class="stop">"{stop}"</span>
-          <span class="entry">
-            <span class="how">{line.how}</span>
-            for i, (deed, bottle) in line.deeds key i {
-              <span class="deed {deed.name}">
-                <BottleIcon bottle={bottle}/>"{deed.verb} {bottle.name}"
-              </span>
-            }
-          </span>
-          <span class="place">
-            if is_on_sheet(corner) { {letter(corner)} } else { "?" }
-          </span>
-        </li>
-      }
-    </ol>
+    <div class="pages" tabindex="0">
+      <ol>
+        for stop, line in lines_of(play.notes) key stop { <Entry stop={stop} line={line}/> }
+      </ol>
+    </div>
   </section>
+}
+
+view Entry(stop: Size, line: Line) {
+  <li class.clash={play.trail.clash?.stop == stop}>
+    <span class="stop">"{stop}"</span>
+    <span class="entry">
+      <span class="how">{line.how}</span>
+      for i, (deed, bottle) in line.deeds key i {
+        <span class="deed {deed.name}">
+          <BottleIcon bottle={bottle}/>"{deed.verb} {bottle.name}"
+        </span>
+      }
+    </span>
+    <span class="place">
+      match play.trail.stops.get(stop) {
+        some(exit) if is_on_sheet(exit.corner) => "{letter(exit.corner)}"
+        else => "?"
+      }
+    </span>
+  </li>
 }

@@ -1,0 +1,47 @@
+// What the player is in the middle of doing to the map. None of it is saved.
+import ../rules/round { start }
+import ../rules/sheet { Edit }
+import ../rules/streets { Exit }
+import ./play
+
+// Something on the map that can be picked. A street is known by the lesser of its ends.
+pub type Mark = corner(Size) | loose_end(Exit) | street(Exit)
+
+pub var picked: Mark? = none
+
+// A mark may mean something else once the streets have changed, as after Undo.
+task forget_stale_marks {
+  restart on play.sketch.streets, play.sketch.corners.size, play.stop
+
+  put_down()
+}
+
+pub fn put_down() { @picked = none }
+
+pub fn draw(change: Edit) {
+  put_down()
+  play.draw(change)
+}
+
+// Picks a mark, or finishes what picking the last one began.
+pub fn tap(mark: Mark) {
+  match (@picked, mark) {
+    (some(first), _) if first == mark => put_down()
+    (some(:loose_end(a)), :loose_end(b)) => draw(:join(a, b))
+    else => @picked = mark
+  }
+}
+
+pub live can_rub_out = match @picked {
+  some(:corner(corner)) => corner != start.corner
+  some(:street(_)) => true
+  else => false
+}
+
+pub fn rub_out() {
+  match copy @picked {
+    some(:corner(corner)) => draw(:rub_out_corner(corner))
+    some(:street(exit)) => draw(:rub_out_street(exit))
+    else => {}
+  }
+}

@@ -1,0 +1,14 @@
+.advice {
+  display: flex;
+  flex-wrap: wrap;
+  align-items: center;
+  align-content: center;
+  gap: 0.5rem;
+  min-height: 5.5rem;
+  padding: 0.6rem 1.1rem;
+  border-top: 1px solid #e4dbc3;
+  outline: none;
+  background: #f2ead4;
+}
+
+p { flex: 1 1 16rem; margin: 0; line-height: 1.4; }

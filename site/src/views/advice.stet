@@ -1,0 +1,43 @@
+// The strip under the map, which says what can be done next.
+import ../rules/sketch { letter }
+import ../state/desk { Mark }
+import ../state/play
+
+pub view Advice() {
+  <div class="advice" aria-live="polite" tabindex="-1">
+    if desk.picked is some(mark) {
+      <Picked mark={mark}/>
+    } else if play.trail.cart() is none {
+      <OffTheMap/>
+    } else {
+      <p>"Pick a corner, a street or a loose end to change it."</p>
+    }
+  </div>
+}
+
+view Picked(mark: Mark) {
+  match mark {
+    :corner(corner) => <p><b>"Corner {letter(corner)}."</b></p>
+    :street(_) => <p><b>"A street."</b>" Rub it out to free both of its ends."</p>
+    :loose_end(exit) => {
+      <p><b>"A loose end."</b>" Pick another to join them with a street."</p>
+      <button disabled={play.sketch.is_full()} on.click={desk.draw(:extend(exit))}>
+        "Draw a new corner"
+      </button>
+    }
+  }
+  if desk.can_rub_out { <button on.click={desk.rub_out()}>"Rub out"</button> }
+  <button class="ghost" on.click={desk.put_down()}>"Cancel"</button>
+}
+
+view OffTheMap() {
+  if play.sketch.is_full() {
+    <p>
+      <b>"The sheet is full."</b>
+      " Many of these corners must be the same. Merge some, or rub them out."
+    </p>
+  } else {
+    <p><b>"You're off the edge of your map."</b>" Your trail leaves it by a loose end."</p>
+    <button on.click={desk.draw(:retrace)}>"Pencil in my trail"</button>
+  }
+}

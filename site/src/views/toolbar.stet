@@ -1,0 +1,33 @@
+// The tools above the map.
+import icons { Icon }
+import ../state/desk
+import ../state/play
+
+pub view Toolbar() {
+  <div class="toolbar">
+    <Tool label="Undo" disabled={not play.history.can_undo()} on.click={play.undo_edit()}>
+      <Icon name={icons.undo_2}/>
+    </Tool>
+    <Tool label="Redo" disabled={not play.history.can_redo()} on.click={play.redo_edit()}>
+      <Icon name={icons.redo_2}/>
+    </Tool>
+    <Tool label="Add corner" disabled={play.sketch.is_full()} on.click={desk.draw(:add_corner)}>
+      <Icon name={icons.circle_plus}/>
+    </Tool>
+    <Tool label="Tidy" on.click={desk.draw(:tidy)}><Icon name={icons.wand_sparkles}/></Tool>
+    <Tool label="Clear" on.click={desk.draw(:clear)}><Icon name={icons.eraser}/></Tool>
+    <label>
+      <input
+        type="checkbox"
+        role="switch"
+        checked={play.game.has_pencil}
+        on.change={play.set_pencil(checked)}
+      />
+      "Auto-pencil"
+    </label>
+  </div>
+}
+
+view Tool(label: Str, children: view(), ...button) {
+  <button class="ghost small" aria-label={label} ...>children()<span>{label}</span></button>
+}
