@@ -55,3 +55,6 @@ body { background: var(--night); }
   min-height: 0;
   background: radial-gradient(#d9d0b8 1px, transparent 1.4px) center / 22px 22px;
 }
+
+dialog { background: var(--paper); color: var(--ink); }
+dialog h2 { font: 600 1.6rem var(--font-heading); }

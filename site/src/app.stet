@@ -1,7 +1,9 @@
+import ./state/desk
 import ./views/advice { Advice }
 import ./views/corner { Corner }
 import ./views/crate { Crate }
 import ./views/map { MapView }
+import ./views/merging { MergeDialog }
 import ./views/notebook { Notebook }
 import ./views/toolbar { Toolbar }
 
@@ -20,5 +22,6 @@ view Page() {
       </section>
       <Notebook/>
     </main>
+    if desk.merging is some(merging) { <MergeDialog merging={merging}/> }
   </div>
 }

@@ -48,3 +48,6 @@ pub fn has_streets(tab: BrowserTab, streets: Str) -> Bool {
 }
 
 pub fn advice(tab: BrowserTab) -> Text { tab.texts(css(".advice p")).join(" ") }
+
+// Picks the way round that has this caption, in the dialog for a merge.
+pub fn choose(tab: BrowserTab, caption: Str) { tab.click(css(".choice b", text: caption)) }

@@ -4,6 +4,7 @@ import json { Json }
 import ../shapes/diagram { Diagram }
 import ../shapes/point { Point }
 import ../shapes/tidy { tidied }
+import ./merge { merged }
 import ./sketch { Sketch }
 import ./streets { Exit, Turn }
 import ./trail { follow, is_on_sheet }
@@ -42,6 +43,7 @@ pub type Edit =
   | extend(Exit)
   | extend_to(Exit, Point)
   | join(Exit, Exit)
+  | merge(gone: Exit, kept: Exit)
   | move(Size, Point)
   | rub_out_corner(Size)
   | rub_out_street(Exit)
@@ -55,6 +57,9 @@ pub fn Sheet.apply(edit self, change: Edit, turns: [Turn]) {
     :extend(from) => @extend(from)
     :extend_to(from, to) => _ = @sketch.extend(from, to)
     :join(a, b) => _ = @sketch.join(a, b)
+    :merge(gone, kept) => if merged(@sketch, gone, kept) is some(folded) {
+      @sketch = tidied(folded)
+    }
     :move(corner, to) => @sketch.move_corner(corner, to)
     :rub_out_corner(corner) => @sketch.rub_out_corner(corner)
     :rub_out_street(exit) => @sketch.rub_out_street(exit)

@@ -7,7 +7,11 @@ import ./play
 // Something on the map that can be picked. A street is known by the lesser of its ends.
 pub type Mark = corner(Size) | loose_end(Exit) | street(Exit)
 
+// The corner of `road` is to be merged with `kept`, once the player says which way round.
+pub data Merging { road: Exit, kept: Size }
+
 pub var picked: Mark? = none
+pub var merging: Merging? = none
 
 // A mark may mean something else once the streets have changed, as after Undo.
 task forget_stale_marks {
@@ -16,7 +20,10 @@ task forget_stale_marks {
   put_down()
 }
 
-pub fn put_down() { @picked = none }
+pub fn put_down() {
+  @picked = none
+  @merging = none
+}
 
 pub fn draw(change: Edit) {
   put_down()
@@ -28,8 +35,18 @@ pub fn tap(mark: Mark) {
   match (@picked, mark) {
     (some(first), _) if first == mark => put_down()
     (some(:loose_end(a)), :loose_end(b)) => draw(:join(a, b))
+    (some(:corner(gone)), :corner(kept)) => begin_merge(gone, kept)
     else => @picked = mark
   }
+}
+
+// The question is put in terms of the road by which the cart first came to the corner that goes.
+pub fn begin_merge(first: Size, second: Size) {
+  (gone, kept) = if first == start.corner { (second, first) } else { (first, second) }
+  road = play.trail.stops.first_where(stop => stop.corner == gone)
+    else Exit { corner: gone, slot: 0 }
+  @picked = none
+  @merging = Merging { road, kept }
 }
 
 pub live can_rub_out = match @picked {

@@ -9,6 +9,8 @@
   border-top: 1px solid #e4dbc3;
   outline: none;
   background: #f2ead4;
+  --bottle-height: 2.6rem;
 }
 
 p { flex: 1 1 16rem; margin: 0; line-height: 1.4; }
+.wrong { color: var(--red); }

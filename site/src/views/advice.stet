@@ -1,12 +1,18 @@
 // The strip under the map, which says what can be done next.
 import ../rules/sketch { letter }
+import ../rules/trail { Clash, Lead }
 import ../state/desk { Mark }
 import ../state/play
+import ./art { BottleIcon }
 
 pub view Advice() {
   <div class="advice" aria-live="polite" tabindex="-1">
     if desk.picked is some(mark) {
       <Picked mark={mark}/>
+    } else if play.trail.clash is some(clash) {
+      <Contradiction clash={clash}/>
+    } else if play.trail.lead is some(lead) {
+      <Discovery lead={lead}/>
     } else if play.trail.cart() is none {
       <OffTheMap/>
     } else {
@@ -17,7 +23,9 @@ pub view Advice() {
 
 view Picked(mark: Mark) {
   match mark {
-    :corner(corner) => <p><b>"Corner {letter(corner)}."</b></p>
+    :corner(corner) => <p>
+      <b>"Corner {letter(corner)}."</b>" Is it the same as another? Pick that one to merge them."
+    </p>
     :street(_) => <p><b>"A street."</b>" Rub it out to free both of its ends."</p>
     :loose_end(exit) => {
       <p><b>"A loose end."</b>" Pick another to join them with a street."</p>
@@ -28,6 +36,28 @@ view Picked(mark: Mark) {
   }
   if desk.can_rub_out { <button on.click={desk.rub_out()}>"Rub out"</button> }
   <button class="ghost" on.click={desk.put_down()}>"Cancel"</button>
+}
+
+view Contradiction(clash: Clash) {
+  <p>
+    <b class="wrong">"Something on your map is wrong."</b>
+    " It leads to the {clash.bottle.name} top at stop {clash.stop}, but that bottle wasn't there."
+    " Undo a merge, or rub out the street that you doubt."
+  </p>
+}
+
+view Discovery(lead: Lead) {
+  live found = letter(lead.arrival.corner)
+  live left = letter(lead.left_at)
+
+  <BottleIcon bottle={lead.bottle}/>
+  <p>
+    <b>"A loop has closed!"</b>
+    " You left the {lead.bottle.name} top at {@left} and found it at {@found}, so they're the same corner."
+  </p>
+  <button class="primary" on.click={desk.begin_merge(lead.arrival.corner, lead.left_at)}>
+    "Merge {@found} and {@left}"
+  </button>
 }
 
 view OffTheMap() {

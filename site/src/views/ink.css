@@ -14,3 +14,6 @@ text { text-anchor: middle; dominant-baseline: central; user-select: none; }
 .trail { pointer-events: none; }
 .exit-number circle { fill: var(--red); stroke: #fff; stroke-width: 1.5; }
 .exit-number text { fill: #fff; font: 700 10.5px var(--font-sans); }
+
+.thumbnail { display: block; width: 100%; height: 100%; }
+.stressed { --line: var(--red); --fill: #f9b98f; }

@@ -28,6 +28,21 @@ pub view CornerInk(corner: Size, at: Point) {
   </g>
 }
 
+// A whole sketch, just to look at. The street that leaves by `stressed` stands out.
+pub view Thumbnail(diagram: Diagram, stressed: Exit? = none) {
+  <svg class="thumbnail" viewBox={diagram.frame(least: 300.0).view_box()} aria-hidden="true">
+    for (near, far) in diagram.sketch.streets.pairs() key near {
+      <g class.stressed={stressed == near or stressed == far}>
+        <StreetInk curve={diagram.curve(near, far)}/>
+      </g>
+    }
+    for exit in diagram.sketch.loose_ends() key exit {
+      <g class.stressed={stressed == exit}><LooseInk diagram={diagram} exit={exit}/></g>
+    }
+    for corner, at in diagram.sketch.corners { <CornerInk corner={corner} at={at}/> }
+  </svg>
+}
+
 // The cart and the bottles, where the sketch has them. The exits at the cart's corner are numbered
 // as they are in the street.
 pub view TrailInk(diagram: Diagram, trail: Trail) {

@@ -1,0 +1,89 @@
+// Asks which way round two corners should be merged. A bottle says which corner it's at, but not
+// which of that corner's roads is which.
+import widgets/dialog
+import ../rules/merge { merged }
+import ../rules/sketch { Sketch, letter }
+import ../rules/streets { Exit, exits_of }
+import ../rules/trail { Clash, Lead, trace }
+import ../shapes/diagram { Diagram }
+import ../shapes/tidy { tidied }
+import ../state/desk { Merging }
+import ../state/play
+import ./ink { Thumbnail }
+
+// One way round, and what comes of it. `result` is none if the streets can't be laid that way.
+data Choice { key kept: Exit, result: Sketch? = none, clash: Clash? = none, lead: Lead? = none }
+
+fn Choice.fits(self) -> Bool { @result is not none and @clash is none }
+
+fn choice_of(road: Exit, kept: Exit) -> Choice {
+  result = merged(play.sketch, road, kept) else return Choice { kept }
+  trail = trace(result, play.notes)
+  Choice { kept, result: tidied(result), clash: trail.clash, lead: trail.lead }
+}
+
+// Names a road by where it leads, or else by where it is among the others.
+fn describe(sketch: Sketch, road: Exit) -> Text {
+  if sketch.streets.far_end(road) is some(far) { return "street to {letter(far.corner)}" }
+  for turn in 1..sketch.ways {
+    far = sketch.streets.far_end(road.turned(sketch.ways - turn, sketch.ways)) else continue
+    return "exit {turn}, coming from {letter(far.corner)}"
+  }
+
+  "loose end {road.slot + 1}"
+}
+
+pub view MergeDialog(merging: Merging) {
+  live gone = letter(merging.road.corner)
+  live kept = letter(merging.kept)
+  live choices = exits_of(merging.kept, play.sketch.ways).map(exit => choice_of(merging.road, exit))
+
+  <dialog.Dialog class="merging" aria-labelledby="merge-title" on.close={desk.put_down()}>
+    <h2 id="merge-title">"If {@gone} is {@kept}, which way round is it?"</h2>
+    <p>
+      "Which of {@kept}'s roads is "<b>"{@gone}'s {describe(play.sketch, merging.road)}"</b>"?"
+    </p>
+    <div class="choices">
+      for choice in @choices { <ChoiceCard road={merging.road} choice={choice}/> }
+    </div>
+    <footer>
+      <p>
+        match @choices.count(choice => choice.fits()) {
+          0 => "No way fits. Either these are different corners, or there's a mistake elsewhere on your map."
+          1 => "Only one way fits what you've seen."
+          else => "More than one way fits so far. Take the likeliest, or drive on: a bottle left next to {@kept} will show which road is which."
+        }
+      </p>
+      <button autofocus on.click={desk.put_down()}>"Keep exploring"</button>
+    </footer>
+  </dialog.Dialog>
+}
+
+view ChoiceCard(road: Exit, choice: Choice) {
+  <button
+    class="plain choice"
+    class.partial={choice.lead is not none}
+    disabled={not choice.fits()}
+    on.click={desk.draw(:merge(road, choice.kept))}
+  >
+    <span class="picture">
+      if choice.result is some(result) {
+        <Thumbnail diagram={Diagram(result)} stressed={choice.kept}/>
+      } else {
+        <span class="cross" aria-hidden="true">"×"</span>
+      }
+    </span>
+    <b>"{letter(choice.kept.corner)}'s {describe(play.sketch, choice.kept)}"</b>
+    <small>
+      if choice.result is none {
+        "The streets can't lie that way"
+      } else if choice.clash is some(clash) {
+        "Ruled out: no {clash.bottle.name} top at stop {clash.stop}"
+      } else if choice.lead is some(lead) {
+        "Fits, if {letter(lead.arrival.corner)} is {letter(lead.left_at)} too"
+      } else {
+        "Fits your notebook"
+      }
+    </small>
+  </button>
+}
