@@ -1,7 +1,11 @@
+import widgets/dialog
 import ./state/desk
+import ./state/play
 import ./views/advice { Advice }
 import ./views/corner { Corner }
 import ./views/crate { Crate }
+import ./views/dawn { Dawn }
+import ./views/heading { Heading }
 import ./views/map { MapView }
 import ./views/merging { MergeDialog }
 import ./views/notebook { Notebook }
@@ -11,17 +15,23 @@ view Page() {
   <div class="page light">
     <header class="top"><h1>"Milk Bottles in the Fog"</h1></header>
     <main>
-      <section class="street" aria-label="The street">
-        <Corner/>
-        <Crate/>
-      </section>
-      <section class="sheet" aria-label="Your map">
-        <Toolbar/>
-        <div class="paper"><MapView/></div>
-        <Advice/>
-      </section>
-      <Notebook/>
+      if play.game.is_over() { <Dawn/> } else { <InTheFog/> }
     </main>
-    if desk.merging is some(merging) { <MergeDialog merging={merging}/> }
+    <dialog.ConfirmDialog/>
   </div>
+}
+
+view InTheFog() {
+  <section class="street" aria-label="The street">
+    <Corner/>
+    <Crate/>
+  </section>
+  <section class="sheet" aria-label="Your map">
+    <Heading/>
+    <Toolbar/>
+    <div class="paper"><MapView/></div>
+    <Advice/>
+  </section>
+  <Notebook/>
+  if desk.merging is some(merging) { <MergeDialog merging={merging}/> }
 }

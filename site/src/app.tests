@@ -1,5 +1,7 @@
 import test_tabs { css, open_blank_tab, open_tab, wait }
-import ./helpers { advice, choose, corners, drive, has_streets, join, loose_end, places, street }
+import ./helpers {
+  advice, choose, corners, drive, has_streets, join, loose_end, map_first_town, places, street,
+}
 
 with test_tabs
 
@@ -244,4 +246,45 @@ test "a drag that the browser cancels draws nothing" {
   expect tab.count(css(".stroke")) == 0 and corners(tab) == "A"
   tab.tap("Corner A")
   expect tab.count(css("[aria-pressed=true]")) == 1
+}
+
+test "a true map lifts the fog, and it stays lifted" {
+  tab = open_tab("/")
+  expect tab.texts(css(".tally")) == ["You've drawn 1 corner, with 3 loose ends."]
+  expect tab.is_disabled("Hand in map")
+  map_first_town(tab)
+  expect tab.texts(css(".tally")) == ["You've drawn 4 corners, with 0 loose ends."]
+  tab.click("Hand in map")
+  expect tab.is_focused(css("h2", text: "The fog lifts!"))
+  tab.reload()
+  expect tab.is_visible("The fog lifts!") and tab.texts(css(".verdict dd"))[..2] == ["5", "0"]
+}
+
+test "a wrong map is refused, counted once, and can be put right" {
+  tab = open_tab("/")
+  tab.click("Add corner")
+  join(tab, "A1-B1 A2-B3 A3-B2")
+  tab.click("Hand in map")
+  expect tab.texts(css(".refusal"))
+    == ["The fog stays. There are more corners out there than on your map."]
+  tab.click("Tidy")
+  expect tab.is_disabled("Hand in map")
+  tab.click("Clear")
+  expect tab.count(css(".refusal")) == 0
+
+  // This is the wheel, with D at its hub, and it's drawn without driving a yard.
+  for _ in 0..3 { tab.click("Add corner") }
+  join(tab, "D2-C3 D3-A1 D1-B2 C1-B1 A2-C2 B3-A3")
+  tab.click("Hand in map")
+  expect tab.is_visible("The fog lifts!") and tab.texts(css(".verdict dd"))[..2] == ["0", "1"]
+}
+
+test "giving up asks first" {
+  tab = open_tab("/")
+  tab.click("Give up")
+  tab.click("Cancel")
+  expect tab.is_visible("Exit 1")
+  tab.click("Give up")
+  tab.click("Lift the fog")
+  expect tab.is_visible("The sun does it for you") and not tab.is_visible("Exit 1")
 }

@@ -51,3 +51,18 @@ pub fn advice(tab: BrowserTab) -> Text { tab.texts(css(".advice p")).join(" ") }
 
 // Picks the way round that has this caption, in the dialog for a merge.
 pub fn choose(tab: BrowserTab, caption: Str) { tab.click(css(".choice b", text: caption)) }
+
+// Merges as the advice suggests, choosing the way round that has this caption.
+pub fn merge(tab: BrowserTab, caption: Str) {
+  tab.click(css(".advice .primary"))
+  choose(tab, caption)
+}
+
+// Maps the first town in five drives. The last street is the only way to join what's left.
+pub fn map_first_town(tab: BrowserTab) {
+  drive(tab, "G 1 B 1 1 2")
+  merge(tab, "A's exit 2, coming from B")
+  drive(tab, "1")
+  merge(tab, "B's exit 1, coming from C")
+  join(tab, "C3-E3")
+}

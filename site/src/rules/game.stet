@@ -2,14 +2,24 @@
 // bottles are worked out from it, so that no saved text can break their rules.
 import json { Json }
 import ../planning/district { District }
+import ../planning/plan { plan_town }
+import ./judge { Fault, find_fault }
 import ./round { Move, turns_of }
 import ./sheet { Edit, Sheet }
 import ./sketch { Sketch }
+import ./streets { Streets }
 
 // The number that picks one of a district's towns.
 pub type Seed = Int where 0 <= it < seed_count
 
 pub const seed_count = 1_000_000
+
+pub type Outcome = foggy | mapped | gave_up
+pub Outcome is Json
+
+// A map that was handed in, and why it was wrong.
+pub data Refusal { streets: Streets, fault: Fault }
+pub Refusal is Json
 
 pub type Game {
   pub readonly district: District,
@@ -18,6 +28,8 @@ pub type Game {
   pub readonly sheet: Sheet,
   // Whether the pencil follows the cart. Without it, the whole map is drawn by hand.
   pub has_pencil: Bool = true,
+  pub readonly outcome: Outcome = :foggy,
+  pub readonly refusals: List<Refusal> = [],
 }
 
 pub Game is Json
@@ -26,15 +38,21 @@ pub fn Game.new(district: District, seed: Seed) -> Game {
   Game { district, seed, sheet: Sheet { sketch: Sketch(district.ways) } }
 }
 
+pub fn Game.is_over(self) -> Bool { @outcome != :foggy }
+
 pub fn Game.make(edit self, move: Move) {
+  if @is_over() { return }
   @moves.push(move)
   @catch_up()
 }
 
-pub fn Game.draw(edit self, change: Edit) { @sheet.apply(change, turns_of(@moves)) }
+pub fn Game.draw(edit self, change: Edit) {
+  if not @is_over() { @sheet.apply(change, turns_of(@moves)) }
+}
 
 // Goes back to another version of the sheet. What has been driven since then still counts.
 pub fn Game.restore(edit self, take sheet: Sheet) {
+  if @is_over() { return }
   @sheet = sheet
   @catch_up()
 }
@@ -42,4 +60,27 @@ pub fn Game.restore(edit self, take sheet: Sheet) {
 fn Game.catch_up(edit self) {
   turns = turns_of(@moves)
   if @has_pencil { @sheet.catch_up(turns) } else { @sheet.drives = turns.size }
+}
+
+// Why the map that's on the sheet was refused, if it has been handed in before.
+pub fn Game.known_fault(self) -> Fault? {
+  if not @sheet.sketch.loose_ends().is_empty() { return none }
+  @refusals.first_where(refusal => refusal.streets == @sheet.sketch.streets)?.fault
+}
+
+// A map has to be finished, and a wrong one is only counted once.
+pub fn Game.can_hand_in(self) -> Bool {
+  not @is_over() and @sheet.sketch.loose_ends().is_empty() and @known_fault() is none
+}
+
+pub fn Game.hand_in(edit self) {
+  if not @can_hand_in() { return }
+  match find_fault(@sheet.sketch, plan_town(@district, @seed).town) {
+    some(fault) => @refusals.push(Refusal { streets: @sheet.sketch.streets, fault })
+    none => @outcome = :mapped
+  }
+}
+
+pub fn Game.give_up(edit self) {
+  if not @is_over() { @outcome = :gave_up }
 }

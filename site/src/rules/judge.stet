@@ -2,6 +2,7 @@
 //
 // A *pairing* is a list with an entry for each of the town's corners. It gives the exit on the
 // sketch that stands for that corner's first exit. The corner's other exits follow on clockwise.
+import json { Json }
 import ./sketch { Sketch, max_corners }
 import ./streets { Exit, Ways }
 import ./town { Town }
@@ -104,6 +105,7 @@ fn drawn_exit(pairing: [Exit], real: Exit, ways: Ways) -> Exit {
 }
 
 pub type Fault = too_few_corners | too_many_corners | mirrored | wrong_streets
+pub Fault is Json
 
 // Says what's wrong with a map, or none if it's true.
 pub fn find_fault(sketch: Sketch, town: Town) -> Fault? {

@@ -50,3 +50,7 @@ pub fn redo_edit() {
 }
 
 pub fn set_pencil(is_on: Bool) { @saved.change(game => game.has_pencil = is_on) }
+
+pub fn hand_in() { @saved.change(game => game.hand_in()) }
+
+pub fn give_up() { @saved.change(game => game.give_up()) }

@@ -14,3 +14,4 @@
 
 p { flex: 1 1 16rem; margin: 0; line-height: 1.4; }
 .wrong { color: var(--red); }
+.refusal { flex: none; padding: 0.6rem 1.1rem; background: var(--red); color: #fff; }

@@ -1,11 +1,22 @@
 // The strip under the map, which says what can be done next.
+import ../rules/judge { Fault }
 import ../rules/sketch { letter }
 import ../rules/trail { Clash, Lead }
 import ../state/desk { Mark }
 import ../state/play
 import ./art { BottleIcon }
 
+table explain(fault: Fault) -> Str {
+  :too_few_corners  => "There are more corners out there than on your map."
+  :too_many_corners => "Some of the corners on your map are really the same one."
+  :mirrored         => "Your map is a mirror image: its exits run counterclockwise."
+  :wrong_streets    => "You have the right number of corners, but the streets don't join up that way."
+}
+
 pub view Advice() {
+  if play.game.known_fault() is some(fault) {
+    <p class="refusal" role="alert"><b>"The fog stays. "</b>{explain(fault)}</p>
+  }
   <div class="advice" aria-live="polite" tabindex="-1">
     if desk.picked is some(mark) {
       <Picked mark={mark}/>
@@ -15,6 +26,13 @@ pub view Advice() {
       <Discovery lead={lead}/>
     } else if play.trail.cart() is none {
       <OffTheMap/>
+    } else if play.game.known_fault() is not none {
+      <p>"Undo a merge, or drive on with the bottles until one of them shows you the mistake."</p>
+    } else if play.game.can_hand_in() {
+      <p>
+        <b>"No loose ends!"</b>
+        " Hand in your map, or drive round first and check that the bottles turn up where it says."
+      </p>
     } else {
       <p>"Pick a corner, a street or a loose end to change it."</p>
     }

@@ -1,6 +1,6 @@
 svg { display: block; width: 100%; height: 100%; outline: none; user-select: none; }
 
-.reach { fill: transparent; }
+.backdrop, .reach { fill: transparent; }
 .mark { cursor: pointer; outline: none; -webkit-tap-highlight-color: transparent; }
 .joining .loose-mark { --line: var(--red); }
 .mark:focus-visible { --line: var(--blue); --fill: #d5e4fb; }

@@ -24,11 +24,11 @@ view Marks() {
     role="group"
     aria-label="Corners and streets"
     tabindex="-1"
-    on.click={if event.target_is_self { desk.put_down() }}
     on.pointermove={easel.move(event)}
     on.pointerup={easel.release(event)}
     on.pointercancel={easel.let_go()}
   >
+    <circle class="backdrop" r="100000" role="presentation" on.click={desk.put_down()}/>
     for (near, far) in easel.diagram.sketch.streets.pairs() key near {
       <Pickable mark={:street(near)} label="Street from {road_name(near)} to {road_name(far)}">
         <StreetInk curve={easel.diagram.curve(near, far)}/>
