@@ -26,6 +26,8 @@ body { background: var(--night); }
   background: linear-gradient(#1b2733, #2c3e50 75%, #4a4a5c);
 }
 
+.page.sunny { background: linear-gradient(#3f6c99, #8fa9c4 45%, #f6cf9f); }
+
 .top { display: flex; flex-wrap: wrap; align-items: center; gap: 0.25rem 1rem; color: var(--paper); }
 .top h1 { margin-inline-end: auto; font-size: 1.7rem; font-style: italic; font-weight: 500; }
 

@@ -12,7 +12,7 @@ import ./views/notebook { Notebook }
 import ./views/toolbar { Toolbar }
 
 view Page() {
-  <div class="page light">
+  <div class="page light" class.sunny={play.game.is_over()}>
     <header class="top"><h1>"Milk Bottles in the Fog"</h1></header>
     <main>
       if play.game.is_over() { <Dawn/> } else { <InTheFog/> }

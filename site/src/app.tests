@@ -288,3 +288,24 @@ test "giving up asks first" {
   tab.click("Lift the fog")
   expect tab.is_visible("The sun does it for you") and not tab.is_visible("Exit 1")
 }
+
+test "the real town is lettered as the map is, with the bottles where they were left" {
+  tab = open_tab("/")
+  map_first_town(tab)
+  expect tab.count(css(".town")) == 0
+  tab.click("Hand in map")
+  expect tab.texts(css(".signpost")).sorted() == ["A", "B", "C", "E"]
+  expect tab.count(css(".asphalt path")) == 6 and tab.count(css(".left-out")) == 1
+  wait(20s)
+  expect tab.count(css(".left-out")) == 2
+  tab.click("Replay my drive")
+  expect tab.count(css(".left-out")) == 1
+}
+
+test "after giving up, a corner that was drawn twice shows both its letters" {
+  tab = open_tab("/")
+  drive(tab, "1 1 1")
+  tab.click("Give up")
+  tab.click("Lift the fog")
+  expect tab.texts(css(".signpost")).sorted() == ["AD", "B", "C"]
+}

@@ -16,6 +16,10 @@ pub live game = @saved.value
 pub live district = @game.district
 live seed = @game.seed
 live plan = plan_town(@district, @seed)
+
+// The views can't get at the real town while it's foggy.
+pub live revealed_plan = if @game.is_over() { some(@plan) } else { none }
+
 pub live notes = take_notes(@plan.town, @game.moves)
 pub live sight = last_sight(@notes)
 pub live stop = streets_driven(@notes)

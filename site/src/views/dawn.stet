@@ -2,6 +2,7 @@
 import ../shapes/diagram { Diagram }
 import ../state/play
 import ./ink { Thumbnail }
+import ./town { TownView }
 
 pub view Dawn() {
   live is_mapped = play.game.outcome == :mapped
@@ -14,7 +15,7 @@ pub view Dawn() {
       if @is_mapped {
         "Your map of {play.district.title} is true in every street and every turn."
       } else {
-        "This is how {play.district.title} really lies. Compare it with your map."
+        "This is how {play.district.title} really lies. Each corner shows the letters that your map gave it."
       }
     </p>
     <dl>
@@ -26,4 +27,8 @@ pub view Dawn() {
       <figcaption>"Your map"</figcaption>
     </figure>
   </section>
+  if play.revealed_plan is some(plan) {
+    moves = play.notes.map(note => note.move)
+    <TownView plan={plan} seed={play.game.seed} sketch={play.sketch} moves={moves}/>
+  }
 }
