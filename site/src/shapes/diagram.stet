@@ -4,7 +4,7 @@ import math { pi, tau }
 import ../rules/sketch { Sketch }
 import ../rules/streets { Exit, Ways, exits_of }
 import ./frame { Frame }
-import ./point { Point }
+import ./point { Point, path_through }
 
 pub const corner_radius = 20.0
 pub const loose_length = 58.0
@@ -46,16 +46,23 @@ pub fn Diagram.along(self, exit: Exit, distance: F64) -> Point {
   @sketch.corners[exit.corner] + Point.toward(@angle(exit)) * distance
 }
 
-// A cubic Bézier curve.
-pub data Curve { from: Point, leaving: Point, arriving: Point, to: Point }
+// A cubic Bézier curve, whose middle is then pushed aside by `detour`.
+pub data Curve { from: Point, leaving: Point, arriving: Point, to: Point, detour: Point }
 
 pub fn Curve.at(self, part: F64) -> Point {
   middle = @leaving.blend(@arriving, part)
   first = @from.blend(@leaving, part).blend(middle, part)
-  first.blend(middle.blend(@arriving.blend(@to, part), part), part)
+  last = middle.blend(@arriving.blend(@to, part), part)
+  first.blend(last, part) + @detour * (pi * part).sin().powi(2)
+}
+
+// The curve as this many straight pieces.
+pub fn Curve.line(self, pieces: Size) -> List<Point> {
+  List.filled_by(pieces + 1, step => @at(F64(step) / F64(pieces)))
 }
 
 pub fn Curve.path(self) -> Text {
+  if @detour.length() > 0.0 { return path_through(@line(48)) }
   "M{@from.svg()}C{@leaving.svg()} {@arriving.svg()} {@to.svg()}"
 }
 
@@ -65,6 +72,7 @@ pub fn Diagram.curve(self, near: Exit, far: Exit) -> Curve {
     leaving: @along(near, @reach(near, far)),
     arriving: @along(far, @reach(far, near)),
     to: @along(far, corner_radius),
+    detour: @detour(near, far),
   }
 }
 
@@ -82,8 +90,18 @@ fn Diagram.reach(self, near: Exit, far: Exit) -> F64 {
   corner_radius + 12.0 + distance * 0.24 + @bend(near, far) * (30.0 + distance * 0.1)
 }
 
+// A street that sets off the wrong way goes round to one side, and not back through its own corner.
+fn Diagram.detour(self, near: Exit, far: Exit) -> Point {
+  span = @sketch.corners[far.corner] - @sketch.corners[near.corner]
+  worst = if @bend(near, far) >= @bend(far, near) { near } else { far }
+  excess = max(@bend(near, far), @bend(far, near)) - 1.6
+  if excess <= 0.0 { return Point {} }
+  side = if span.cross(Point.toward(@angle(worst))) < 0.0 { -1.0 } else { 1.0 }
+  span.unit().rotated(side * pi / 2.0) * (excess * (100.0 + span.length()))
+}
+
 pub fn Diagram.frame(self, least: F64 = 460.0) -> Frame {
-  bulges = @sketch.streets.pairs().map(((near, far)) => @curve(near, far).at(0.5))
+  bulges = @sketch.streets.pairs().flat_map(((near, far)) => @curve(near, far).line(4))
   Frame.around(@sketch.corners.values() + bulges, 76.0, least: least)
 }
 

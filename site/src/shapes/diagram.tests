@@ -35,3 +35,13 @@ test "a trail that keeps turning one way doesn't land on itself" {
     arrival = sketch.extend(loose, place) else panic("there's room")
   }
 }
+
+test "a street that sets off the wrong way doesn't double back through its own corners" {
+  var sketch = sketch_of(3, 4, "A0-C0 A1-B0 A2-D0 B1-C2 B2-D1 C1-D2")
+  places = [Point { x: -80.0 }, Point { x: 80.0 }, Point { y: -170.0 }, Point { y: 170.0 }]
+  for corner, place in places { sketch.move_corner(corner, place) }
+  diagram = Diagram(sketch)
+  expect diagram.bend(exit("C1"), exit("D2")) > 1.9
+  line = diagram.curve(exit("C1"), exit("D2")).line(40)
+  expect line[3..38].all(point => places.all(place => point.distance_to(place) > 28.0))
+}

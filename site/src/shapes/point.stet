@@ -27,3 +27,5 @@ pub fn Point.rotated(self, angle: F64) -> Point {
 
 // As it's written in a path or a transform.
 pub fn Point.svg(self) -> Text { "{@x.to_fixed(1)} {@y.to_fixed(1)}" }
+
+pub fn path_through(line: [Point]) -> Text { "M{line.map(point => point.svg()).join("L")}" }

@@ -158,7 +158,7 @@ fn mess(option: Sketch, before: Sketch) -> Int {
 }
 
 fn crossings(diagram: Diagram) -> Int {
-  curves = diagram.sketch.streets.pairs().map(((near, far)) => outline(diagram.curve(near, far)))
+  curves = diagram.sketch.streets.pairs().map(((near, far)) => diagram.curve(near, far).line(6))
   var count = 0
   for index, curve in curves {
     count += curves[..index].count(other => lines_cross(curve, other))
@@ -166,8 +166,6 @@ fn crossings(diagram: Diagram) -> Int {
 
   count
 }
-
-fn outline(curve: Curve) -> List<Point> { List.filled_by(7, step => curve.at(F64(step) / 6.0)) }
 
 fn lines_cross(first: [Point], second: [Point]) -> Bool {
   for i in 1..first.size {

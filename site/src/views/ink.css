@@ -1,5 +1,5 @@
 /* Whatever holds these marks can color them, with --line and --fill. */
-path { fill: none; }
+path { fill: none; stroke-linejoin: round; }
 text { text-anchor: middle; dominant-baseline: central; user-select: none; }
 
 .gap { stroke: var(--paper); stroke-width: 17; }

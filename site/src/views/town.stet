@@ -6,7 +6,7 @@ import ../planning/scenery { Prop, Scenery, Street }
 import ../rules/hindsight { Stop, real_letters, real_stops }
 import ../rules/round { Bottle, Move }
 import ../rules/sketch { Sketch }
-import ../shapes/point { Point }
+import ../shapes/point { Point, path_through }
 import ./art { BottleArt, CartArt, HouseArt, TreeArt }
 
 const clearing_time = 2500ms
@@ -44,8 +44,6 @@ pub view TownView(plan: Plan, seed: Int, sketch: Sketch, moves: List<Move>) {
   </section>
 }
 
-fn path_of(line: [Point]) -> Text { "M{line.map(point => point.svg()).join("L")}" }
-
 fn placed(prop: Prop) -> Text {
   "translate({prop.at.svg()}) rotate({prop.degrees.to_fixed(0)}) scale({prop.scale.to_fixed(2)})"
 }
@@ -63,12 +61,12 @@ fn lettering(street: Street) -> List<Point> {
 view Neighborhood(scenery: Scenery) {
   for layer in Paving.all {
     <g class={layer.name}>
-      for index, street in scenery.streets key index { <path d={path_of(street.line)}/> }
+      for index, street in scenery.streets key index { <path d={path_through(street.line)}/> }
       for corner, site in scenery.sites key corner { <circle cx={site.x} cy={site.y} r="13"/> }
     </g>
   }
   for index, street in scenery.streets key index {
-    <path id="street-{index}" fill="none" d={path_of(lettering(street))}/>
+    <path id="street-{index}" fill="none" d={path_through(lettering(street))}/>
     <text class="street-name">
       <textPath href="#street-{index}" startOffset="50%">{street.name}</textPath>
     </text>
