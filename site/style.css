@@ -30,6 +30,8 @@ body { background: var(--night); }
 
 .top { display: flex; flex-wrap: wrap; align-items: center; gap: 0.25rem 1rem; color: var(--paper); }
 .top h1 { margin-inline-end: auto; font-size: 1.7rem; font-style: italic; font-weight: 500; }
+.top button { color: inherit; }
+.top button:hover { background: rgb(255 255 255 / 0.14); }
 
 .page > main {
   display: grid;

@@ -1,23 +1,38 @@
+import icons { Icon }
+import site
 import widgets/dialog
+import widgets/toasts
 import ./state/desk
 import ./state/play
 import ./views/advice { Advice }
 import ./views/corner { Corner }
 import ./views/crate { Crate }
 import ./views/dawn { Dawn }
+import ./views/districts { DistrictDialog }
 import ./views/heading { Heading }
 import ./views/map { MapView }
 import ./views/merging { MergeDialog }
 import ./views/notebook { Notebook }
 import ./views/toolbar { Toolbar }
 
+const config = site.Config { base: "./" }
+
 view Page() {
+  var is_choosing = false
+
   <div class="page light" class.sunny={play.game.is_over()}>
-    <header class="top"><h1>"Milk Bottles in the Fog"</h1></header>
+    <header class="top">
+      <h1>"Milk Bottles in the Fog"</h1>
+      <button class="ghost" on.click={@is_choosing = true}>
+        <Icon name={icons.sunrise}/>"New round"
+      </button>
+    </header>
     <main>
       if play.game.is_over() { <Dawn/> } else { <InTheFog/> }
     </main>
+    if @is_choosing { <DistrictDialog on.close={@is_choosing = false}/> }
     <dialog.ConfirmDialog/>
+    <toasts.ToastList/>
   </div>
 }
 
@@ -29,7 +44,7 @@ view InTheFog() {
   <section class="sheet" aria-label="Your map">
     <Heading/>
     <Toolbar/>
-    <div class="paper"><MapView/></div>
+    <div class="paper"><MapView key={play.game.seed}/></div>
     <Advice/>
   </section>
   <Notebook/>

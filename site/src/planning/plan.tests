@@ -26,3 +26,10 @@ test "the briefing gives the size, or a range" {
   expect District.churn.briefing() == "6 three-way corners"
   expect District.curdle.briefing() == "5 to 7 crossroads, maybe with loops"
 }
+
+// If this fails, saved rounds and shared links no longer lead to the towns that they did.
+test "a seed keeps its town" {
+  ends = plan_town(:clover, 1).roads.map(road => "{road.from.corner}{road.to.corner}")
+  expect ends.join(" ") == "01 01 02 03 12 12 23 33"
+  expect plan_town(:churn, 2).roads.map(road => road.to.corner) == [1, 2, 3, 4, 4, 5, 3, 5, 5]
+}

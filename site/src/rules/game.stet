@@ -40,6 +40,11 @@ pub fn Game.new(district: District, seed: Seed) -> Game {
 
 pub fn Game.is_over(self) -> Bool { @outcome != :foggy }
 
+// Whether there's work that would be lost by leaving.
+pub fn Game.is_under_way(self) -> Bool {
+  not @is_over() and (not @moves.is_empty() or @sheet.sketch != Sketch(@district.ways))
+}
+
 pub fn Game.make(edit self, move: Move) {
   if @is_over() { return }
   @moves.push(move)

@@ -15,7 +15,7 @@ pub var merging: Merging? = none
 
 // A mark may mean something else once the streets have changed, as after Undo.
 task forget_stale_marks {
-  restart on play.sketch.streets, play.sketch.corners.size, play.stop
+  restart on play.sketch.streets, play.sketch.corners.size, play.stop, play.game.seed
 
   put_down()
 }

@@ -1,14 +1,19 @@
 // The round that's being played, which is saved at every change.
 import storage
 import extra/undo
+import ../planning/district { District }
 import ../planning/plan { plan_town }
-import ../rules/game { Game }
+import ../rules/game { Game, Seed }
 import ../rules/round { Bottle, Move, last_sight, streets_driven, take_notes }
+import ../rules/scores { Score, Scores }
 import ../rules/sheet { Edit, Sheet }
 import ../rules/trail { trace }
 
 // Everyone's first round is in the same small town.
 live saved = storage.slot("round", Game(:buttercup, 2), on.outside_change: @history.clear())
+
+live saved_scores = storage.slot("scores", Scores())
+pub live scores = @saved_scores.value
 
 pub var history = undo.History<Sheet>.new(max_steps: 200)
 
@@ -25,6 +30,13 @@ pub live sight = last_sight(@notes)
 pub live stop = streets_driven(@notes)
 pub live sketch = @game.sheet.sketch
 pub live trail = trace(@sketch, @notes)
+
+pub fn begin(chosen: District, town_seed: Seed) {
+  var fresh = Game(chosen, town_seed)
+  fresh.has_pencil = @game.has_pencil
+  @saved.set(fresh)
+  @history.clear()
+}
 
 pub fn make(move: Move) { @saved.change(game => game.make(move)) }
 
@@ -55,6 +67,11 @@ pub fn redo_edit() {
 
 pub fn set_pencil(is_on: Bool) { @saved.change(game => game.has_pencil = is_on) }
 
-pub fn hand_in() { @saved.change(game => game.hand_in()) }
+pub fn hand_in() {
+  @saved.change(game => game.hand_in())
+  if @game.outcome != :mapped { return }
+  (mapped, score) = (@district, Score { wrong_maps: @game.refusals.size, streets: @stop })
+  @saved_scores.change(all => all.add(mapped, score))
+}
 
 pub fn give_up() { @saved.change(game => game.give_up()) }

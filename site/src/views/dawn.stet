@@ -1,6 +1,8 @@
 // The end of a round, when the fog has lifted.
+import icons { Icon }
 import ../shapes/diagram { Diagram }
 import ../state/play
+import ../state/rounds
 import ./ink { Thumbnail }
 import ./town { TownView }
 
@@ -22,10 +24,20 @@ pub view Dawn() {
       <div><dt>"Streets driven"</dt><dd>"{play.stop}"</dd></div>
       <div><dt>"Wrong maps"</dt><dd>"{play.game.refusals.size}"</dd></div>
     </dl>
+    if play.scores.best.get(play.district) is some(best) {
+      <p class="best">"Your best here: {best.summary()}"</p>
+    }
     <figure>
       <Thumbnail diagram={Diagram(play.sketch)}/>
       <figcaption>"Your map"</figcaption>
     </figure>
+    <footer>
+      if @is_mapped and play.district.next() is some(next) {
+        <button class="primary" on.click={rounds.set_out(next)}>"On to {next.title}"</button>
+      }
+      <button on.click={rounds.set_out(play.district)}>"Another round here"</button>
+      <button on.click={rounds.share()}><Icon name={icons.link}/>"Dare a friend"</button>
+    </footer>
   </section>
   if play.revealed_plan is some(plan) {
     moves = play.notes.map(note => note.move)

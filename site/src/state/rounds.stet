@@ -1,0 +1,50 @@
+// Setting out on a new round, by choice or from a friend's link.
+import browser
+import router
+import widgets/dialog
+import widgets/toasts
+import ../planning/district { District }
+import ../rules/game { Seed, seed_count }
+import ./play
+
+pub action set_out(district: District) {
+  skip if running
+
+  await switch_to(district, Random.below(seed_count))
+}
+
+fn switch_to(district: District, seed: Seed) {
+  if play.game.is_under_way() {
+    question = "Set out for {district.title}?"
+    detail = "Your unfinished map of {play.district.title} will be thrown away."
+    if not await dialog.confirm(question, detail: detail, accept: "Set out") { return }
+  }
+
+  play.begin(district, seed)
+}
+
+task follow_link {
+  name = router.query("district") else return
+  number = router.query("town")?.to_int() else -1
+
+  // Without this, a reload would ask again.
+  router.replace("?")
+  (some(district), some(seed)) = (District.from_name(name), Seed.of(number)) else {
+    toasts.show("That link doesn't lead to a town.", kind: :warning)
+    return
+  }
+
+  if (district, seed) != (play.district, play.game.seed) { await switch_to(district, seed) }
+}
+
+pub action share() {
+  skip if running
+
+  page = "{window.location.origin}{window.location.pathname}"
+  link = "{page}?district={play.district.name}&town={play.game.seed}"
+  if await Clipboard.write(link) {
+    toasts.show("Copied a link to this town. It opens in the fog.", kind: :success)
+  } else {
+    toasts.show("Here's the link to this town: {link}", duration: 0s)
+  }
+}
