@@ -3,6 +3,7 @@ import site
 import widgets/dialog
 import widgets/toasts
 import ./state/desk
+import ./state/keys
 import ./state/play
 import ./views/advice { Advice }
 import ./views/corner { Corner }
@@ -10,6 +11,7 @@ import ./views/crate { Crate }
 import ./views/dawn { Dawn }
 import ./views/districts { DistrictDialog }
 import ./views/heading { Heading }
+import ./views/help { HelpDialog }
 import ./views/map { MapView }
 import ./views/merging { MergeDialog }
 import ./views/notebook { Notebook }
@@ -19,10 +21,14 @@ const config = site.Config { base: "./" }
 
 view Page() {
   var is_choosing = false
+  var is_reading_help = false
 
-  <div class="page light" class.sunny={play.game.is_over()}>
+  <div class="page light" class.sunny={play.game.is_over()} on.keydown={keys.press(event)}>
     <header class="top">
       <h1>"Milk Bottles in the Fog"</h1>
+      <button class="ghost" on.click={@is_reading_help = true}>
+        <Icon name={icons.book_open}/>"How to play"
+      </button>
       <button class="ghost" on.click={@is_choosing = true}>
         <Icon name={icons.sunrise}/>"New round"
       </button>
@@ -31,6 +37,7 @@ view Page() {
       if play.game.is_over() { <Dawn/> } else { <InTheFog/> }
     </main>
     if @is_choosing { <DistrictDialog on.close={@is_choosing = false}/> }
+    if @is_reading_help { <HelpDialog on.close={@is_reading_help = false}/> }
     <dialog.ConfirmDialog/>
     <toasts.ToastList/>
   </div>

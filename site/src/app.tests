@@ -365,3 +365,53 @@ test "a link asks before it replaces a round, and a broken one does nothing" {
   tab.visit("/?district=dairy&town=-4")
   expect tab.is_visible("That link doesn't lead to a town.") and corners(tab) == "AB"
 }
+
+test "the keys drive, handle the bottles, merge and undo" {
+  tab = open_tab("/")
+  for key in ["g", "1", "b", "3", "1", "g", "1", "2", "r"] { tab.press(key) }
+  expect tab.texts(css(".notebook .how"))
+    == ["Set out", "Exit 1", "Exit 1", "Exit 1", "Exit 2", "Back"]
+  expect tab.texts(css(".notebook .deed")) == ["Left gold", "Left blue", "Found gold", "Found gold"]
+  tab.press("m")
+  tab.press("1")
+  choose(tab, "A's exit 2, coming from B")
+  expect places(tab) == "ABCAEA"
+  tab.press("ctrl+z")
+  expect places(tab) == "ABCDED"
+  tab.click("Corner E")
+  tab.press("delete")
+  expect places(tab) == "ABCD?D"
+}
+
+test "a key that's held down drives one street" {
+  tab = open_tab("/")
+  tab.key_down("1")
+  tab.key_repeat("1")
+  tab.key_up("1")
+  expect places(tab) == "AB"
+}
+
+test "the street announces a bottle that was waiting, and not one that was just set down" {
+  tab = open_tab("/")
+  drive(tab, "G")
+  expect tab.count(css(".find")) == 0
+  drive(tab, "1 0")
+  expect tab.has_text(css(".find"), "You found the gold top!")
+  drive(tab, "B 2 0")
+  expect tab.has_text(css(".find"), "You found both bottles!")
+}
+
+test "the tips follow the round" {
+  tab = open_tab("/")
+  expect advice(tab).starts_with("Map the neighborhood")
+  drive(tab, "1")
+  expect advice(tab).starts_with("Both bottles are on the cart.")
+  drive(tab, "G 1")
+  expect advice(tab).starts_with("Try going round the block.")
+  drive(tab, "2 1")
+  expect advice(tab).starts_with("You've drawn more corners than there are.")
+  tab.click("How to play")
+  expect tab.is_visible("How to map a fog")
+  tab.click("Back to the cart")
+  expect tab.count(css("dialog")) == 0
+}

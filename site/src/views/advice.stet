@@ -1,5 +1,6 @@
 // The strip under the map, which says what can be done next.
 import ../rules/judge { Fault }
+import ../rules/round { Sight }
 import ../rules/sketch { letter }
 import ../rules/trail { Clash, Lead }
 import ../state/desk { Mark }
@@ -34,9 +35,30 @@ pub view Advice() {
         " Hand in your map, or drive round first and check that the bottles turn up where it says."
       </p>
     } else {
-      <p>"Pick a corner, a street or a loose end to change it."</p>
+      <Tip/>
     }
   </div>
+}
+
+view Tip() {
+  <p>
+    if play.stop == 0 and play.sight == Sight {} {
+      <b>"Map the neighborhood to lift the fog."</b>
+      " Every corner looks just like this one, so set down a bottle to know it again. Then take an exit."
+    } else if play.sight == Sight {} {
+      <b>"Both bottles are on the cart."</b>
+      " Until you leave one, you can't tell a new corner from an old one."
+    } else if play.sketch.corners.size > play.district.most {
+      <b>"You've drawn more corners than there are."</b>
+      " Look for a bottle, or drag one corner onto another if you think that they're the same."
+    } else if play.sketch.streets.ends.size < 2 * play.sketch.corners.size {
+      <b>"Try going round the block."</b>
+      " From a bottle, taking exit 1 every time always brings you back to it. Leave the other one on the way."
+    } else {
+      <b>"Where do the loose ends lead?"</b>
+      " Drive down one to find out, or drag it onto another if you already know."
+    }
+  </p>
 }
 
 view Picked(mark: Mark) {

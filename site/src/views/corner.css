@@ -24,6 +24,18 @@ svg { display: block; width: 100%; }
 .driver { transform: translateY(108px); }
 .behind { opacity: 0; }
 
+.news { position: absolute; top: 0.6rem; left: 0.6rem; max-width: 38%; margin: 0; }
+
+.find > span {
+  display: block;
+  padding: 0.35rem 0.7rem;
+  border-radius: 0.6rem;
+  background: #ffe9b0;
+  color: var(--ink);
+  font: italic 600 1.05rem/1.15 var(--font-heading);
+  box-shadow: 0 2px 8px rgb(15 25 35 / 0.3);
+}
+
 .sign {
   position: absolute;
   top: 47.5%;
@@ -62,6 +74,7 @@ svg { display: block; width: 100%; }
   .driving .behind { animation: leave 0.75s linear; }
   .driving .ahead { animation: arrive 1.1s ease-out; }
   .driving .driver { animation: steer 1.1s ease-in-out; }
+  .find > span { animation: stand 0.3s 0.7s ease-out backwards; }
   .standing { animation: stand 0.3s ease-out; }
   .wisp { animation: drift 11s ease-in-out infinite alternate; }
   .wisp.slow { animation-duration: 17s; animation-direction: alternate-reverse; }

@@ -23,6 +23,8 @@ fn bearing(turn: Turn, ways: Ways) -> Int { turn * 360 / ways }
 
 pub view Corner() {
   live ways = play.district.ways
+  live arrival = play.notes.last_where(note => note.move is :drive(_))?.sight else Sight {}
+  live found = Bottle.all.filter(bottle => @arrival.of(bottle) == :here)
 
   <div class="corner">
     <svg viewBox="-200 -190 400 400" role="img" aria-label="A foggy corner with {@ways} roads">
@@ -39,6 +41,16 @@ pub view Corner() {
       </g>
       <Fog/>
     </svg>
+    <p class="news" class.find={not @found.is_empty()} role="status">
+      <span key={play.stop}>
+        <span class="sr-only">"Stop {play.stop}. "</span>
+        match @found {
+          [] => <span class="sr-only">"No bottle was waiting."</span>
+          [bottle] => "You found the {bottle.name} top!"
+          else => "You found both bottles!"
+        }
+      </span>
+    </p>
     for turn in 1..=@ways {
       <ExitSign turn={turn % @ways} ways={@ways}/>
     }

@@ -1,0 +1,42 @@
+// How to play.
+import widgets/dialog
+import widgets/shortcuts
+import ../state/keys
+
+pub view HelpDialog(on.close) {
+  <dialog.Dialog class="help" aria-labelledby="help-title" on.close={on.close()}>
+    <h2 id="help-title" tabindex="-1" autofocus>"How to map a fog"</h2>
+    <ol>
+      <li>
+        <b>"Drive. "</b>
+        "Every corner looks the same, and the streets curve too much for north to mean anything. "
+        "All you can do is count the exits clockwise from the road you came in by."
+      </li>
+      <li>
+        <b>"Leave bottles. "</b>
+        "A bottle stays where you put it until you collect it. Find it again, and you know that you've been here before."
+      </li>
+      <li>
+        <b>"Merge. "</b>
+        "Down an unmapped street, the pencil always draws a new corner. When two are really one, drag one onto the other and say which way round it goes. "
+        "A bottle won't tell you that, but the other bottle, left next door, will."
+      </li>
+      <li>
+        <b>"Draw. "</b>
+        "Drag one loose end to another to join them, or onto blank paper for a new corner. Switch off Auto-pencil to draw it all yourself."
+      </li>
+      <li>
+        <b>"Hand it in. "</b>
+        "Any map with the right connections and the right clockwise order at each corner lifts the fog, however it's drawn."
+      </li>
+    </ol>
+    <p class="muted">
+      "Two streets may join the same two corners. Where the round warns of loops, a street may come back to the corner that it left. There are no bridges or dead ends."
+    </p>
+    <details>
+      <summary>"Keyboard"</summary>
+      <shortcuts.Sheet commands={keys.commands}/>
+    </details>
+    <footer><button class="primary" on.click={on.close()}>"Back to the cart"</button></footer>
+  </dialog.Dialog>
+}
