@@ -29,7 +29,7 @@ body { background: var(--night); }
 .page.sunny { background: linear-gradient(#3f6c99, #8fa9c4 45%, #f6cf9f); }
 
 .top { display: flex; flex-wrap: wrap; align-items: center; gap: 0.25rem 1rem; color: var(--paper); }
-.top h1 { margin-inline-end: auto; font-size: 1.7rem; font-style: italic; font-weight: 500; }
+.top h1 { margin: 0 auto 0 0; font-size: 1.7rem; font-style: italic; font-weight: 500; }
 .top button { color: inherit; }
 .top button:hover { background: rgb(255 255 255 / 0.14); }
 
@@ -47,7 +47,7 @@ body { background: var(--night); }
   flex-direction: column;
   grid-area: 1 / 2 / 3;
   container-type: inline-size;
-  overflow: hidden;
+  overflow: clip;
   border-radius: 1rem;
   background: var(--paper);
   color: var(--ink);
@@ -62,3 +62,14 @@ body { background: var(--night); }
 
 dialog { background: var(--paper); color: var(--ink); }
 dialog h2 { font: 600 1.6rem var(--font-heading); }
+
+/* On a narrow screen the parts are stacked, with the street kept small so that the map shows too. */
+@media (max-width: 50rem) {
+  .page { gap: 0.4rem; height: auto; min-height: 100dvh; padding: 0.3rem 0.6rem 0.75rem; }
+  .page > main { display: flex; flex-direction: column; gap: 0.6rem; min-width: 0; }
+  .top { gap: 0; }
+  .top h1 { font-size: 1.35rem; }
+  .top span { display: none; }
+  .street { grid-template-columns: minmax(0, min(64%, 22rem)) minmax(0, 1fr); }
+  .paper { flex: none; height: max(17rem, 36dvh); }
+}

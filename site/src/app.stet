@@ -26,11 +26,11 @@ view Page() {
   <div class="page light" class.sunny={play.game.is_over()} on.keydown={keys.press(event)}>
     <header class="top">
       <h1>"Milk Bottles in the Fog"</h1>
-      <button class="ghost" on.click={@is_reading_help = true}>
-        <Icon name={icons.book_open}/>"How to play"
+      <button class="ghost" aria-label="How to play" on.click={@is_reading_help = true}>
+        <Icon name={icons.book_open}/><span>"How to play"</span>
       </button>
-      <button class="ghost" on.click={@is_choosing = true}>
-        <Icon name={icons.sunrise}/>"New round"
+      <button class="ghost" aria-label="New round" on.click={@is_choosing = true}>
+        <Icon name={icons.sunrise}/><span>"New round"</span>
       </button>
     </header>
     <main>

@@ -415,3 +415,12 @@ test "the tips follow the round" {
   tab.click("Back to the cart")
   expect tab.count(css("dialog")) == 0
 }
+
+test "the page fits a phone, in the fog and out of it" {
+  tab = open_tab("/")
+  tab.resize(360, 740)
+  map_first_town(tab)
+  expect not tab.overflows_horizontally(css("html"))
+  tab.click("Hand in map")
+  expect not tab.overflows_horizontally(css("html"))
+}

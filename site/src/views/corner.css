@@ -99,3 +99,9 @@ svg { display: block; width: 100%; }
 
 @keyframes stand { from { opacity: 0; transform: translateY(-14px); } }
 @keyframes drift { from { transform: translateX(-70px); } to { transform: translateX(70px); } }
+
+@container (max-width: 19rem) {
+  .sign { width: 2.75rem; height: 2.75rem; }
+  .sign.back { --reach: 43.5cqw; height: 2rem; }
+  .find > span { padding: 0.25rem 0.45rem; font-size: 0.85rem; }
+}

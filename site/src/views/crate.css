@@ -30,3 +30,8 @@ button:disabled {
 }
 
 button:disabled :global(svg) { opacity: 0.4; }
+
+@media (max-width: 50rem) {
+  .crate { grid-template: 1fr 1fr / 1fr; }
+  button { flex-direction: column; justify-content: center; gap: 0.3rem; padding: 0.3rem; text-align: center; }
+}

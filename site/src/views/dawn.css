@@ -21,3 +21,7 @@ figure { display: grid; flex: 1 1 14rem; grid-template: minmax(0, 1fr) auto / 10
 footer { display: flex; flex-wrap: wrap; gap: 0.5rem; }
 footer button { flex: 1 1 auto; }
 footer .primary { flex-basis: 100%; min-height: 2.75rem; }
+
+@media (max-width: 50rem) {
+  figure { order: 1; flex: none; height: 20rem; }
+}

@@ -39,3 +39,7 @@ li.clash { background: rgb(181 57 42 / 0.45); }
 .deed { display: inline-flex; align-items: center; gap: 0.3rem; }
 .found { color: #ffd873; font-weight: 600; }
 .place { font: italic 600 1rem var(--font-heading); }
+
+@media (max-width: 50rem) {
+  .notebook { height: 14rem; }
+}

@@ -48,3 +48,7 @@ text { text-anchor: middle; dominant-baseline: central; }
   from { translate: calc(var(--x) * 28%) calc(var(--y) * 28%); }
   to { translate: calc(var(--x) * 105%) calc(var(--y) * 105%); opacity: 0; }
 }
+
+@media (max-width: 50rem) {
+  .town { order: -1; aspect-ratio: 1.05; }
+}
