@@ -105,6 +105,16 @@ pub fn Diagram.frame(self, least: F64 = 460.0) -> Frame {
   Frame.around(@sketch.corners.values() + bulges, 76.0, least: least)
 }
 
+// The frame round one corner and its neighbors.
+pub fn Diagram.close_up(self, corner: Size) -> Frame {
+  lines = exits_of(corner, @sketch.ways).flat_map(near => match @sketch.streets.far_end(near) {
+    some(far) => @curve(near, far).line(4)
+    none => [@along(near, loose_length)]
+  })
+
+  Frame.around(lines, 90.0)
+}
+
 // Where to draw the corner that a loose end leads to: straight ahead, unless that's crowded.
 pub fn Diagram.room_beyond(self, loose: Exit) -> Point {
   var places = List<Point>()

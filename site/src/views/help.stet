@@ -19,7 +19,7 @@ pub view HelpDialog(on.close) {
       <li>
         <b>"Merge. "</b>
         "Down an unmapped street, the pencil always draws a new corner. When two are really one, drag one onto the other and say which way round it goes. "
-        "A bottle won't tell you that, but the other bottle, left next door, will."
+        "A bottle won't tell you that, but the other bottle, left next door, can."
       </li>
       <li>
         <b>"Draw. "</b>

@@ -28,9 +28,15 @@ pub view CornerInk(corner: Size, at: Point) {
   </g>
 }
 
-// A whole sketch, just to look at. The street that leaves by `stressed` stands out.
+// A sketch that's just to look at. The street that leaves by `stressed` stands out, and in a large
+// sketch only the part round it is shown.
 pub view Thumbnail(diagram: Diagram, stressed: Exit? = none) {
-  <svg class="thumbnail" viewBox={diagram.frame(least: 300.0).view_box()} aria-hidden="true">
+  live frame = match stressed {
+    some(exit) if diagram.sketch.corners.size > 5 => diagram.close_up(exit.corner)
+    else => diagram.frame(least: 300.0)
+  }
+
+  <svg class="thumbnail" viewBox={@frame.view_box()} aria-hidden="true">
     for (near, far) in diagram.sketch.streets.pairs() key near {
       <g class.stressed={stressed == near or stressed == far}>
         <StreetInk curve={diagram.curve(near, far)}/>

@@ -51,7 +51,7 @@ pub view MergeDialog(merging: Merging) {
         match @choices.count(choice => choice.fits()) {
           0 => "No way fits. Either these are different corners, or there's a mistake elsewhere on your map."
           1 => "Only one way fits what you've seen."
-          else => "More than one way fits so far. Take the likeliest, or drive on: a bottle left next to {@kept} will show which road is which."
+          else => "More than one way fits so far. Take the likeliest, or drive on: a bottle left next to {@kept} can show which road is which."
         }
       </p>
       <button autofocus on.click={desk.put_down()}>"Keep exploring"</button>
