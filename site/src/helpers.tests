@@ -1,4 +1,5 @@
-// Steps and questions that the page tests share.
+// Steps and questions that the page tests share. Most of them play in the first town, which is
+// a wheel of four corners: any three turns the same way go round a block.
 import test_tabs { BrowserTab, css }
 
 // Makes moves such as "G 1 1 0 g", where a capital sets a bottle down and a small letter collects

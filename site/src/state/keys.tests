@@ -1,0 +1,29 @@
+import test_tabs { css, open_tab }
+import ../helpers { choose, places }
+
+with test_tabs
+
+test "the keys drive, handle the bottles, merge and undo" {
+  tab = open_tab("/")
+  for key in ["g", "1", "b", "3", "1", "g", "1", "2", "r"] { tab.press(key) }
+  expect tab.texts(css(".notebook .how"))
+    == ["Set out", "Exit 1", "Exit 1", "Exit 1", "Exit 2", "Back"]
+  expect tab.texts(css(".notebook .deed")) == ["Left gold", "Left blue", "Found gold", "Found gold"]
+  tab.press("m")
+  tab.press("1")
+  choose(tab, "A's exit 2, coming from B")
+  expect places(tab) == "ABCAEA"
+  tab.press("ctrl+z")
+  expect places(tab) == "ABCDED"
+  tab.click("Corner E")
+  tab.press("delete")
+  expect places(tab) == "ABCD?D"
+}
+
+test "a key that's held down drives one street" {
+  tab = open_tab("/")
+  tab.key_down("1")
+  tab.key_repeat("1")
+  tab.key_up("1")
+  expect places(tab) == "AB"
+}

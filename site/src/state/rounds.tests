@@ -1,0 +1,60 @@
+import test_tabs { css, open_tab, role }
+import ../helpers { corners, drive, map_first_town, places }
+
+with test_tabs
+
+test "a mapped district keeps its best score, and leads on to the next" {
+  tab = open_tab("/")
+  map_first_town(tab)
+  tab.click("Hand in map")
+  expect tab.is_visible("Your best here: 5 streets")
+  tab.click("On to Churn Lane")
+  expect tab.texts(css(".briefing")) == ["6 three-way corners."]
+  expect corners(tab) == "A" and places(tab) == "A" and tab.is_disabled("Undo")
+  expect tab.is_visible("Set down gold top") and tab.is_visible("Set down blue top")
+  tab.click("New round")
+  expect tab.texts(css(".districts .best")) == ["Best: 5 streets"]
+}
+
+test "giving up earns no score" {
+  tab = open_tab("/")
+  tab.click("Give up")
+  tab.click("Lift the fog")
+  expect tab.count(css(".best")) == 0 and not tab.is_visible("On to Churn Lane")
+  tab.click("Another round here")
+  expect tab.texts(css(".briefing")) == ["4 three-way corners."]
+}
+
+test "an unfinished map is only thrown away after asking" {
+  tab = open_tab("/")
+  drive(tab, "1")
+  for answer in ["Cancel", "Set out"] {
+    expect corners(tab) == "AB" and not tab.is_visible("Exit 3")
+    tab.click("New round")
+    tab.click(css(".districts b", text: "Clover Cross"))
+    tab.click(role(:button, answer))
+  }
+
+  expect corners(tab) == "A" and tab.is_visible("Exit 3") and tab.count(css("#map .knob")) == 4
+}
+
+test "a shared link opens the same town, in the fog" {
+  tab = open_tab("/?district=dairy&town=77")
+  expect tab.texts(css(".sheet h2")) == ["Dairy Hill"]
+  drive(tab, "1 2")
+  tab.reload()
+  expect corners(tab) == "ABC" and tab.count(css("dialog")) == 0
+  tab.click("Give up")
+  tab.click("Lift the fog")
+  tab.click("Dare a friend")
+  expect tab.copied() is some(link) and link.ends_with("/?district=dairy&town=77")
+}
+
+test "a link asks before it replaces a round, and a broken one does nothing" {
+  tab = open_tab("/")
+  drive(tab, "1")
+  tab.visit("/?district=dairy&town=77")
+  tab.click("Cancel")
+  tab.visit("/?district=dairy&town=-4")
+  expect tab.is_visible("That link doesn't lead to a town.") and corners(tab) == "AB"
+}

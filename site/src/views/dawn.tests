@@ -1,0 +1,66 @@
+import test_tabs { css, open_tab, wait }
+import ../helpers { drive, join, map_first_town }
+
+with test_tabs
+
+test "a true map lifts the fog, and it stays lifted" {
+  tab = open_tab("/")
+  expect tab.texts(css(".tally")) == ["You've drawn 1 corner, with 3 loose ends."]
+  expect tab.is_disabled("Hand in map")
+  map_first_town(tab)
+  expect tab.texts(css(".tally")) == ["You've drawn 4 corners, with 0 loose ends."]
+  tab.click("Hand in map")
+  expect tab.is_focused(css("h2", text: "The fog lifts!"))
+  tab.reload()
+  expect tab.is_visible("The fog lifts!") and tab.texts(css(".verdict dd"))[..2] == ["5", "0"]
+}
+
+test "a wrong map is refused, counted once, and can be put right" {
+  tab = open_tab("/")
+  tab.click("Add corner")
+  join(tab, "A1-B1 A2-B3 A3-B2")
+  tab.click("Hand in map")
+  expect tab.texts(css(".refusal"))
+    == ["The fog stays. There are more corners out there than on your map."]
+  tab.click("Tidy")
+  expect tab.is_disabled("Hand in map")
+  tab.click("Clear")
+  expect tab.count(css(".refusal")) == 0
+
+  // This is the wheel, with D at its hub, and it's drawn without driving a yard.
+  for _ in 0..3 { tab.click("Add corner") }
+  join(tab, "D2-C3 D3-A1 D1-B2 C1-B1 A2-C2 B3-A3")
+  tab.click("Hand in map")
+  expect tab.is_visible("The fog lifts!") and tab.texts(css(".verdict dd"))[..2] == ["0", "1"]
+}
+
+test "giving up asks first" {
+  tab = open_tab("/")
+  tab.click("Give up")
+  tab.click("Cancel")
+  expect tab.is_visible("Exit 1")
+  tab.click("Give up")
+  tab.click("Lift the fog")
+  expect tab.is_visible("The sun does it for you") and not tab.is_visible("Exit 1")
+}
+
+test "the real town is lettered as the map is, with the bottles where they were left" {
+  tab = open_tab("/")
+  map_first_town(tab)
+  expect tab.count(css(".town")) == 0
+  tab.click("Hand in map")
+  expect tab.texts(css(".signpost")).sorted() == ["A", "B", "C", "E"]
+  expect tab.count(css(".asphalt path")) == 6 and tab.count(css(".left-out")) == 1
+  wait(20s)
+  expect tab.count(css(".left-out")) == 2
+  tab.click("Replay my drive")
+  expect tab.count(css(".left-out")) == 1
+}
+
+test "after giving up, a corner that was drawn twice shows both its letters" {
+  tab = open_tab("/")
+  drive(tab, "1 1 1")
+  tab.click("Give up")
+  tab.click("Lift the fog")
+  expect tab.texts(css(".signpost")).sorted() == ["AD", "B", "C"]
+}

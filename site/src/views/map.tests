@@ -1,0 +1,136 @@
+import test_tabs { css, open_blank_tab, open_tab, wait }
+import ../helpers { advice, corners, drive, has_streets, join, loose_end, places, street }
+
+with test_tabs
+
+test "a map is drawn by hand, and the notebook follows it" {
+  tab = open_tab("/")
+  tab.click("Auto-pencil")
+  drive(tab, "1 2")
+  expect corners(tab) == "A" and places(tab) == "A??"
+  expect advice(tab).starts_with("You're off the edge of your map.")
+  tab.click(loose_end("A2"))
+  tab.click("Draw a new corner")
+  tab.click("Add corner")
+  tab.click(loose_end("B3"))
+  tab.click(loose_end("C2"))
+  expect has_streets(tab, "A2-B1 B3-C2") and places(tab) == "ABC"
+}
+
+test "picking a loose end twice, or canceling, draws nothing" {
+  tab = open_tab("/")
+  join(tab, "A1-A1")
+  tab.click(loose_end("A2"))
+  tab.click("Cancel")
+  tab.click(loose_end("A3"))
+  expect has_streets(tab, "") and tab.is_disabled("Undo")
+  tab.click(loose_end("A1"))
+  expect has_streets(tab, "A1-A3")
+}
+
+test "a loose end isn't still picked once the cart has driven down it" {
+  tab = open_tab("/")
+  tab.click(loose_end("A2"))
+  expect tab.count(css("[aria-pressed=true]")) == 1
+  drive(tab, "1")
+  expect tab.count(css("[aria-pressed=true]")) == 0 and not tab.is_visible("Draw a new corner")
+}
+
+test "streets and corners are rubbed out, but the start stays" {
+  tab = open_tab("/")
+  drive(tab, "1 1 1")
+  tab.press_in(street("C2-D1"), "space")
+  tab.click("Rub out")
+  expect has_streets(tab, "A2-B1 B2-C1") and places(tab) == "ABC?"
+  tab.click("Corner B")
+  tab.click("Rub out")
+  expect has_streets(tab, "") and corners(tab) == "ACD"
+  tab.click("Corner A")
+  expect not tab.is_visible("Rub out")
+}
+
+test "a cleared sheet can be penciled in again" {
+  tab = open_tab("/")
+  drive(tab, "2 1")
+  tab.click("Clear")
+  expect corners(tab) == "A"
+  tab.click("Pencil in my trail")
+  expect has_streets(tab, "A3-B1 B2-C1") and places(tab) == "ABC"
+}
+
+test "Undo takes back an edit, and keeps what was driven since" {
+  tab = open_tab("/")
+  join(tab, "A2-A3")
+  drive(tab, "1 1")
+  expect places(tab) == "AAB"
+  tab.click("Undo")
+  expect has_streets(tab, "A2-B1 B2-C1") and places(tab) == "ABC" and tab.is_disabled("Undo")
+  tab.click("Redo")
+  expect has_streets(tab, "A2-A3 A1-B1") and places(tab) == "AAB"
+}
+
+test "dragging a loose end draws a street to another, or to a new corner" {
+  tab = open_tab("/")
+  tab.drag(loose_end("A2"), loose_end("A3"))
+  expect has_streets(tab, "A2-A3") and tab.count(css("[aria-pressed=true]")) == 0
+  wait(1s)
+  tab.hover(loose_end("A1"))
+  tab.pointer_down()
+  tab.point_at(css(".paper"), 100.0, 400.0)
+  tab.pointer_up()
+  expect has_streets(tab, "A2-A3 A1-B1")
+}
+
+test "a dragged corner lands under the pointer, and one dropped on another asks to merge" {
+  tab = open_tab("/")
+  drive(tab, "1 1")
+  wait(1s)
+  sheet = tab.bounding_box(css(".paper"))
+  tab.hover("Corner C")
+  tab.pointer_down()
+  tab.point_at(css(".paper"), 120.0, 90.0)
+  held = tab.bounding_box("Corner C")
+  expect (held.x + held.width / 2.0).is_near(sheet.x + 120.0, 1.0)
+  expect (held.y + held.height / 2.0).is_near(sheet.y + 90.0, 1.0)
+  tab.pointer_up()
+  expect has_streets(tab, "A2-B1 B2-C1") and tab.is_enabled("Undo")
+  wait(1s)
+  tab.drag("Corner C", "Corner B")
+  expect tab.is_visible("If C is B, which way round is it?")
+}
+
+test "a corner still follows the pointer when the map is zoomed in" {
+  tab = open_tab("/")
+  tab.click("Zoom in")
+  wait(1s)
+  sheet = tab.bounding_box(css(".paper"))
+  tab.hover("Corner A")
+  tab.pointer_down()
+  tab.point_at(css(".paper"), 200.0, 150.0)
+  held = tab.bounding_box("Corner A")
+  expect (held.x + held.width / 2.0).is_near(sheet.x + 200.0, 1.0)
+  expect (held.y + held.height / 2.0).is_near(sheet.y + 150.0, 1.0)
+}
+
+test "clicking blank paper puts down what was picked" {
+  tab = open_tab("/")
+  tab.click("Corner A")
+  expect tab.count(css("[aria-pressed=true]")) == 1
+  tab.point_at(css(".paper"), 60.0, 60.0)
+  tab.pointer_down()
+  tab.pointer_up()
+  expect tab.count(css("[aria-pressed=true]")) == 0
+}
+
+test "a drag that the browser cancels draws nothing" {
+  tab = open_blank_tab()
+  tab.add_touch_screen()
+  tab.visit("/")
+  tab.finger_down(loose_end("A1"), 30.0, 40.0)
+  tab.finger_move(css(".paper"), 100.0, 400.0)
+  expect tab.count(css(".stroke")) == 1
+  tab.cancel_touch()
+  expect tab.count(css(".stroke")) == 0 and corners(tab) == "A"
+  tab.tap("Corner A")
+  expect tab.count(css("[aria-pressed=true]")) == 1
+}

@@ -1,0 +1,70 @@
+import test_tabs { css, open_tab }
+import ../helpers { advice, choose, corners, drive, has_streets, places }
+
+with test_tabs
+
+test "finding a bottle offers a merge, and the other bottle settles which way round" {
+  tab = open_tab("/")
+  drive(tab, "G 1 B 1 1")
+  expect advice(tab)
+    == "A loop has closed! You left the gold top at A and found it at D, so they're the same corner."
+  tab.click("Merge D and A")
+  expect tab.texts(css(".choice b"))
+    == ["A's exit 2, coming from B", "A's street to B", "A's exit 1, coming from B"]
+  expect tab.texts(css(".choice small"))
+    == ["Fits your notebook", "Ruled out: no blue top at stop 2", "Fits your notebook"]
+  expect tab.has_text(css("dialog"), "More than one way fits")
+  tab.click("Keep exploring")
+  expect corners(tab) == "ABCD"
+
+  // The other exit finds no blue top, so it isn't the street to B.
+  drive(tab, "2")
+  tab.click("Merge D and A")
+  expect tab.texts(css(".choice small"))[2] == "Ruled out: no blue top at stop 4"
+  expect tab.count(css(".choice:disabled")) == 2 and tab.has_text(css("dialog"), "Only one way")
+  choose(tab, "A's exit 2, coming from B")
+  expect has_streets(tab, "A2-B1 B2-C1 A1-C2 A3-E1") and places(tab) == "ABCAE"
+  expect tab.count(css("dialog")) == 0
+}
+
+test "a way round that leaves a find unexplained says what else it would take" {
+  tab = open_tab("/")
+  drive(tab, "G 1 B 1 1 1")
+  tab.click("Merge D and A")
+  verdicts = tab.texts(css(".choice small"))
+  expect verdicts[0] == "Fits your notebook" and verdicts[2] == "Fits, if E is B too"
+}
+
+test "a wrong guess is caught by a bottle that isn't there, and can be undone" {
+  tab = open_tab("/")
+  drive(tab, "G 1 B 1 1")
+  tab.click("Merge D and A")
+  choose(tab, "A's exit 1, coming from B")
+  expect tab.count(css(".notebook .clash")) == 0
+  drive(tab, "2")
+  expect advice(tab).contains("It leads to the blue top at stop 4, but that bottle wasn't there.")
+  expect tab.texts(css(".notebook .clash .stop")) == ["4"]
+  tab.click("Undo")
+  expect places(tab) == "ABCDE" and tab.is_visible("Merge D and A")
+}
+
+test "picking two corners asks how to merge them, and Escape leaves them be" {
+  tab = open_tab("/")
+  drive(tab, "G 1 1")
+  tab.click("Corner A")
+  tab.click("Corner C")
+  expect tab.is_visible("If C is A, which way round is it?")
+  expect tab.has_text(css("dialog"), "No way fits.")
+  expect tab.texts(css(".choice small"))[1] == "The streets can't lie that way"
+  tab.press("escape")
+  expect tab.count(css("dialog")) == 0 and corners(tab) == "ABC" and tab.is_disabled("Undo")
+}
+
+test "a question about a corner goes away when another tab rubs that corner out" {
+  first = open_tab("/")
+  second = open_tab("/")
+  drive(first, "G 1 1 1")
+  first.click("Merge D and A")
+  second.click("Clear")
+  expect first.count(css("dialog")) == 0 and corners(first) == "A"
+}
