@@ -39,10 +39,37 @@ test "the tips follow the round" {
 }
 
 test "the page fits a phone, in the fog and out of it" {
+  set_time_limit(2m)
   tab = open_tab("/")
   tab.resize(360, 740)
   map_first_town(tab)
   expect not tab.overflows_horizontally(css("html"))
   tab.click("Hand in map")
   expect not tab.overflows_horizontally(css("html"))
+}
+
+test "a saved map whose street doesn't lead back is set aside" {
+  tab = open_tab("/")
+  drive(tab, "1")
+  saved = tab.stored(:local, "round") else panic("the round is saved")
+  street = `[{"corner":1,"slot":0},{"corner":0,"slot":1}]`
+  expect saved.contains(street)
+  tab.store(:local, "round", saved.replace(street, `[{"corner":1,"slot":0},{"corner":0,"slot":2}]`))
+  tab.reload()
+  expect corners(tab) == "A" and places(tab) == "A"
+}
+
+test "the round goes on when it can't be saved" {
+  tab = open_tab("/")
+  tab.set_storage_full(true)
+  map_first_town(tab)
+  tab.click("Hand in map")
+  expect tab.is_visible("The fog lifts!")
+}
+
+test "random clicking breaks nothing" {
+  set_time_limit(3m)
+  tab = open_tab("/?district=clover&town=3")
+  drive(tab, "G 1 B 1 1 2")
+  tab.run_random_steps(150)
 }

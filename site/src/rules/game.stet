@@ -79,6 +79,13 @@ pub fn Game.can_hand_in(self) -> Bool {
 }
 
 pub fn Game.hand_in(edit self) {
+  // The map on the sheet is what's judged, against this round's own town.
+  claim if old @can_hand_in() {
+    (@outcome == :mapped) == (find_fault(@sheet.sketch, plan_town(@district, @seed).town) is none)
+  } else {
+    identical(self, old self)
+  }
+
   if not @can_hand_in() { return }
   match find_fault(@sheet.sketch, plan_town(@district, @seed).town) {
     some(fault) => @refusals.push(Refusal { streets: @sheet.sketch.streets, fault })

@@ -1,4 +1,6 @@
+import ./round { Round, Sight }
 import ./samples { exit, streets_of, wheel }
+import ./streets { Exit, Turn, Ways }
 
 fn with_map(size: Size, streets: Str) -> Game {
   var game = Game(:buttercup, 2)
@@ -33,4 +35,81 @@ test "nothing changes once the fog has lifted" {
   game.restore(Sheet { sketch: Sketch(3) })
   game.give_up()
   expect game == finished
+}
+
+// A driver who knows only what the fog shows. A *route* is a list of turns from the first corner,
+// and the driver always returns there. `facing` is the slot that the cart last came in by.
+type Driver { round: Round, ways: Ways, facing: Turn = 0 }
+
+fn Driver.go(edit self, route: [Turn]) {
+  for index, turn in route {
+    expect @round.make(:drive(if index == 0 { (turn - @facing).floor_mod(@ways) } else { turn }))
+  }
+}
+
+fn Driver.come_back(edit self, route: [Turn]) {
+  @facing = route.first() else return
+  expect @round.make(:drive(0))
+  for turn in reverse route[1..] { expect @round.make(:drive((-turn).floor_mod(@ways))) }
+}
+
+fn Driver.visit(edit self, route: [Turn], move: Move?) -> Sight {
+  @go(route)
+  if move is some(errand) { expect @round.make(errand) }
+  sight = @round.sight()
+  @come_back(route)
+  sight
+}
+
+// Which of the known routes ends at the same corner as this one.
+fn Driver.recognize(edit self, known: [List<Turn>], route: [Turn]) -> Int? {
+  _ = @visit(route, :set_down(:gold))
+  found = known.find_where(other => @visit(other, none).gold == :here)
+  _ = @visit(route, :collect(:gold))
+  found
+}
+
+// The corners next to the end of a route, in clockwise order.
+fn Driver.neighbors(edit self, known: [List<Turn>], route: [Turn]) -> List<Int?> {
+  List.filled_by(@ways, turn => @recognize(known, route + [Turn(turn)]))
+}
+
+// Finds a route to each corner.
+fn Driver.explore(edit self) -> List<List<Turn>> {
+  var known: List<List<Turn>> = [[]], corner = 0
+  while corner < known.size {
+    for turn in 0..@ways {
+      route = known[corner] + [Turn(turn)]
+      if @recognize(known, route) is none { known.push(route) }
+    }
+
+    corner += 1
+  }
+
+  known
+}
+
+test "every town can be mapped by the bottles alone" (district: District, seed: Seed) {
+  set_time_limit(2m)
+  var game = Game(district, seed)
+  var driver = Driver { round: Round(plan_town(district, seed).town), ways: district.ways }
+  known = driver.explore()
+  rings = known.map(route => driver.neighbors(known, route))
+  for _ in 1..known.size { game.draw(:add_corner) }
+  for corner, ring in rings {
+    for slot, neighbor in ring {
+      far = neighbor else panic("every corner was found")
+
+      // The order of the far corner's neighbors tells which of its roads this is.
+      seen = driver.neighbors(known, known[corner] + [Turn(slot)])
+      arrival = List
+          .filled_by(district.ways, first => rings[far][first..] + rings[far][..first])
+          .find(seen)
+        else panic("a corner's neighbors keep their order")
+      game.draw(:join(Exit { corner, slot }, Exit { corner: far, slot: arrival }))
+    }
+  }
+
+  game.hand_in()
+  expect game.outcome == :mapped
 }

@@ -35,3 +35,12 @@ test "the street announces a bottle that was waiting, and not one that was just 
   drive(tab, "B 2 0")
   expect tab.has_text(css(".find"), "You found both bottles!")
 }
+
+test "the exits are numbered clockwise from the road at the bottom" {
+  set_time_limit(2m)
+  tab = open_tab("/?district=clover&town=1")
+  [back, left, ahead, right] = ["Go back", "Exit 1", "Exit 2", "Exit 3"].map(
+    it => tab.bounding_box(it)
+  ) else panic("there are four signs")
+  expect left.x < ahead.x < right.x and ahead.y < left.y < back.y
+}

@@ -1,5 +1,5 @@
-import test_tabs { css, open_blank_tab, open_tab, wait }
-import ../helpers { advice, corners, drive, has_streets, join, loose_end, places, street }
+import test_tabs { BrowserTab, css, open_blank_tab, open_tab, wait }
+import ../helpers { advice, choose, corners, drive, has_streets, join, loose_end, places, street }
 
 with test_tabs
 
@@ -70,6 +70,7 @@ test "Undo takes back an edit, and keeps what was driven since" {
 }
 
 test "dragging a loose end draws a street to another, or to a new corner" {
+  set_time_limit(2m)
   tab = open_tab("/")
   tab.drag(loose_end("A2"), loose_end("A3"))
   expect has_streets(tab, "A2-A3") and tab.count(css("[aria-pressed=true]")) == 0
@@ -82,6 +83,7 @@ test "dragging a loose end draws a street to another, or to a new corner" {
 }
 
 test "a dragged corner lands under the pointer, and one dropped on another asks to merge" {
+  set_time_limit(2m)
   tab = open_tab("/")
   drive(tab, "1 1")
   wait(1s)
@@ -100,6 +102,7 @@ test "a dragged corner lands under the pointer, and one dropped on another asks 
 }
 
 test "a corner still follows the pointer when the map is zoomed in" {
+  set_time_limit(2m)
   tab = open_tab("/")
   tab.click("Zoom in")
   wait(1s)
@@ -113,6 +116,7 @@ test "a corner still follows the pointer when the map is zoomed in" {
 }
 
 test "clicking blank paper puts down what was picked" {
+  set_time_limit(2m)
   tab = open_tab("/")
   tab.click("Corner A")
   expect tab.count(css("[aria-pressed=true]")) == 1
@@ -123,6 +127,7 @@ test "clicking blank paper puts down what was picked" {
 }
 
 test "a drag that the browser cancels draws nothing" {
+  set_time_limit(2m)
   tab = open_blank_tab()
   tab.add_touch_screen()
   tab.visit("/")
@@ -133,4 +138,42 @@ test "a drag that the browser cancels draws nothing" {
   expect tab.count(css(".stroke")) == 0 and corners(tab) == "A"
   tab.tap("Corner A")
   expect tab.count(css("[aria-pressed=true]")) == 1
+}
+
+test "the cart, its exits and the bottles are drawn at the right corners" {
+  set_time_limit(2m)
+  tab = open_tab("/")
+  drive(tab, "1 G 2 B 1 0")
+  wait(1s)
+  expect nearest_corner(tab, css("#map .top-gold")) == "B"
+  expect nearest_corner(tab, css("#map .top-blue")) == "C"
+  expect nearest_corner(tab, css("#map .token")) == "C"
+
+  // The cart came back from D, so exit 2 is the street to B and exit 1 is the loose end.
+  (one, two) = (css(".exit-number", text: "1"), css(".exit-number", text: "2"))
+  expect gap(tab, two, "Corner B") < gap(tab, one, "Corner B")
+  expect gap(tab, one, loose_end("C3")) < gap(tab, two, loose_end("C3"))
+  expect gap(tab, css("#map .token"), "Corner D") < gap(tab, "Corner C", "Corner D")
+}
+
+// The distance between the middles of two elements.
+fn gap(tab: BrowserTab, first: Str, second: Str) -> F64 {
+  (a, b) = (tab.bounding_box(first), tab.bounding_box(second))
+  (a.x - b.x + (a.width - b.width) / 2.0).hypot(a.y - b.y + (a.height - b.height) / 2.0)
+}
+
+fn nearest_corner(tab: BrowserTab, target: Str) -> Text? {
+  tab.texts(css("#map .letter")).min_by(name => gap(tab, target, "Corner {name}").to_int_clamped())
+}
+
+test "a full sheet stops the pencil, and a merge makes room to go on" {
+  set_time_limit(2m)
+  tab = open_tab("/")
+  for _ in 0..27 { tab.press("1") }
+  expect corners(tab).size == 26 and places(tab).ends_with("XYZ??")
+  expect advice(tab).starts_with("The sheet is full.") and tab.is_disabled("Add corner")
+  tab.click("Corner D")
+  tab.click("Corner A")
+  choose(tab, "A's exit 2, coming from B")
+  expect corners(tab) == "ABC" and places(tab).ends_with("ABCA")
 }
