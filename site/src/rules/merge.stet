@@ -20,18 +20,23 @@ fn Aliases.unite(edit self, gone: Exit, kept: Exit) {
   }
 }
 
+// `road` is what the two exits have become. It may be at a third corner, if the merge spreads.
+pub data Fold { sketch: Sketch, road: Exit }
+
 // The sketch in which `gone` and `kept` are one exit. A road can only lead to one place, so the
 // corners beyond them are merged too, and so on. Returns none if that can't be: if a corner would
 // have to face two ways, or a street to begin and end at one exit.
-pub fn merged(sketch: Sketch, gone: Exit, kept: Exit) -> Sketch? {
+pub fn merged(sketch: Sketch, gone: Exit, kept: Exit) -> Fold? {
   if not sketch.has(gone) or not sketch.has(kept) { return none }
   firsts = Map.of(sketch.corners.keys(), corner => (corner, Exit { corner, slot: 0 }))
   var aliases = Aliases { ways: sketch.ways, firsts }, twins = (gone, kept)
   loop {
     if twins.0.corner == twins.1.corner { return none }
     aliases.unite(twins.0, twins.1)
-    twins = find_twins(sketch, aliases) else return redrawn(sketch, aliases)
+    twins = find_twins(sketch, aliases) else break
   }
+
+  Fold { sketch: try redrawn(sketch, aliases), road: aliases.of(kept) }
 }
 
 // Finds two different exits that one road now leads to. The second is the one to keep, which is why

@@ -7,7 +7,7 @@ import ./streets { Streets }
 import ./town { Town }
 
 fn streets_after(size: Size, streets: Str, gone: Str, kept: Str) -> Streets? {
-  merged(sketch_of(3, size, streets), exit(gone), exit(kept))?.streets
+  merged(sketch_of(3, size, streets), exit(gone), exit(kept))?.sketch.streets
 }
 
 test "merging the ends of a trail closes a loop, whichever way round is chosen" {
@@ -18,7 +18,7 @@ test "merging the ends of a trail closes a loop, whichever way round is chosen" 
 
 test "a second lap is folded onto the first, and its side streets are kept" {
   laps = sketch_of(3, 7, "A1-B0 B1-C0 C1-D0 D1-E0 E1-F0 E2-G0")
-  folded = merged(laps, exit("D0"), exit("A0")) else panic("the laps fit")
+  folded = merged(laps, exit("D0"), exit("A0"))?.sketch else panic("the laps fit")
   expect folded.streets == streets_of("A1-B0 B1-C0 C1-A0 B2-G0")
   expect folded.corners.keys().sorted() == [0, 1, 2, 6]
 }
@@ -26,6 +26,11 @@ test "a second lap is folded onto the first, and its side streets are kept" {
 test "the corner that's named second is kept, unless the other is the start" {
   expect streets_after(3, "A1-B0 B1-C0", "B2", "C0") == streets_of("A1-C1 C0-C2")
   expect streets_after(2, "A1-B0", "A0", "B0") == streets_of("A0-A1")
+}
+
+test "a merge can spread until it swallows the corner that was to be kept" {
+  fold = merged(sketch_of(3, 3, "A1-B0 B1-C0"), exit("C0"), exit("B0")) else panic("it's a loop")
+  expect fold.sketch.streets == streets_of("A0-A1") and fold.road == exit("A0")
 }
 
 test "a street can't be folded back on itself, and a corner can't face two ways" {
@@ -65,7 +70,7 @@ test "merges that are true always work, and end in a true map" (district: Distri
     }
 
     while true_twins(town, sketch, real) is some((gone, kept)) {
-      sketch = merged(sketch, gone, kept) else panic("a true merge was refused")
+      sketch = merged(sketch, gone, kept)?.sketch else panic("a true merge was refused")
     }
   }
 

@@ -57,8 +57,8 @@ pub fn Sheet.apply(edit self, change: Edit, turns: [Turn]) {
     :extend(from) => @extend(from)
     :extend_to(from, to) => _ = @sketch.extend(from, to)
     :join(a, b) => _ = @sketch.join(a, b)
-    :merge(gone, kept) => if merged(@sketch, gone, kept) is some(folded) {
-      @sketch = tidied(folded)
+    :merge(gone, kept) => if merged(@sketch, gone, kept) is some(fold) {
+      @sketch = tidied(fold.sketch)
     }
     :move(corner, to) => @sketch.move_corner(corner, to)
     :rub_out_corner(corner) => @sketch.rub_out_corner(corner)

@@ -1,7 +1,7 @@
 // Asks which way round two corners should be merged. A bottle says which corner it's at, but not
 // which of that corner's roads is which.
 import widgets/dialog
-import ../rules/merge { merged }
+import ../rules/merge { Fold, merged }
 import ../rules/sketch { Sketch, letter }
 import ../rules/streets { Exit, exits_of }
 import ../rules/trail { Clash, Lead, trace }
@@ -12,14 +12,15 @@ import ../state/play
 import ./ink { Thumbnail }
 
 // One way round, and what comes of it. `result` is none if the streets can't be laid that way.
-data Choice { key kept: Exit, result: Sketch? = none, clash: Clash? = none, lead: Lead? = none }
+data Choice { key kept: Exit, result: Fold? = none, clash: Clash? = none, lead: Lead? = none }
 
 fn Choice.fits(self) -> Bool { @result is not none and @clash is none }
 
 fn choice_of(road: Exit, kept: Exit) -> Choice {
-  result = merged(play.sketch, road, kept) else return Choice { kept }
-  trail = trace(result, play.notes)
-  Choice { kept, result: tidied(result), clash: trail.clash, lead: trail.lead }
+  fold = merged(play.sketch, road, kept) else return Choice { kept }
+  trail = trace(fold.sketch, play.notes)
+  result = Fold { ..fold, sketch: tidied(fold.sketch) }
+  Choice { kept, result, clash: trail.clash, lead: trail.lead }
 }
 
 // Names a road by where it leads, or else by where it is among the others.
@@ -68,7 +69,7 @@ view ChoiceCard(road: Exit, choice: Choice) {
   >
     <span class="picture">
       if choice.result is some(result) {
-        <Thumbnail diagram={Diagram(result)} stressed={choice.kept}/>
+        <Thumbnail diagram={Diagram(result.sketch)} stressed={result.road}/>
       } else {
         <span class="cross" aria-hidden="true">"×"</span>
       }

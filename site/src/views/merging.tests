@@ -68,3 +68,12 @@ test "a question about a corner goes away when another tab rubs that corner out"
   second.click("Clear")
   expect first.count(css("dialog")) == 0 and corners(first) == "A"
 }
+
+test "a merge that swallows both of its corners can still be shown and chosen" {
+  tab = open_tab("/")
+  drive(tab, "1 1 1 2 2 1 2 1 2")
+  tab.click("Corner C")
+  tab.click("Corner B")
+  choose(tab, "B's street to A")
+  expect corners(tab) == "AEFGHIJ" and places(tab) == "AAAAEFGHIJ"
+}
