@@ -34,7 +34,8 @@ task follow_link {
     return
   }
 
-  if (district, seed) != (play.district, play.game.seed) { await switch_to(district, seed) }
+  is_current = (district, seed) == (play.district, play.game.seed) and not play.game.is_over()
+  if not is_current { await switch_to(district, seed) }
 }
 
 pub action share() {

@@ -48,6 +48,8 @@ test "a shared link opens the same town, in the fog" {
   tab.click("Lift the fog")
   tab.click("Dare a friend")
   expect tab.copied() is some(link) and link.ends_with("/?district=dairy&town=77")
+  tab.visit("/?district=dairy&town=77")
+  expect corners(tab) == "A" and tab.is_visible("Exit 1")
 }
 
 test "a link asks before it replaces a round, and a broken one does nothing" {
