@@ -60,3 +60,12 @@ test "a link asks before it replaces a round, and a broken one does nothing" {
   tab.visit("/?district=dairy&town=-4")
   expect tab.is_visible("That link doesn't lead to a town.") and corners(tab) == "AB"
 }
+
+test "someone who draws by hand goes on doing so in the next round" {
+  tab = open_tab("/")
+  tab.click("Auto-pencil")
+  tab.click("New round")
+  tab.click(css(".districts b", text: "Churn Lane"))
+  drive(tab, "1")
+  expect not tab.is_checked("Auto-pencil") and corners(tab) == "A"
+}

@@ -1,4 +1,5 @@
-import test_tabs { css, open_tab, wait }
+import test_tabs { BrowserTab, css, open_tab, wait }
+import ../shapes/point { Point }
 import ../helpers { drive, join, map_first_town }
 
 with test_tabs
@@ -32,6 +33,7 @@ test "a wrong map is refused, counted once, and can be put right" {
   join(tab, "D2-C3 D3-A1 D1-B2 C1-B1 A2-C2 B3-A3")
   tab.click("Hand in map")
   expect tab.is_visible("The fog lifts!") and tab.texts(css(".verdict dd"))[..2] == ["0", "1"]
+  expect tab.is_visible("Your best here: 0 streets, 1 wrong map")
 }
 
 test "giving up asks first" {
@@ -63,4 +65,38 @@ test "after giving up, a corner that was drawn twice shows both its letters" {
   tab.click("Give up")
   tab.click("Lift the fog")
   expect tab.texts(css(".signpost")).sorted() == ["AD", "B", "C"]
+}
+
+// Where an element's transform puts it.
+fn position(tab: BrowserTab, target: Str) -> Point? {
+  transform = try tab.attribute(target, "transform")
+  (x, y) = (try transform.strip_prefix("translate(")).cut(')').0.cut(' ')
+  Point { x: try x.to_float(), y: try (try y).to_float() }
+}
+
+// The letter of the real corner that an element is at, if it's at one.
+fn corner_of(tab: BrowserTab, target: Str) -> Text? {
+  place = try position(tab, target)
+  tab.texts(css(".signpost")).first_where(name => {
+    position(tab, css(".signpost", text: name)) is some(post) and post.distance_to(place) < 45.0
+  })
+}
+
+test "the replay passes the corners in the notebook's order, and leaves the bottles at theirs" {
+  set_time_limit(2m)
+  tab = open_tab("/")
+  map_first_town(tab)
+  tab.click("Hand in map")
+  var passed = Text("")
+  for _ in 0..90 {
+    if corner_of(tab, css(".replayed")) is some(name) and not passed.ends_with(name) {
+      passed.add(name)
+    }
+
+    wait(150ms)
+  }
+
+  expect passed == "ABCAEB"
+  expect corner_of(tab, css(".left-out.gold")) == "A"
+    and corner_of(tab, css(".left-out.blue")) == "B"
 }

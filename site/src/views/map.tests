@@ -177,3 +177,14 @@ test "a full sheet stops the pencil, and a merge makes room to go on" {
   choose(tab, "A's exit 2, coming from B")
   expect corners(tab) == "ABC" and places(tab).ends_with("ABCA")
 }
+
+test "Escape abandons a drag" {
+  set_time_limit(2m)
+  tab = open_tab("/")
+  tab.hover(loose_end("A1"))
+  tab.pointer_down()
+  tab.point_at(css(".paper"), 100.0, 400.0)
+  tab.press("escape")
+  tab.pointer_up()
+  expect corners(tab) == "A" and tab.count(css("[aria-pressed=true]")) == 0
+}

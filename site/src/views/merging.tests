@@ -32,6 +32,8 @@ test "a way round that leaves a find unexplained says what else it would take" {
   drive(tab, "G 1 B 1 1 1")
   tab.click("Merge D and A")
   verdicts = tab.texts(css(".choice small"))
+  expect tab.texts(css(".choice:nth-child(1) .letter")).sorted() == ["A", "B", "C"]
+  expect tab.texts(css(".choice:nth-child(3) .letter")).sorted() == ["A", "B", "C", "E"]
   expect verdicts[0] == "Fits your notebook" and verdicts[2] == "Fits, if E is B too"
 }
 

@@ -134,14 +134,20 @@ view Replay(plan: Plan, scenery: Scenery, stops: List<Stop>, is_first: Bool) {
   for bottle in Bottle.all {
     :at(corner) = here.bottles.place(bottle) else continue
     beside = Point { x: if bottle == :gold { -22.0 } else { 22.0 }, y: -26.0 }
-    <g class="left-out" transform="translate({(scenery.sites[corner] + beside).svg()}) scale(0.75)">
+    <g
+      class="left-out {bottle.name}"
+      transform="translate({(scenery.sites[corner] + beside).svg()}) scale(0.75)"
+    >
       <BottleArt bottle={bottle}/>
     </g>
   }
 }
 
 view Cart(at: Point, heading: Point) {
-  <g transform="translate({at.svg()}) rotate({heading.angle().to_degrees() + 90.0}) scale(0.6)">
+  <g
+    class="replayed"
+    transform="translate({at.svg()}) rotate({heading.angle().to_degrees() + 90.0}) scale(0.6)"
+  >
     <CartArt/>
   </g>
 }
