@@ -1,6 +1,6 @@
 // Steps and questions that the page tests share. Most of them play in the first town, which is
 // a wheel of four corners: any three turns the same way go round a block.
-import test_tabs { BrowserTab, css }
+import test_tabs { BrowserTab, css, wait }
 
 // Makes moves such as "G 1 1 0 g", where a capital sets a bottle down and a small letter collects
 // it.
@@ -32,6 +32,12 @@ pub fn loose_end(name: Str) -> Text { "Loose end, {road(name)}" }
 
 // A street such as "A2-B1".
 pub fn street(name: Str) -> Text { "Street from {road(name[..2])} to {road(name[3..])}" }
+
+// Clicks a mark on the map, once it has glided to its place.
+pub fn pick(tab: BrowserTab, mark: Str) {
+  wait(500ms)
+  tab.click(mark)
+}
 
 // Draws streets such as "A2-B1 A3-C1", by picking their loose ends.
 pub fn join(tab: BrowserTab, streets: Str) {

@@ -1,5 +1,5 @@
 import test_tabs { css, open_tab }
-import ../helpers { choose, places }
+import ../helpers { choose, pick, places }
 
 with test_tabs
 
@@ -15,7 +15,7 @@ test "the keys drive, handle the bottles, merge and undo" {
   expect places(tab) == "ABCAEA"
   tab.press("ctrl+z")
   expect places(tab) == "ABCDED"
-  tab.click("Corner E")
+  pick(tab, "Corner E")
   tab.press("delete")
   expect places(tab) == "ABCD?D"
 }

@@ -1,5 +1,7 @@
 import test_tabs { BrowserTab, css, open_blank_tab, open_tab, wait }
-import ../helpers { advice, choose, corners, drive, has_streets, join, loose_end, places, street }
+import ../helpers {
+  advice, choose, corners, drive, has_streets, join, loose_end, pick, places, street,
+}
 
 with test_tabs
 
@@ -9,28 +11,28 @@ test "a map is drawn by hand, and the notebook follows it" {
   drive(tab, "1 2")
   expect corners(tab) == "A" and places(tab) == "A??"
   expect advice(tab).starts_with("You're off the edge of your map.")
-  tab.click(loose_end("A2"))
+  pick(tab, loose_end("A2"))
   tab.click("Draw a new corner")
   tab.click("Add corner")
-  tab.click(loose_end("B3"))
-  tab.click(loose_end("C2"))
+  pick(tab, loose_end("B3"))
+  pick(tab, loose_end("C2"))
   expect has_streets(tab, "A2-B1 B3-C2") and places(tab) == "ABC"
 }
 
 test "picking a loose end twice, or canceling, draws nothing" {
   tab = open_tab("/")
   join(tab, "A1-A1")
-  tab.click(loose_end("A2"))
+  pick(tab, loose_end("A2"))
   tab.click("Cancel")
-  tab.click(loose_end("A3"))
+  pick(tab, loose_end("A3"))
   expect has_streets(tab, "") and tab.is_disabled("Undo")
-  tab.click(loose_end("A1"))
+  pick(tab, loose_end("A1"))
   expect has_streets(tab, "A1-A3")
 }
 
 test "a loose end isn't still picked once the cart has driven down it" {
   tab = open_tab("/")
-  tab.click(loose_end("A2"))
+  pick(tab, loose_end("A2"))
   expect tab.count(css("[aria-pressed=true]")) == 1
   drive(tab, "1")
   expect tab.count(css("[aria-pressed=true]")) == 0 and not tab.is_visible("Draw a new corner")
@@ -42,10 +44,10 @@ test "streets and corners are rubbed out, but the start stays" {
   tab.press_in(street("C2-D1"), "space")
   tab.click("Rub out")
   expect has_streets(tab, "A2-B1 B2-C1") and places(tab) == "ABC?"
-  tab.click("Corner B")
+  pick(tab, "Corner B")
   tab.click("Rub out")
   expect has_streets(tab, "") and corners(tab) == "ACD"
-  tab.click("Corner A")
+  pick(tab, "Corner A")
   expect not tab.is_visible("Rub out")
 }
 
@@ -118,7 +120,7 @@ test "a corner still follows the pointer when the map is zoomed in" {
 test "clicking blank paper puts down what was picked" {
   set_time_limit(2m)
   tab = open_tab("/")
-  tab.click("Corner A")
+  pick(tab, "Corner A")
   expect tab.count(css("[aria-pressed=true]")) == 1
   tab.point_at(css(".paper"), 60.0, 60.0)
   tab.pointer_down()
@@ -172,8 +174,8 @@ test "a full sheet stops the pencil, and a merge makes room to go on" {
   for _ in 0..27 { tab.press("1") }
   expect corners(tab).size == 26 and places(tab).ends_with("XYZ??")
   expect advice(tab).starts_with("The sheet is full.") and tab.is_disabled("Add corner")
-  tab.click("Corner D")
-  tab.click("Corner A")
+  pick(tab, "Corner D")
+  pick(tab, "Corner A")
   choose(tab, "A's exit 2, coming from B")
   expect corners(tab) == "ABC" and places(tab).ends_with("ABCA")
 }

@@ -1,5 +1,5 @@
 import test_tabs { css, open_tab }
-import ../helpers { advice, choose, corners, drive, has_streets, places }
+import ../helpers { advice, choose, corners, drive, has_streets, pick, places }
 
 with test_tabs
 
@@ -53,8 +53,8 @@ test "a wrong guess is caught by a bottle that isn't there, and can be undone" {
 test "picking two corners asks how to merge them, and Escape leaves them be" {
   tab = open_tab("/")
   drive(tab, "G 1 1")
-  tab.click("Corner A")
-  tab.click("Corner C")
+  pick(tab, "Corner A")
+  pick(tab, "Corner C")
   expect tab.is_visible("If C is A, which way round is it?")
   expect tab.has_text(css("dialog"), "No way fits.")
   expect tab.texts(css(".choice small"))[1] == "The streets can't lie that way"
@@ -74,8 +74,8 @@ test "a question about a corner goes away when another tab rubs that corner out"
 test "a merge that swallows both of its corners can still be shown and chosen" {
   tab = open_tab("/")
   drive(tab, "1 1 1 2 2 1 2 1 2")
-  tab.click("Corner C")
-  tab.click("Corner B")
+  pick(tab, "Corner C")
+  pick(tab, "Corner B")
   choose(tab, "B's street to A")
   expect corners(tab) == "AEFGHIJ" and places(tab) == "AAAAEFGHIJ"
 }
