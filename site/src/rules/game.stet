@@ -2,7 +2,7 @@
 // bottles are worked out from it, so that no saved text can break their rules.
 import json { Json }
 import ../planning/district { District }
-import ../planning/plan { plan_town }
+import ../planning/plan { Plan, plan_town }
 import ./judge { Fault, find_fault }
 import ./round { Move, turns_of }
 import ./sheet { Edit, Sheet }
@@ -13,6 +13,12 @@ import ./streets { Streets }
 pub type Seed = Int where 0 <= it < seed_count
 
 pub const seed_count = 1_000_000
+
+// Which town a round is in. It stays the same from move to move, so the page can keep the plan that
+// it leads to, which is slow to make.
+pub type Address { district: District, seed: Seed }
+
+pub fn Address.plan(self) -> Plan { plan_town(@district, @seed) }
 
 pub type Outcome = foggy | mapped | gave_up
 pub Outcome is Json
@@ -36,6 +42,13 @@ pub Game is Json
 
 pub fn Game.new(district: District, seed: Seed) -> Game {
   Game { district, seed, sheet: Sheet { sketch: Sketch(district.ways) } }
+}
+
+// The town that's driven, the one that's judged and the one that's revealed all come from here.
+pub fn Game.address(self) -> Address {
+  claim result.district == @district and result.seed == @seed
+
+  Address { district: @district, seed: @seed }
 }
 
 pub fn Game.is_over(self) -> Bool { @outcome != :foggy }
@@ -87,7 +100,7 @@ pub fn Game.hand_in(edit self) {
   }
 
   if not @can_hand_in() { return }
-  match find_fault(@sheet.sketch, plan_town(@district, @seed).town) {
+  match find_fault(@sheet.sketch, @address().plan().town) {
     some(fault) => @refusals.push(Refusal { streets: @sheet.sketch.streets, fault })
     none => @outcome = :mapped
   }

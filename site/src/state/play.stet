@@ -2,7 +2,6 @@
 import storage
 import extra/undo
 import ../planning/district { District }
-import ../planning/plan { plan_town }
 import ../rules/game { Game, Seed }
 import ../rules/round { Bottle, Move, last_sight, streets_driven, take_notes }
 import ../rules/scores { Score, Scores }
@@ -19,8 +18,8 @@ pub var history = undo.History<Sheet>.new(max_steps: 200)
 
 pub live game = @saved.value
 pub live district = @game.district
-live seed = @game.seed
-live plan = plan_town(@district, @seed)
+live address = @game.address()
+live plan = @address.plan()
 
 // The views can't get at the real town while it's foggy.
 pub live revealed_plan = if @game.is_over() { some(@plan) } else { none }
@@ -30,6 +29,10 @@ pub live sight = last_sight(@notes)
 pub live stop = streets_driven(@notes)
 pub live sketch = @game.sheet.sketch
 pub live trail = trace(@sketch, @notes)
+
+// The round is driven, and then revealed, in the town that its map is judged against.
+tested claim @notes == take_notes(@game.address().plan().town, @game.moves)
+tested claim if @revealed_plan is some(shown) { shown == @game.address().plan() }
 
 pub fn begin(chosen: District, town_seed: Seed) {
   var fresh = Game(chosen, town_seed)

@@ -1,0 +1,81 @@
+import json
+import test_tabs { BrowserTab, css, open_tab }
+import ../planning/plan { plan_town }
+import ../planning/scenery { Scenery }
+import ../rules/game { seed_count }
+import ../rules/streets { Exit, exits_of }
+import ../rules/town { Town }
+import ../shapes/point { path_through }
+import ../helpers { drive }
+
+with test_tabs
+
+// A seed that's far from the first town's, and different in each chosen.
+fn late_seed(chosen: District) -> Seed { seed_count - 1 - 111_111 * Int(chosen) }
+
+fn open_town(chosen: District, seed: Seed) -> BrowserTab {
+  open_tab("/?district={chosen.name}&town={seed}")
+}
+
+// The exits to leave by, to go down every street that's new from this corner and come back.
+fn tour(town: Town, corner: Size, edit visited: Set<Size>) -> List<Exit> {
+  var exits = List<Exit>()
+  visited.add(corner)
+  for near in exits_of(corner, town.ways) {
+    far = town.across(near)
+    exits.push(near)
+    if not visited.has(far.corner) { exits.extend(tour(town, far.corner, edit visited)) }
+    exits.push(far)
+  }
+
+  exits
+}
+
+test "the cart is driven in the town that the link names" {
+  set_time_limit(2m)
+  chosen = each(District.all)
+  town = plan_town(chosen, late_seed(chosen)).town
+  tab = open_town(chosen, late_seed(chosen))
+  tab.click("Auto-pencil")
+  drive(tab, "G")
+  var cart = Exit { corner: 0, slot: 0 }, visited = Set<Size>()
+  for leaving in tour(town, 0, edit visited) {
+    drive(tab, "{(leaving.slot - cart.slot).floor_mod(town.ways)}")
+    cart = town.across(leaving)
+    expect tab.is_visible("Collect gold top") == (cart.corner == 0)
+  }
+
+  expect visited.size == town.size and cart.corner == 0
+}
+
+test "a map of the town that the link names is accepted, and that town is revealed" {
+  set_time_limit(2m)
+  chosen = each(District.all)
+  seed = late_seed(chosen)
+  real = plan_town(chosen, seed)
+  var mapped = Game(chosen, seed)
+  for _ in 1..real.town.size { mapped.draw(:add_corner) }
+  for (near, far) in real.town.streets.pairs() { mapped.draw(:join(near, far)) }
+  tab = open_town(chosen, seed)
+  expect tab.stored(:local, "round") == json.encode(Game(chosen, seed))
+  tab.store(:local, "round", json.encode(mapped))
+  tab.click("Hand in map")
+  expect tab.is_visible("The fog lifts!")
+  streets = Scenery(real, seed).streets
+  expect tab.count(css(".asphalt path")) == streets.size
+  for street in streets {
+    expect tab.count(css(".asphalt path[d='{path_through(street.line)}']")) == 1
+  }
+}
+
+test "each round after the first is in a town of its own" {
+  tab = open_tab("/")
+  var seeds = Set<Seed>()
+  for _ in 0..4 {
+    tab.click("New round")
+    tab.click(css(".districts b", text: "Churn Lane"))
+    seeds.add(json.decode<Game>(tab.stored(:local, "round") else "").seed)
+  }
+
+  expect seeds.size == 4
+}
