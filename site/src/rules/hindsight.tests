@@ -1,11 +1,4 @@
-import ./samples { exit, moves_of, sketch_of, town_of, wheel }
-
-test "the real stops have the bottles as they were left" {
-  stops = real_stops(town_of(3, 4, wheel), moves_of("G 1 B 0 g"))
-  expect stops.map(stop => stop.arrival) == [exit("A0"), exit("C0"), exit("A1")]
-  expect stops[1].bottles == Bottles { gold: :at(0), blue: :at(2) }
-  expect stops[2].bottles == Bottles { blue: :at(2) }
-}
+import ./samples { moves_of, sketch_of, town_of, wheel }
 
 test "a corner that was drawn twice gets both letters, and one that wasn't visited gets none" {
   sketch = sketch_of(3, 4, "A1-B0 B1-C0 C1-D0")

@@ -1,5 +1,6 @@
 // The driver, the cart and the two bottles, out in the town.
 import json { Json }
+import ./rulebook { departures, in_sight, is_allowed, moved, notebook, whereabouts }
 import ./streets { Exit, Turn, Ways }
 import ./town { Town }
 
@@ -26,6 +27,9 @@ pub fn Bottles.put(edit self, bottle: Bottle, place: Place) {
   }
 }
 
+// Where everything really is. `arrival` is the exit that the cart came in by.
+pub data Stop { arrival: Exit, bottles: Bottles }
+
 // A drive counts exits clockwise from the road just used, so a turn of 0 goes back along it.
 pub type Move = drive(Turn) | set_down(Bottle) | collect(Bottle)
 pub Move is Json
@@ -37,6 +41,8 @@ pub type Seen = on_cart | here | out_of_sight
 pub data Sight { gold: Seen = :on_cart, blue: Seen = :on_cart }
 
 pub fn Sight.of(self, bottle: Bottle) -> Seen {
+  claim result == if bottle == :gold { @gold } else { @blue }
+
   match bottle {
     :gold => @gold
     :blue => @blue
@@ -55,12 +61,16 @@ pub type Round { town: Town, cart: Exit, bottles: Bottles }
 pub const start = Exit { corner: 0, slot: 0 }
 
 pub fn Round.new(town: Town) -> Round {
+  claim identical(result.town, town)
   claim result.cart == start and every bottle: Bottle { result.bottles.place(bottle) == :on_cart }
 
   Round { town, cart: start, bottles: Bottles {} }
 }
 
+fn Round.stop(self) -> Stop { Stop { arrival: @cart, bottles: @bottles } }
+
 pub fn Round.sight(self) -> Sight {
+  claim result == in_sight(@stop())
   claim every bottle: Bottle {
     (result.of(bottle) == :here) == (@bottles.place(bottle) == :at(@cart.corner))
       and (result.of(bottle) == :on_cart) == (@bottles.place(bottle) == :on_cart)
@@ -79,7 +89,8 @@ fn Round.look_for(self, place: Place) -> Seen {
 // Returns false, and changes nothing, if the move can't be made.
 pub fn Round.make(edit self, move: Move) -> Bool {
   claim identical(@town, old @town)
-  claim result or identical(self, old self)
+  claim result == is_allowed(@town, old @stop(), move)
+  claim if result { @stop() == moved(@town, old @stop(), move) } else { identical(self, old self) }
   claim if move is :drive(turn) {
     result == (turn < @town.ways)
       and (not result or @town.streets.far_end(@cart) == (old @cart).turned(turn, @town.ways))
@@ -132,12 +143,42 @@ pub data Note { move: Move, sight: Sight }
 
 // Makes the moves from the start, and leaves out any that can't be made.
 pub fn take_notes(town: Town, moves: [Move]) -> List<Note> {
+  claim result == notebook(town, moves)
+
+  // This is what the street shows.
+  claim last_sight(result) == in_sight(whereabouts(town, moves))
+
+  // The notebook and the replay have the same number of stops.
+  claim streets_driven(result) == departures(town, moves).size
+
   var round = Round(town), notes = List<Note>()
-  for move in moves {
+  for at, move in moves {
+    invariant identical(round.town, town) and round.stop() == whereabouts(town, moves[..at])
+    invariant notes == notebook(town, moves[..at])
+    invariant last_sight(notes) == in_sight(round.stop())
+    invariant streets_driven(notes) == departures(town, moves[..at]).size
+
     if round.make(move) { notes.push(Note { move, sight: round.sight() }) }
   }
 
   notes
+}
+
+// For when the fog has lifted: how things stood as the cart left each stop, and how they stand now.
+pub fn real_stops(town: Town, moves: [Move]) -> List<Stop> {
+  claim result == departures(town, moves) + [whereabouts(town, moves)]
+
+  var round = Round(town), stops = List<Stop>()
+  for at, move in moves {
+    invariant identical(round.town, town) and round.stop() == whereabouts(town, moves[..at])
+    invariant stops == departures(town, moves[..at])
+
+    before = round.stop()
+    if round.make(move) and move is :drive(_) { stops.push(before) }
+  }
+
+  stops.push(round.stop())
+  stops
 }
 
 pub fn last_sight(notes: [Note]) -> Sight { notes.last()?.sight else Sight {} }

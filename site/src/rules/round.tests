@@ -1,4 +1,4 @@
-import ./samples { keyhole, town_of, wheel }
+import ./samples { exit, keyhole, moves_of, town_of, wheel }
 
 fn gold_after(streets: Str, moves: [Move]) -> List<Seen> {
   take_notes(town_of(3, 4, streets), moves).map(note => note.sight.gold)
@@ -34,4 +34,16 @@ test "a move that can't be made isn't noted or counted" {
   expect notes.map(note => note.move) == [:drive(1), :set_down(:gold)]
   expect streets_driven(notes) == 1
   expect last_sight(notes) == Sight { gold: :here }
+}
+
+test "the real stops have the bottles as they were left" {
+  stops = real_stops(town_of(3, 4, wheel), moves_of("G 1 B 0 g"))
+  expect stops.map(stop => stop.arrival) == [exit("A0"), exit("C0"), exit("A1")]
+  expect stops[1].bottles == Bottles { gold: :at(0), blue: :at(2) }
+  expect stops[2].bottles == Bottles { blue: :at(2) }
+}
+
+test "the real stops leave out a move that couldn't be made" {
+  town = town_of(3, 4, wheel)
+  expect real_stops(town, moves_of("G 3 1 G g 0")) == real_stops(town, moves_of("G 1 0"))
 }

@@ -18,6 +18,10 @@ pub type Town { pub readonly ways: Ways, pub readonly size: Size, pub readonly s
 
 // Returns none unless the streets keep a town's rules.
 pub fn Town.of(ways: Ways, size: Size, streets: Streets) -> Town? {
+  claim if result is some(town) {
+    town.ways == ways and town.size == size and identical(town.streets, streets)
+  }
+
   if size == 0 { return none }
   for corner in 0..size {
     for slot in 0..ways {

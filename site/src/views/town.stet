@@ -3,8 +3,8 @@ import icons { Icon }
 import math { tau }
 import ../planning/plan { Plan }
 import ../planning/scenery { Prop, Scenery, Street }
-import ../rules/hindsight { Stop, real_letters, real_stops }
-import ../rules/round { Bottle, Move }
+import ../rules/hindsight { real_letters }
+import ../rules/round { Bottle, Move, Stop, real_stops }
 import ../rules/sketch { Sketch }
 import ../shapes/point { Point, path_through }
 import ./art { BottleArt, CartArt, HouseArt, TreeArt }
