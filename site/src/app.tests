@@ -1,5 +1,5 @@
-import test_tabs { css, open_tab }
-import ./helpers { advice, corners, drive, map_first_town, places }
+import test_tabs { BrowserTab, css, open_tab }
+import ./helpers { advice, corners, drive, has_streets, map_first_town, places }
 
 with test_tabs
 
@@ -63,6 +63,9 @@ test "the round goes on when it can't be saved" {
   tab = open_tab("/")
   tab.set_storage_full(true)
   map_first_town(tab)
+  tab.click("Undo")
+  expect tab.is_disabled("Hand in map")
+  tab.click("Redo")
   tab.click("Hand in map")
   expect tab.is_visible("The fog lifts!")
 }
@@ -72,4 +75,32 @@ test "random clicking breaks nothing" {
   tab = open_tab("/?district=clover&town=3")
   drive(tab, "G 1 B 1 1 2")
   tab.run_random_steps(150)
+}
+
+// Has `tab` miss what `other` does to the round, as a tab that's frozen would.
+fn miss(tab: BrowserTab, other: BrowserTab) {
+  tab.store(:local, "round", other.stored(:local, "round"), is_heard: false)
+}
+
+test "a tab that missed a change of district can't take an exit that the new one lacks" {
+  tab = open_tab("/?district=clover&town=1")
+  other = open_tab("/?district=churn&town=1", browser: "other")
+  miss(tab, other)
+  drive(tab, "3 1")
+  expect has_streets(tab, "A2-B1") and places(tab) == "AB"
+}
+
+test "a tab that missed a new round can't bring its old sheet into it by Undo" {
+  tab = open_tab("/?district=clover&town=1")
+  drive(tab, "1 1")
+  tab.click("Add corner")
+  miss(tab, open_tab(each("/?district=churn&town=1", "/?district=clover&town=2"), browser: "other"))
+  if each(true, false) {
+    tab.click("Add corner")
+    expect corners(tab) == "AB"
+  }
+
+  tab.click("Undo")
+  expect corners(tab) == "A" and tab.is_disabled("Undo")
+  expect tab.count(css("#map .knob")) == tab.count(css(".sign"))
 }

@@ -33,14 +33,27 @@ pub type Game {
   pub readonly moves: List<Move> = [],
   pub readonly sheet: Sheet,
   // Whether the pencil follows the cart. Without it, the whole map is drawn by hand.
-  pub has_pencil: Bool = true,
+  pub readonly has_pencil: Bool = true,
   pub readonly outcome: Outcome = :foggy,
   pub readonly refusals: List<Refusal> = [],
+}
+  claim every method {
+    if (old self).fits_district() { @fits_district() }
+  }
+
+// The sheet's corners have as many roads as the town's, or no true map could be drawn. The pencil
+// follows every drive, so each is one that the cart could make.
+spec fn Game.fits_district(self) -> Bool {
+  @sheet.sketch.ways == @district.ways and every move in @moves {
+    if move is :drive(turn) { turn < @district.ways }
+  }
 }
 
 pub Game is Json
 
 pub fn Game.new(district: District, seed: Seed) -> Game {
+  claim result.fits_district()
+
   Game { district, seed, sheet: Sheet { sketch: Sketch(district.ways) } }
 }
 
@@ -58,8 +71,10 @@ pub fn Game.is_under_way(self) -> Bool {
   not @is_over() and (not @moves.is_empty() or @sheet.sketch != Sketch(@district.ways))
 }
 
+pub fn Game.set_pencil(edit self, is_on: Bool) { @has_pencil = is_on }
+
 pub fn Game.make(edit self, move: Move) {
-  if @is_over() { return }
+  if @is_over() or (move is :drive(turn) and turn >= @district.ways) { return }
   @moves.push(move)
   @catch_up()
 }
@@ -70,7 +85,7 @@ pub fn Game.draw(edit self, change: Edit) {
 
 // Goes back to another version of the sheet. What has been driven since then still counts.
 pub fn Game.restore(edit self, take sheet: Sheet) {
-  if @is_over() { return }
+  if @is_over() or sheet.sketch.ways != @district.ways { return }
   @sheet = sheet
   @catch_up()
 }

@@ -37,6 +37,13 @@ test "nothing changes once the fog has lifted" {
   expect game == finished
 }
 
+test "a round takes no exit and no sheet that belongs to another kind of district" {
+  var game = Game(:churn, 1)
+  game.make(:drive(3))
+  game.restore(Game(:clover, 1).sheet)
+  expect game == Game(:churn, 1)
+}
+
 // A driver who knows only what the fog shows. A *route* is a list of turns from the first corner,
 // and the driver always returns there. `facing` is the slot that the cart last came in by.
 type Driver { round: Round, ways: Ways, facing: Turn = 0 }

@@ -27,6 +27,8 @@ pub data Fold { sketch: Sketch, road: Exit }
 // corners beyond them are merged too, and so on. Returns none if that can't be: if a corner would
 // have to face two ways, or a street to begin and end at one exit.
 pub fn merged(sketch: Sketch, gone: Exit, kept: Exit) -> Fold? {
+  claim if result is some(fold) { fold.sketch.ways == sketch.ways }
+
   if not sketch.has(gone) or not sketch.has(kept) { return none }
   firsts = Map.of(sketch.corners.keys(), corner => (corner, Exit { corner, slot: 0 }))
   var aliases = Aliases { ways: sketch.ways, firsts }, twins = (gone, kept)

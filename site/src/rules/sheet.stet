@@ -52,6 +52,8 @@ pub type Edit =
   | clear
 
 pub fn Sheet.apply(edit self, change: Edit, turns: [Turn]) {
+  claim @sketch.ways == old @sketch.ways
+
   match change {
     :add_corner => _ = @sketch.add_corner(Diagram(@sketch).free_room())
     :extend(from) => @extend(from)

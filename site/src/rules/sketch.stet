@@ -28,6 +28,11 @@ pub fn Sketch.new(ways: Ways) -> Sketch {
   Sketch { ways, corners, streets: Streets() }
 }
 
+// Two sketches have the same corners and streets, wherever they're drawn.
+pub spec fn says_the_same(a: Sketch, b: Sketch) -> Bool {
+  a.ways == b.ways and identical(a.streets, b.streets) and a.corners.keys() == b.corners.keys()
+}
+
 pub fn letter(corner: Size) -> Text { "{Char('A' + u8(corner))}" }
 
 pub fn Sketch.has(self, exit: Exit) -> Bool { @corners.has(exit.corner) and exit.slot < @ways }

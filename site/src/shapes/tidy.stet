@@ -1,6 +1,6 @@
 // Rearranges a sketch so that it's easy to read. It tries a few layouts, and keeps the neatest.
 import math { tau }
-import ../rules/sketch { Sketch, max_corners }
+import ../rules/sketch { Sketch, max_corners, says_the_same }
 import ../rules/streets { Exit, exits_of }
 import ./diagram { Curve, Diagram, spread, street_length }
 import ./point { Point }
@@ -9,6 +9,8 @@ import ./point { Point }
 type Places = List<Point>
 
 pub fn tidied(sketch: Sketch) -> Sketch {
+  claim says_the_same(result, sketch)
+
   current = List.filled_by(max_corners, corner => sketch.corners.get(corner) else Point {})
   var layouts: List<Places> = [current]
   for index, block in blocks(sketch).sorted_by(block => -block.size) {
@@ -117,6 +119,8 @@ fn push_apart(edit places: Places, corners: [Size]) {
 
 // Moves the corners to a layout, which is first slid and turned to lie close to where they were.
 fn arranged(sketch: Sketch, layout: Places) -> Sketch {
+  claim says_the_same(result, sketch)
+
   old_middle = middle(sketch.corners.values())
   new_middle = middle(sketch.corners.keys().map(corner => layout[corner]))
   var twist = Point {}

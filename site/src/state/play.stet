@@ -36,7 +36,7 @@ tested claim if @revealed_plan is some(shown) { shown == @game.address().plan() 
 
 pub fn begin(chosen: District, town_seed: Seed) {
   var fresh = Game(chosen, town_seed)
-  fresh.has_pencil = @game.has_pencil
+  fresh.set_pencil(@game.has_pencil)
   @saved.set(fresh)
   @history.clear()
 }
@@ -52,23 +52,30 @@ pub fn handle(bottle: Bottle) {
   }
 }
 
+// A tab that was frozen may have missed another's changes, or even a new round. Reading again
+// clears the history in that case, so that Undo can't bring back a sheet from before them.
+fn latest_sheet() -> Sheet {
+  @saved.read_again()
+  @game.sheet
+}
+
 pub fn draw(change: Edit) {
-  before = copy @game.sheet
+  before = latest_sheet()
   @saved.change(game => game.draw(change))
   if @sketch != before.sketch { @history.record(before) }
 }
 
 pub fn undo_edit() {
-  var sheet = copy @game.sheet
+  var sheet = latest_sheet()
   if @history.undo(edit sheet) { @saved.change(game => game.restore(sheet)) }
 }
 
 pub fn redo_edit() {
-  var sheet = copy @game.sheet
+  var sheet = latest_sheet()
   if @history.redo(edit sheet) { @saved.change(game => game.restore(sheet)) }
 }
 
-pub fn set_pencil(is_on: Bool) { @saved.change(game => game.has_pencil = is_on) }
+pub fn set_pencil(is_on: Bool) { @saved.change(game => game.set_pencil(is_on)) }
 
 pub fn hand_in() {
   @saved.change(game => game.hand_in())
