@@ -18,7 +18,22 @@ pub Scores is Json
 
 pub fn Scores.new() -> Scores { Scores {} }
 
+spec fn beats(score: Score, other: Score) -> Bool {
+  score.wrong_maps < other.wrong_maps
+    or (score.wrong_maps == other.wrong_maps and score.streets < other.streets)
+}
+
 pub fn Scores.add(edit self, district: District, score: Score) {
+  // What's kept is this score or the old one, whichever is better, and no other district's changes.
+  claim @best.get(district) == match old @best.get(district) {
+    some(before) if not beats(score, before) => before
+    else => score
+  }
+
+  claim every other: District {
+    other == district or @best.get(other) == old @best.get(other)
+  }
+
   claim @best.get(district) is some(kept) and kept <= score
 
   // A best score is never lost to a worse one.

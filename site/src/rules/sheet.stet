@@ -5,7 +5,7 @@ import ../shapes/diagram { Diagram }
 import ../shapes/point { Point }
 import ../shapes/tidy { tidied }
 import ./merge { merged }
-import ./sketch { Sketch }
+import ./sketch { Sketch, says_the_same }
 import ./streets { Exit, Turn }
 import ./trail { follow, is_on_sheet }
 
@@ -16,6 +16,9 @@ pub Sheet is Json
 
 // Draws the drives that are new, as far as there's room, unless the cart was off the map already.
 pub fn Sheet.catch_up(edit self, turns: [Turn]) {
+  // The pencil only adds, and never changes a street that's there.
+  claim every near, far in old @sketch.streets.ends { @sketch.streets.far_end(near) == far }
+
   done = min(@drives, turns.size)
   @drives = turns.size
   var cart = follow(@sketch, turns[..done])[done]
@@ -53,6 +56,7 @@ pub type Edit =
 
 pub fn Sheet.apply(edit self, change: Edit, turns: [Turn]) {
   claim @sketch.ways == old @sketch.ways
+  claim if change is :move(_, _) | :tidy { says_the_same(@sketch, old @sketch) }
 
   match change {
     :add_corner => _ = @sketch.add_corner(Diagram(@sketch).free_room())

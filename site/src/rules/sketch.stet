@@ -23,6 +23,8 @@ pub Sketch is Json
 
 // A new sheet has only the corner where the round began.
 pub fn Sketch.new(ways: Ways) -> Sketch {
+  claim result.ways == ways and result.corners.size == 1 and result.streets.ends.is_empty()
+
   var corners = Map<Size, Point>()
   corners[start.corner] = Point {}
   Sketch { ways, corners, streets: Streets() }
@@ -43,16 +45,36 @@ pub fn Sketch.is_full(self) -> Bool { @corners.size >= max_corners }
 
 // The exits that have no street yet.
 pub fn Sketch.loose_ends(self) -> List<Exit> {
-  @corners.keys()
-    .sorted()
-    .flat_map(corner => exits_of(corner, @ways))
-    .filter(exit => @is_loose(exit))
+  claim every exit: Exit {
+    result.has(exit)
+      == (@corners.has(exit.corner) and exit.slot < @ways and not @streets.ends.has(exit))
+  }
+
+  in_order = @corners.keys().sorted()
+  exits = in_order.flat_map(corner => exits_of(corner, @ways))
+  prove every corner, _ in @corners { in_order.has(corner) }
+  prove every corner in in_order {
+    every slot in 0..@ways { exits.has(exits_of(corner, @ways)[slot]) }
+  }
+
+  prove every exit: Exit {
+    if @has(exit) { exits.has(exit) }
+  } by {
+    prove in_order.has(exit.corner)
+    prove exits_of(exit.corner, @ways)[exit.slot] == exit
+  }
+
+  exits.filter(exit => @is_loose(exit))
 }
 
 // Draws a corner with the first letter that's free. Returns none if the sheet is full.
 pub fn Sketch.add_corner(edit self, at: Point) -> Size? {
   claim identical(@streets, old @streets) and @ways == old @ways
   claim if result is some(corner) { @corners.has(corner) and not old @corners.has(corner) }
+  claim (result is none) == every corner in 0..max_corners { old @corners.has(corner) }
+  claim every other: Size {
+    other == result or @corners.has(other) == old @corners.has(other)
+  }
 
   for corner in 0..max_corners {
     if not @corners.has(corner) {
@@ -66,6 +88,14 @@ pub fn Sketch.add_corner(edit self, at: Point) -> Size? {
 
 // Draws a street from a loose end to a new corner, and returns its end there.
 pub fn Sketch.extend(edit self, from: Exit, to: Point) -> Exit? {
+  claim (result is not none)
+    == (old @is_loose(from) and any corner in 0..max_corners { not old @corners.has(corner) })
+  claim if result is some(arrival) {
+    @streets.far_end(from) == arrival and not old @corners.has(arrival.corner)
+  }
+
+  claim every near, far in old @streets.ends { @streets.far_end(near) == far }
+
   if not @is_loose(from) { return none }
   arrival = Exit { corner: try @add_corner(to), slot: 0 }
   _ = @join(from, arrival)
@@ -74,8 +104,12 @@ pub fn Sketch.extend(edit self, from: Exit, to: Point) -> Exit? {
 
 pub fn Sketch.move_corner(edit self, corner: Size, to: Point) {
   // Rearranging the drawing never changes what it says.
-  claim identical(@streets, old @streets) and @ways == old @ways
-  claim @corners.keys() == old @corners.keys()
+  claim says_the_same(self, old self)
+
+  // That corner goes to that place, and no other moves.
+  claim every other, at in old @corners {
+    identical(@corners[other], if other == corner { to } else { at })
+  }
 
   if @corners.has(corner) { @corners[corner] = to }
 }
@@ -84,14 +118,35 @@ pub fn Sketch.move_corner(edit self, corner: Size, to: Point) {
 pub fn Sketch.join(edit self, a: Exit, b: Exit) -> Bool {
   claim result == (a != b and old @is_loose(a) and old @is_loose(b))
   claim if result { @streets.far_end(a) == b } else { identical(self, old self) }
+  claim @ways == old @ways and identical(@corners, old @corners)
+  claim every other: Exit {
+    other == a or other == b or @streets.far_end(other) == old @streets.far_end(other)
+  }
 
   @has(a) and @has(b) and @streets.join(a, b)
 }
 
-pub fn Sketch.rub_out_street(edit self, exit: Exit) { @streets.remove(exit) }
+pub fn Sketch.rub_out_street(edit self, exit: Exit) {
+  claim @ways == old @ways and identical(@corners, old @corners)
+  claim every near: Exit {
+    far = old @streets.far_end(near)
+    @streets.far_end(near) == if near == exit or far == exit { none } else { far }
+  }
+
+  @streets.remove(exit)
+}
 
 // A corner's streets go with it. The starting corner can't be rubbed out.
 pub fn Sketch.rub_out_corner(edit self, corner: Size) {
+  claim every other: Size {
+    @corners.has(other) == (old @corners.has(other) and (other != corner or other == start.corner))
+  }
+
+  // Every street that doesn't touch it stays.
+  claim every near, far in old @streets.ends {
+    near.corner == corner or far.corner == corner or @streets.far_end(near) == far
+  }
+
   if corner == start.corner { return }
   for slot in 0..@ways {
     invariant every near, _ in @streets.ends {

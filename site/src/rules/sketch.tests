@@ -17,6 +17,13 @@ test "rubbing out a corner takes its streets, and frees its letter" {
   expect sketch.streets == streets_of("A2-C0 C1-D0 D1-D2 C2-B0")
 }
 
+test "a corner is moved by itself, and one that isn't there can't be" {
+  var sketch = sketch_of(3, 3, "A0-B0")
+  sketch.move_corner(1, Point { x: 7.0, y: -9.0 })
+  sketch.move_corner(5, Point { x: 1.0 })
+  expect sketch.corners.values() == [Point {}, Point { x: 7.0, y: -9.0 }, Point { x: 300.0 }]
+}
+
 test "the starting corner stays" {
   var sketch = sketch_of(3, 4, keyhole)
   sketch.rub_out_corner(0)

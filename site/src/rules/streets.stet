@@ -33,6 +33,8 @@ pub fn Exit.turn_to(self, other: Exit, ways: Ways) -> Turn {
 
 // A corner's exits, in clockwise order.
 pub fn exits_of(corner: Size, ways: Ways) -> List<Exit> {
+  claim result.size == ways and every slot in 0..ways { result[slot] == Exit { corner, slot } }
+
   List.filled_by(ways, slot => Exit { corner, slot })
 }
 

@@ -99,6 +99,13 @@ test "a dragged corner lands under the pointer, and one dropped on another asks 
   tab.pointer_up()
   expect has_streets(tab, "A2-B1 B2-C1") and tab.is_enabled("Undo")
   wait(1s)
+  dropped = tab.attribute(css("[aria-label='Corner C'] > g"), "transform")
+  tab.click("Undo")
+  wait(1s)
+  expect tab.attribute(css("[aria-label='Corner C'] > g"), "transform") != dropped
+  tab.click("Redo")
+  tab.reload()
+  expect tab.attribute(css("[aria-label='Corner C'] > g"), "transform") == dropped
   tab.drag("Corner C", "Corner B")
   expect tab.is_visible("If C is B, which way round is it?")
 }
