@@ -3,11 +3,12 @@
 import json { Json }
 import ../planning/district { District }
 import ../planning/plan { Plan, plan_town }
-import ./judge { Fault, find_fault }
+import ./judge { Fault, find_fault, is_true_map, streets_decide, true_maps_are_finished }
 import ./round { Move, turns_of }
 import ./sheet { Edit, Sheet }
 import ./sketch { Sketch }
 import ./streets { Streets }
+import ./town { Town }
 
 // The number that picks one of a district's towns.
 pub type Seed = Int where 0 <= it < seed_count
@@ -40,6 +41,31 @@ pub type Game {
   claim every method {
     if (old self).fits_district() { @fits_district() }
   }
+  claim every method {
+    if (old self).has_fair_refusals() { @has_fair_refusals() }
+  }
+  // Nothing but a true map wins a round.
+  claim every method {
+    if @outcome == :mapped and old @outcome != :mapped { @has_true_map() }
+  }
+
+spec fn Game.has_true_map(self) -> Bool {
+  plan_town(@district, @seed) returns _
+    and is_true_map(@sheet.sketch, plan_town(@district, @seed).town)
+}
+
+spec fn Game.has_fair_refusals(self) -> Bool {
+  if plan_town(@district, @seed) returns plan { are_all_wrong(@refusals, plan.town) }
+}
+
+// No true map has the streets of one that was refused.
+spec fn are_all_wrong(refusals: [Refusal], town: Town) -> Bool {
+  every refusal in refusals {
+    every sketch: Sketch {
+      sketch.streets != refusal.streets or not is_true_map(sketch, town)
+    }
+  }
+}
 
 // The sheet's corners have as many roads as the town's, or no true map could be drawn. The pencil
 // follows every drive, so each is one that the cart could make.
@@ -52,7 +78,7 @@ spec fn Game.fits_district(self) -> Bool {
 pub Game is Json
 
 pub fn Game.new(district: District, seed: Seed) -> Game {
-  claim result.fits_district()
+  claim result.fits_district() and result.has_fair_refusals()
 
   Game { district, seed, sheet: Sheet { sketch: Sketch(district.ways) } }
 }
@@ -103,19 +129,41 @@ pub fn Game.known_fault(self) -> Fault? {
 
 // A map has to be finished, and a wrong one is only counted once.
 pub fn Game.can_hand_in(self) -> Bool {
+  // A true map is never turned away.
+  claim if @has_fair_refusals() and @outcome == :foggy and @has_true_map() { result }
+
+  prove every town: Town {
+    if is_true_map(@sheet.sketch, town) { @sheet.sketch.is_finished() }
+  } by {
+    true_maps_are_finished(@sheet.sketch, town)
+  }
+
   not @is_over() and @sheet.sketch.loose_ends().is_empty() and @known_fault() is none
 }
 
 pub fn Game.hand_in(edit self) {
   // The map on the sheet is what's judged, against this round's own town.
   claim if old @can_hand_in() {
-    (@outcome == :mapped) == (find_fault(@sheet.sketch, plan_town(@district, @seed).town) is none)
+    (@outcome == :mapped) == (old self).has_true_map()
   } else {
     identical(self, old self)
   }
 
+  claim if (old self).has_fair_refusals() and old @outcome == :foggy {
+    (@outcome == :mapped) == (old self).has_true_map()
+  }
+
   if not @can_hand_in() { return }
-  match find_fault(@sheet.sketch, @address().plan().town) {
+  town = @address().plan().town
+  prove every other: Sketch {
+    if other.streets == @sheet.sketch.streets and is_true_map(other, town) {
+      is_true_map(@sheet.sketch, town)
+    }
+  } by {
+    streets_decide(@sheet.sketch, other, town)
+  }
+
+  match find_fault(@sheet.sketch, town) {
     some(fault) => @refusals.push(Refusal { streets: @sheet.sketch.streets, fault })
     none => @outcome = :mapped
   }

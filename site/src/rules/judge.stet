@@ -9,6 +9,10 @@ import ./town { Town }
 
 // What it means for a map to be true. This is for the proofs, and shares no code with the judge.
 // It says nothing of where corners are drawn, what their letters are or which way they face.
+pub spec fn is_true_map(sketch: Sketch, town: Town) -> Bool {
+  any pairing: List<Exit> { shows_town(sketch, town, pairing) }
+}
+
 spec fn shows_town(sketch: Sketch, town: Town, pairing: [Exit]) -> Bool {
   sketch.ways == town.ways
     and sketch.corners.size == town.size
@@ -32,6 +36,64 @@ spec fn shows_street(sketch: Sketch, town: Town, pairing: [Exit], near: Exit) ->
 
 spec fn clockwise(first: Exit, places: Size, ways: Ways) -> Exit {
   Exit { corner: first.corner, slot: (first.slot + places) % ways }
+}
+
+// So asking for a finished map turns no true one away.
+pub proof fn true_maps_are_finished(sketch: Sketch, town: Town) {
+  claim if is_true_map(sketch, town) { sketch.is_finished() }
+
+  prove every pairing: List<Exit> {
+    if shows_town(sketch, town, pairing) { sketch.is_finished() }
+  } by {
+    pairing_leaves_no_loose_end(sketch, town, pairing)
+  }
+}
+
+proof fn pairing_leaves_no_loose_end(sketch: Sketch, town: Town, pairing: [Exit]) {
+  require shows_town(sketch, town, pairing)
+  claim sketch.is_finished()
+
+  // The two have as many corners, so every drawn corner stands for a real one.
+  pigeonhole(pairing, drawn => drawn.corner, sketch.corners.keys())
+  prove every corner, first in pairing {
+    every slot in 0..town.ways { sketch.streets.ends.has(Exit { corner: first.corner, slot }) }
+  } by {
+    turn = (slot - first.slot).floor_mod(town.ways)
+    prove shows_street(sketch, town, pairing, Exit { corner, slot: turn })
+    prove clockwise(first, turn, town.ways) == Exit { corner: first.corner, slot }
+  }
+}
+
+// So a finished map that was refused can be known again by its streets alone.
+pub proof fn streets_decide(refused: Sketch, other: Sketch, town: Town) {
+  require refused.is_finished() and other.streets == refused.streets
+  claim if is_true_map(other, town) { is_true_map(refused, town) }
+
+  prove every pairing: List<Exit> {
+    if shows_town(other, town, pairing) { shows_town(refused, town, pairing) }
+  } by {
+    pairing_leaves_no_loose_end(other, town, pairing)
+    streets_give_the_corners(refused, other)
+  }
+}
+
+proof fn streets_give_the_corners(a: Sketch, b: Sketch) {
+  require a.is_finished() and b.is_finished() and a.streets == b.streets
+  claim a.ways == b.ways and a.corners.size == b.corners.size
+  claim every corner, _ in b.corners { a.corners.has(corner) }
+
+  prove a.streets.ends.has(Exit { corner: 0, slot: a.ways - 1 })
+  prove b.streets.ends.has(Exit { corner: 0, slot: b.ways - 1 })
+  prove every corner, _ in a.corners { b.corners.has(corner) } by {
+    prove a.streets.ends.has(Exit { corner, slot: 0 })
+  }
+
+  prove every corner, _ in b.corners { a.corners.has(corner) } by {
+    prove b.streets.ends.has(Exit { corner, slot: 0 })
+  }
+
+  pigeonhole(a.corners.keys(), corner => corner, b.corners.keys())
+  pigeonhole(b.corners.keys(), corner => corner, a.corners.keys())
 }
 
 // Returns a pairing under which the sketch is the town, or none if there isn't one.
@@ -109,7 +171,7 @@ pub Fault is Json
 
 // Says what's wrong with a map, or none if it's true.
 pub fn find_fault(sketch: Sketch, town: Town) -> Fault? {
-  claim (result is none) == any pairing: List<Exit> { shows_town(sketch, town, pairing) }
+  claim (result is none) == is_true_map(sketch, town)
 
   if find_pairing(sketch, town) is not none { return none }
   if sketch.corners.size < town.size { return :too_few_corners }

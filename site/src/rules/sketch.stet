@@ -43,8 +43,15 @@ pub fn Sketch.is_loose(self, exit: Exit) -> Bool { @has(exit) and not @streets.e
 
 pub fn Sketch.is_full(self) -> Bool { @corners.size >= max_corners }
 
+pub spec fn Sketch.is_finished(self) -> Bool {
+  every corner, _ in @corners {
+    every slot in 0..@ways { @streets.ends.has(Exit { corner, slot }) }
+  }
+}
+
 // The exits that have no street yet.
 pub fn Sketch.loose_ends(self) -> List<Exit> {
+  claim result.is_empty() == @is_finished()
   claim every exit: Exit {
     result.has(exit)
       == (@corners.has(exit.corner) and exit.slot < @ways and not @streets.ends.has(exit))
