@@ -5,6 +5,7 @@ import ../planning/district { District }
 import ../planning/plan { Plan, plan_town }
 import ./judge { Fault, find_fault, is_true_map, streets_decide, true_maps_are_finished }
 import ./round { Move, turns_of }
+import ./scores { Score }
 import ./sheet { Edit, Sheet }
 import ./sketch { Sketch }
 import ./streets { Streets }
@@ -44,6 +45,14 @@ pub type Game {
   claim every method {
     if (old self).has_fair_refusals() { @has_fair_refusals() }
   }
+  // A round stays in its town, and no move or wrong map is ever taken back.
+  claim every method { @district == old @district and @seed == old @seed }
+  claim every method except [make] { @moves == old @moves }
+  claim every method except [hand_in] { identical(@refusals, old @refusals) }
+  // Once the fog has lifted, the round stays as it ended.
+  claim every method except [set_pencil] {
+    if old @outcome != :foggy { identical(self, old self) }
+  }
   // Nothing but a true map wins a round.
   claim every method {
     if @outcome == :mapped and old @outcome != :mapped { @has_true_map() }
@@ -78,6 +87,8 @@ spec fn Game.fits_district(self) -> Bool {
 pub Game is Json
 
 pub fn Game.new(district: District, seed: Seed) -> Game {
+  claim result.district == district and result.seed == seed and result.outcome == :foggy
+  claim result.moves.is_empty() and result.refusals.is_empty()
   claim result.fits_district() and result.has_fair_refusals()
 
   Game { district, seed, sheet: Sheet { sketch: Sketch(district.ways) } }
@@ -97,9 +108,17 @@ pub fn Game.is_under_way(self) -> Bool {
   not @is_over() and (not @moves.is_empty() or @sheet.sketch != Sketch(@district.ways))
 }
 
-pub fn Game.set_pencil(edit self, is_on: Bool) { @has_pencil = is_on }
+pub fn Game.set_pencil(edit self, is_on: Bool) {
+  claim identical(self, Game { ..old self, has_pencil: is_on })
+
+  @has_pencil = is_on
+}
 
 pub fn Game.make(edit self, move: Move) {
+  spec has_exit = if move is :drive(turn) { turn < (old @district).ways }
+  claim @moves == if old @outcome == :foggy and has_exit { old @moves + [move] } else { old @moves }
+  claim @outcome == old @outcome
+
   if @is_over() or (move is :drive(turn) and turn >= @district.ways) { return }
   @moves.push(move)
   @catch_up()
@@ -117,6 +136,8 @@ pub fn Game.restore(edit self, take sheet: Sheet) {
 }
 
 fn Game.catch_up(edit self) {
+  proved require not @is_over()
+
   turns = turns_of(@moves)
   if @has_pencil { @sheet.catch_up(turns) } else { @sheet.drives = turns.size }
 }
@@ -142,6 +163,15 @@ pub fn Game.can_hand_in(self) -> Bool {
 }
 
 pub fn Game.hand_in(edit self) {
+  claim identical(@sheet, old @sheet)
+
+  // A wrong map costs one, and the round goes on.
+  claim if old @can_hand_in() and @outcome != :mapped {
+    @outcome == :foggy and @refusals.size == old @refusals.size + 1 and not @can_hand_in()
+  } else {
+    identical(@refusals, old @refusals)
+  }
+
   // The map on the sheet is what's judged, against this round's own town.
   claim if old @can_hand_in() {
     (@outcome == :mapped) == (old self).has_true_map()
@@ -171,4 +201,19 @@ pub fn Game.hand_in(edit self) {
 
 pub fn Game.give_up(edit self) {
   if not @is_over() { @outcome = :gave_up }
+}
+
+// Only a round that was mapped earns a score.
+pub fn Game.score(self) -> Score? {
+  claim (result is not none) == (@outcome == :mapped)
+  claim if result is some(earned) {
+    earned.wrong_maps == @refusals.size
+      and earned.streets == @moves.count(move => move is :drive(turn) and turn < @district.ways)
+  }
+
+  if @outcome != :mapped { return none }
+  Score {
+    wrong_maps: @refusals.size,
+    streets: turns_of(@moves).count(turn => turn < @district.ways),
+  }
 }

@@ -1,5 +1,5 @@
 import ./round { Round, Sight }
-import ./samples { exit, streets_of, wheel }
+import ./samples { exit, moves_of, streets_of, wheel }
 import ./streets { Exit, Turn, Ways }
 
 fn with_map(size: Size, streets: Str) -> Game {
@@ -23,6 +23,17 @@ test "a wrong map is counted once, even if it's drawn again" {
   game.draw(:join(exit("B0"), exit("A0")))
   game.hand_in()
   expect game.known_fault() == :wrong_streets and game.refusals.size == 1
+}
+
+test "a score counts each drive and each different wrong map, once the town is mapped" {
+  var game = with_map(4, "A0-B0 A2-C0 A1-D0 B1-D2 C1-B2 D1-C2")
+  game.hand_in()
+  game.hand_in()
+  for move in moves_of("G 1 0 g 2") { game.make(move) }
+  expect game.score() is none
+  game.restore(with_map(4, wheel).sheet)
+  game.hand_in()
+  expect game.score() == Score { wrong_maps: 1, streets: 3 }
 }
 
 test "nothing changes once the fog has lifted" {

@@ -96,3 +96,12 @@ pub proof fn corners_look_alike(town: Town, other: Town, moves: [Move]) {
 
   if moves.size > 0 { corners_look_alike(town, other, moves[..moves.size - 1]) }
 }
+
+// The replay is given the notebook's moves, and they lead to the same stops as all the moves did.
+pub proof fn the_notebook_replays(town: Town, moves: [Move]) {
+  spec noted = notebook(town, moves).map(note => note.move)
+  claim whereabouts(town, noted) == whereabouts(town, moves)
+  claim departures(town, noted) == departures(town, moves)
+
+  if moves.size > 0 { the_notebook_replays(town, moves[..moves.size - 1]) }
+}

@@ -4,7 +4,7 @@ import extra/undo
 import ../planning/district { District }
 import ../rules/game { Game, Seed }
 import ../rules/round { Bottle, Move, last_sight, streets_driven, take_notes }
-import ../rules/scores { Score, Scores }
+import ../rules/scores { Scores }
 import ../rules/sheet { Edit, Sheet }
 import ../rules/trail { trace }
 
@@ -79,8 +79,8 @@ pub fn set_pencil(is_on: Bool) { @saved.change(game => game.set_pencil(is_on)) }
 
 pub fn hand_in() {
   @saved.change(game => game.hand_in())
-  if @game.outcome != :mapped { return }
-  (mapped, score) = (@district, Score { wrong_maps: @game.refusals.size, streets: @stop })
+  score = @game.score() else return
+  mapped = copy @district
   @saved_scores.change(all => all.add(mapped, score))
 }
 
