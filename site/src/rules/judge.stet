@@ -172,6 +172,13 @@ pub Fault is Json
 // Says what's wrong with a map, or none if it's true.
 pub fn find_fault(sketch: Sketch, town: Town) -> Fault? {
   claim (result is none) == is_true_map(sketch, town)
+  claim (result == :too_few_corners) == (sketch.corners.size < town.size)
+  claim (result == :too_many_corners) == (sketch.corners.size > town.size)
+
+  // A wrong map is called a mirror image if and only if its own mirror image is true.
+  claim if result is some(:mirrored | :wrong_streets) {
+    (result == :mirrored) == is_true_map(mirror(sketch), town)
+  }
 
   if find_pairing(sketch, town) is not none { return none }
   if sketch.corners.size < town.size { return :too_few_corners }
@@ -181,14 +188,44 @@ pub fn find_fault(sketch: Sketch, town: Town) -> Fault? {
 
 // The same connections, with every corner's exits in the opposite order.
 fn mirror(sketch: Sketch) -> Sketch {
+  claim result.ways == sketch.ways and identical(result.corners, sketch.corners)
+  claim every near, far in sketch.streets.ends {
+    result.streets.ends.get(flip(near, sketch.ways)) == flip(far, sketch.ways)
+  }
+
+  claim every near, _ in result.streets.ends { sketch.streets.ends.has(flip(near, sketch.ways)) }
+
   var mirrored = sketch
   streets = sketch.streets.pairs()
-  for (near, _) in streets { mirrored.rub_out_street(near) }
-  for (near, far) in streets {
+  for at, (near, _) in streets {
+    invariant mirrored.ways == sketch.ways and identical(mirrored.corners, sketch.corners)
+    invariant every a, b in mirrored.streets.ends { sketch.streets.ends.get(a) == b }
+    invariant every i in 0..at { not mirrored.streets.ends.has(streets[i].0) }
+
+    mirrored.rub_out_street(near)
+  }
+
+  prove every a, b in mirrored.streets.ends { streets.has((a, b)) or streets.has((b, a)) }
+  prove every a: Exit { not mirrored.streets.ends.has(a) }
+  for at, (near, far) in streets {
+    invariant mirrored.ways == sketch.ways and identical(mirrored.corners, sketch.corners)
+    invariant every a, b in mirrored.streets.ends {
+      sketch.streets.ends.get(flip(a, sketch.ways)) == flip(b, sketch.ways)
+    }
+
+    invariant every i in 0..at {
+      mirrored.streets.ends.get(flip(streets[i].0, sketch.ways)) == flip(streets[i].1, sketch.ways)
+    }
+
     _ = mirrored.join(flip(near, sketch.ways), flip(far, sketch.ways))
   }
 
   mirrored
 }
 
-fn flip(exit: Exit, ways: Ways) -> Exit { Exit { ..exit, slot: ways - 1 - exit.slot } }
+fn flip(exit: Exit, ways: Ways) -> Exit {
+  require exit.slot < ways
+  claim result.corner == exit.corner and result.slot + exit.slot == ways - 1
+
+  Exit { ..exit, slot: ways - 1 - exit.slot }
+}

@@ -39,6 +39,19 @@ test "a mirror image is refused, and named" {
   expect find_fault(reflection, town_of(4, 4, lopsided)) == :mirrored
 }
 
+// Three different branches leave A, so their order shows in a mirror.
+test "a mirror image is named in a town of three-way corners too" {
+  loops = "B1-B2 E1-E2 F1-F2 H1-H2"
+  town = town_of(3, 8, "A0-B0 A1-C0 A2-D0 C1-E0 C2-F0 D1-G0 D2-G2 G1-H0 {loops}")
+  reflection = sketch_of(3, 8, "A0-B0 A2-C0 A1-D0 C2-E0 C1-F0 D2-G0 D1-G1 G2-H0 {loops}")
+  expect find_fault(reflection, town) == :mirrored
+}
+
+test "a town that's the same in a mirror is truly mapped by its mirror image" {
+  reflection = sketch_of(3, 4, "A0-B0 A2-C0 A1-D0 B2-D1 C2-B1 D2-C1")
+  expect find_fault(reflection, town_of(3, 4, wheel)) is none
+}
+
 test "a map with a street missing, or with the wrong number of corners, is refused" {
   town = town_of(3, 4, wheel)
   expect find_fault(sketch_of(3, 4, "A0-B0 A1-C0 A2-D0 B1-D2 C1-B2"), town) == :wrong_streets

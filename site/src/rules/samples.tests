@@ -1,5 +1,7 @@
 // Small towns and maps, written out by hand, for the other tests.
+import ../planning/district { District }
 import ../shapes/point { Point }
+import ./game { Game, Seed }
 import ./round { Move }
 import ./sketch { Sketch }
 import ./streets { Exit, Streets, Ways }
@@ -27,6 +29,17 @@ pub fn sketch_of(ways: Ways, size: Size, text: Str) -> Sketch {
   for corner in 1..size { _ = sketch.add_corner(Point { x: 150.0 * F64(corner) }) }
   for (a, b) in streets_of(text).pairs() { expect sketch.join(a, b) }
   sketch
+}
+
+// A round in which these streets, and the corners that they join, have been drawn by hand.
+pub fn game_with_map(district: District, seed: Seed, streets: [(Exit, Exit)]) -> Game {
+  var game = Game(district, seed)
+  for (a, b) in streets {
+    while game.sheet.sketch.corners.size <= max(a.corner, b.corner) { game.draw(:add_corner) }
+    game.draw(:join(a, b))
+  }
+
+  game
 }
 
 // A is in the middle of a ring road, on which B, C and D come in clockwise order.

@@ -76,5 +76,8 @@ pub fn Streets.remove(edit self, exit: Exit) {
 
 // Each street once, by its two ends.
 pub fn Streets.pairs(self) -> List<(Exit, Exit)> {
+  claim every pair in result { @ends.get(pair.0) == pair.1 and pair.0 < pair.1 }
+  claim every near, far in @ends { result.has((near, far)) or result.has((far, near)) }
+
   @ends.filter_map((near, far) => if near < far { (near, far) } else { none }).sorted()
 }

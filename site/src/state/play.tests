@@ -3,6 +3,7 @@ import test_tabs { BrowserTab, css, open_tab }
 import ../planning/plan { plan_town }
 import ../planning/scenery { Scenery }
 import ../rules/game { seed_count }
+import ../rules/samples { game_with_map }
 import ../rules/streets { Exit, exits_of }
 import ../rules/town { Town }
 import ../shapes/point { path_through }
@@ -53,12 +54,9 @@ test "a map of the town that the link names is accepted, and that town is reveal
   chosen = each(District.all)
   seed = late_seed(chosen)
   real = plan_town(chosen, seed)
-  var mapped = Game(chosen, seed)
-  for _ in 1..real.town.size { mapped.draw(:add_corner) }
-  for (near, far) in real.town.streets.pairs() { mapped.draw(:join(near, far)) }
   tab = open_town(chosen, seed)
   expect tab.stored(:local, "round") == json.encode(Game(chosen, seed))
-  tab.store(:local, "round", json.encode(mapped))
+  tab.store(:local, "round", json.encode(game_with_map(chosen, seed, real.town.streets.pairs())))
   tab.click("Hand in map")
   expect tab.is_visible("The fog lifts!")
   streets = Scenery(real, seed).streets

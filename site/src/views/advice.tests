@@ -1,0 +1,46 @@
+import json
+import test_tabs { css, open_tab }
+import ../planning/district { District }
+import ../planning/plan { plan_town }
+import ../rules/game { Seed }
+import ../rules/samples { game_with_map, streets_of }
+import ../rules/streets { Exit }
+
+with test_tabs
+
+// Hands in a map with these streets, and returns what the page says of it.
+fn refusal(district: District, seed: Seed, streets: [(Exit, Exit)]) -> Text {
+  tab = open_tab("/")
+  tab.store(:local, "round", json.encode(game_with_map(district, seed, streets)))
+  tab.click("Hand in map")
+  expect tab.is_visible("Exit 1") and tab.is_disabled("Hand in map")
+  tab.texts(css(".refusal")).join(" ")
+}
+
+test "a map with too few corners is told so" {
+  expect refusal(:buttercup, 2, streets_of("A0-B0 A1-B2 A2-B1").pairs())
+    == "The fog stays. There are more corners out there than on your map."
+}
+
+test "a map with too many corners is told so" {
+  prism = "A0-B1 B0-C1 C0-A1 D1-E0 E1-F0 F1-D0 A2-D2 B2-E2 C2-F2"
+  expect refusal(:buttercup, 2, streets_of(prism).pairs())
+    == "The fog stays. Some of the corners on your map are really the same one."
+}
+
+test "a map with the right number of corners and the wrong streets is told so" {
+  expect refusal(:buttercup, 2, streets_of("A0-B0 A2-C0 A1-D0 B1-D2 C1-B2 D1-C2").pairs())
+    == "The fog stays. You have the right number of corners, but the streets don't join up that way."
+}
+
+fn reflected(exit: Exit, ways: Int) -> Exit { Exit { ..exit, slot: (-exit.slot).floor_mod(ways) } }
+
+test "a mirror image is told so, with three roads to a corner or four" {
+  district = each(District.souper, District.curdle)
+  streets = plan_town(district, 1).town.streets
+    .pairs()
+    .map(((a, b)) => { (reflected(a, district.ways), reflected(b, district.ways)) })
+
+  expect refusal(district, 1, streets)
+    == "The fog stays. Your map is a mirror image: its exits run counterclockwise."
+}
