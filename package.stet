@@ -5,5 +5,8 @@ limits site
   may connect to self
   // A round has one town, which is the one at its game's address.
   only site/src/rules/game may use site/src/planning/plan.plan_town
+  // Every corner looks the same, so site/src/street/ can't ask about the round or the map.
+  only site/src/app, site/src/state/, site/src/views/ may use site/src/state/
+  only site/src/app, site/src/views/ may use site/src/views/ except site/src/views/art.stet
 
 ui site/

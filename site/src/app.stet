@@ -5,9 +5,9 @@ import widgets/toasts
 import ./state/desk
 import ./state/keys
 import ./state/play
+import ./street/corner { Corner }
+import ./street/crate { Crate }
 import ./views/advice { Advice }
-import ./views/corner { Corner }
-import ./views/crate { Crate }
 import ./views/dawn { Dawn }
 import ./views/districts { DistrictDialog }
 import ./views/heading { Heading }
@@ -45,8 +45,8 @@ view Page() {
 
 view InTheFog() {
   <section class="street" aria-label="The street">
-    <Corner/>
-    <Crate/>
+    <Corner ways={play.district.ways} notes={play.notes} on.drive={play.make(:drive(value))}/>
+    <Crate sight={play.sight} on.handle={play.handle(value)}/>
   </section>
   <section class="sheet" aria-label="Your map">
     <Heading/>

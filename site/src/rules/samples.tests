@@ -4,7 +4,7 @@ import ../shapes/point { Point }
 import ./game { Game, Seed }
 import ./round { Move }
 import ./sketch { Sketch }
-import ./streets { Exit, Streets, Ways }
+import ./streets { Exit, Streets, Turn, Ways, exits_of }
 import ./town { Town }
 
 // Reads an exit such as "B2", which is slot 2 of corner 1.
@@ -40,6 +40,33 @@ pub fn game_with_map(district: District, seed: Seed, streets: [(Exit, Exit)]) ->
   }
 
   game
+}
+
+// A drive from the start that comes in by every exit of the town: each turn, and where it arrives.
+pub fn tour(town: Town) -> List<(Turn, Exit)> {
+  var drives = List<(Turn, Exit)>(), cart = exit("A0"), visited = Set<Size>()
+  for leaving in there_and_back(town, 0, edit visited) {
+    turn = (leaving.slot - cart.slot).floor_mod(town.ways)
+    cart = town.streets.ends[leaving]
+    drives.push((turn, cart))
+  }
+
+  expect Set.of(drives.map(drive => drive.1)).size == town.size * town.ways
+  drives
+}
+
+// The exits to leave by, to go down each of a corner's streets and on through any new corners.
+fn there_and_back(town: Town, corner: Size, edit visited: Set<Size>) -> List<Exit> {
+  var exits = List<Exit>()
+  visited.add(corner)
+  for near in exits_of(corner, town.ways) {
+    far = town.streets.ends[near]
+    exits.push(near)
+    if not visited.has(far.corner) { exits.extend(there_and_back(town, far.corner, edit visited)) }
+    exits.push(far)
+  }
+
+  exits
 }
 
 // A is in the middle of a ring road, on which B, C and D come in clockwise order.

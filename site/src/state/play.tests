@@ -3,9 +3,7 @@ import test_tabs { BrowserTab, css, open_tab }
 import ../planning/plan { plan_town }
 import ../planning/scenery { Scenery }
 import ../rules/game { seed_count }
-import ../rules/samples { game_with_map }
-import ../rules/streets { Exit, exits_of }
-import ../rules/town { Town }
+import ../rules/samples { game_with_map, tour }
 import ../shapes/point { path_through }
 import ../helpers { drive }
 
@@ -18,20 +16,6 @@ fn open_town(chosen: District, seed: Seed) -> BrowserTab {
   open_tab("/?district={chosen.name}&town={seed}")
 }
 
-// The exits to leave by, to go down every street that's new from this corner and come back.
-fn tour(town: Town, corner: Size, edit visited: Set<Size>) -> List<Exit> {
-  var exits = List<Exit>()
-  visited.add(corner)
-  for near in exits_of(corner, town.ways) {
-    far = town.across(near)
-    exits.push(near)
-    if not visited.has(far.corner) { exits.extend(tour(town, far.corner, edit visited)) }
-    exits.push(far)
-  }
-
-  exits
-}
-
 test "the cart is driven in the town that the link names" {
   set_time_limit(2m)
   chosen = each(District.all)
@@ -39,14 +23,10 @@ test "the cart is driven in the town that the link names" {
   tab = open_town(chosen, late_seed(chosen))
   tab.click("Auto-pencil")
   drive(tab, "G")
-  var cart = Exit { corner: 0, slot: 0 }, visited = Set<Size>()
-  for leaving in tour(town, 0, edit visited) {
-    drive(tab, "{(leaving.slot - cart.slot).floor_mod(town.ways)}")
-    cart = town.across(leaving)
-    expect tab.is_visible("Collect gold top") == (cart.corner == 0)
+  for (turn, arrival) in tour(town) {
+    drive(tab, "{turn}")
+    expect tab.is_visible("Collect gold top") == (arrival.corner == 0)
   }
-
-  expect visited.size == town.size and cart.corner == 0
 }
 
 test "a map of the town that the link names is accepted, and that town is revealed" {

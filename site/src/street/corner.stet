@@ -1,9 +1,8 @@
-// The corner where the cart stands, seen from above. It's drawn from the driver's sight alone, with
+// The corner where the cart stands, seen from above. It's drawn from the driver's notes alone, with
 // the road just used at the bottom, so it can't give away where the cart is or which way it faces.
-import ../rules/round { Bottle, Note, Sight, last_sight }
+import ../rules/round { Bottle, Note, Sight, last_sight, streets_driven }
 import ../rules/streets { Turn, Ways }
-import ../state/play
-import ./art { BottleArt, CartArt, HouseArt, TreeArt }
+import ../views/art { BottleArt, CartArt, HouseArt, TreeArt }
 
 // The latest drive, and what could be seen just before it.
 data Departure { turn: Turn, sight: Sight }
@@ -21,29 +20,30 @@ pub fn exit_name(turn: Turn) -> Text {
 // Degrees clockwise from the road just used.
 fn bearing(turn: Turn, ways: Ways) -> Int { turn * 360 / ways }
 
-pub view Corner() {
-  live ways = play.district.ways
-  live arrival = play.notes.last_where(note => note.move is :drive(_))?.sight else Sight {}
+pub view Corner(ways: Ways, notes: List<Note>, on.drive: Turn) {
+  live stop = streets_driven(notes)
+  live sight = last_sight(notes)
+  live arrival = notes.last_where(note => note.move is :drive(_))?.sight else Sight {}
   live found = Bottle.all.filter(bottle => @arrival.of(bottle) == :here)
 
   <div class="corner">
-    <svg viewBox="-200 -190 400 400" role="img" aria-label="A foggy corner with {@ways} roads">
+    <svg viewBox="-200 -190 400 400" role="img" aria-label="A foggy corner with {ways} roads">
       <Gradients/>
       // The key starts the animations again at each stop.
-      <g key={play.stop} class.driving={play.stop > 0}>
-        if last_departure(play.notes) is some(left) {
-          <g class="behind" style.--swing="{180 - bearing(left.turn, @ways)}deg">
-            <Junction ways={@ways} sight={left.sight}/>
+      <g key={@stop} class.driving={@stop > 0}>
+        if last_departure(notes) is some(left) {
+          <g class="behind" style.--swing="{180 - bearing(left.turn, ways)}deg">
+            <Junction ways={ways} sight={left.sight}/>
           </g>
         }
-        <g class="ahead"><Junction ways={@ways} sight={play.sight}/></g>
-        <g class="driver"><Driver sight={play.sight}/></g>
+        <g class="ahead"><Junction ways={ways} sight={@sight}/></g>
+        <g class="driver"><Driver sight={@sight}/></g>
       </g>
       <Fog/>
     </svg>
     <p class="news" class.find={not @found.is_empty()} role="status">
-      <span key={play.stop}>
-        <span class="sr-only">"Stop {play.stop}. "</span>
+      <span key={@stop}>
+        <span class="sr-only">"Stop {@stop}. "</span>
         match @found {
           [] => <span class="sr-only">"No bottle was waiting."</span>
           [bottle] => "You found the {bottle.name} top!"
@@ -51,19 +51,19 @@ pub view Corner() {
         }
       </span>
     </p>
-    for turn in 1..=@ways {
-      <ExitSign turn={turn % @ways} ways={@ways}/>
+    for turn in 1..=ways {
+      <ExitSign turn={turn % ways} ways={ways} on.choose={on.drive(turn % ways)}/>
     }
   </div>
 }
 
-view ExitSign(turn: Turn, ways: Ways) {
+view ExitSign(turn: Turn, ways: Ways, on.choose) {
   <button
     class="plain sign"
     class.back={turn == 0}
     style.--bearing="{bearing(turn, ways)}deg"
     aria-label={exit_name(turn)}
-    on.click={play.make(:drive(turn))}
+    on.click={on.choose()}
   >
     if turn == 0 { "Go back" } else { "{turn}" }
   </button>

@@ -1,17 +1,16 @@
 // The buttons that set the bottles down and collect them.
-import ../rules/round { Bottle }
-import ../state/play
-import ./art { BottleIcon }
+import ../rules/round { Bottle, Sight }
+import ../views/art { BottleIcon }
 
-pub view Crate() {
+pub view Crate(sight: Sight, on.handle: Bottle) {
   <div class="crate">
     for bottle in Bottle.all {
-      seen = play.sight.of(bottle)
+      seen = sight.of(bottle)
       <button
         class="plain"
         class.here={seen == :here}
         disabled={seen == :out_of_sight}
-        on.click={play.handle(bottle)}
+        on.click={on.handle(bottle)}
       >
         <BottleIcon bottle={bottle}/>
         match seen {
