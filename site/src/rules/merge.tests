@@ -3,8 +3,11 @@ import ../planning/plan { plan_town }
 import ../shapes/point { Point }
 import ./judge { find_fault }
 import ./samples { exit, sketch_of, streets_of }
-import ./streets { Streets }
+import ./sheet { Sheet }
+import ./sketch { max_corners }
+import ./streets { Streets, Turn }
 import ./town { Town }
+import ./trail { follow }
 
 fn streets_after(size: Size, streets: Str, gone: Str, kept: Str) -> Streets? {
   merged(sketch_of(3, size, streets), exit(gone), exit(kept))?.sketch.streets
@@ -57,6 +60,34 @@ fn true_twins(town: Town, sketch: Sketch, real: Map<Size, Exit>) -> (Exit, Exit)
   }
 
   none
+}
+
+test "a merge of any two roads keeps every street, and makes them one" (
+  turns: List<Turn>,
+  picks: (u8, u8, Turn, Turn),
+) {
+  var sheet = Sheet { sketch: Sketch(each(3, 4)) }
+  sheet.catch_up(turns)
+  before = sheet.sketch
+  gone = Exit { corner: picks.0 % before.corners.size, slot: picks.2 % before.ways }
+  kept = Exit { corner: picks.1 % before.corners.size, slot: picks.3 % before.ways }
+  fold = merged(before, gone, kept) else return
+
+  // The same drive finds what each old corner has become.
+  var became = Map<Exit, Exit>()
+  drawn = turns[..min(turns.size, max_corners - 1)]
+  after = follow(fold.sketch, drawn)
+  for index, stop in follow(before, drawn) {
+    expect fold.sketch.has(after[index])
+    for turn in 0..before.ways {
+      became[stop.turned(turn, before.ways)] = after[index].turned(turn, before.ways)
+    }
+  }
+
+  expect fold.sketch.corners.size < before.corners.size
+  for road in [gone, kept] {
+    if became.get(road) is some(now) { expect now == fold.road }
+  }
 }
 
 test "merges that are true always work, and end in a true map" (district: District, seed: u8) {

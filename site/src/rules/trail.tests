@@ -1,5 +1,7 @@
-import ./round { take_notes }
-import ./samples { exit, keyhole, moves_of, sketch_of, town_of, wheel }
+import ../planning/district { District }
+import ./game { Game, Seed }
+import ./round { real_stops, take_notes }
+import ./samples { exit, game_with_map, keyhole, moves_of, sketch_of, town_of, wheel }
 
 // The trail on this sketch, after these moves in the wheel-shaped town.
 fn trail_on(size: Size, streets: Str, moves: Str) -> Trail {
@@ -42,5 +44,43 @@ test "a true map never disagrees with the notebook" (moves: List<Move>) {
   for streets in [wheel, keyhole] {
     trail = trace(sketch_of(3, 4, streets), take_notes(town_of(3, 4, streets), moves))
     expect trail.lead is none and trail.clash is none and trail.cart() is not none
+  }
+}
+
+test "a true map of any town follows the cart and the bottles exactly" (
+  district: District,
+  seed: Seed,
+  moves: List<Move>,
+) {
+  town = Game(district, seed).address().plan().town
+  var game = game_with_map(district, seed, town.streets.pairs())
+  drawn = copy game.sheet.sketch
+  for move in moves { game.make(move) }
+  trail = trace(game.sheet.sketch, take_notes(town, game.moves))
+  stops = real_stops(town, moves)
+  expect game.sheet.sketch == drawn and trail.lead is none and trail.clash is none
+  expect trail.stops == stops.map(stop => stop.arrival) and trail.bottles == stops.last()?.bottles
+}
+
+test "the pencil's map is never called wrong, and a lead names two corners that are really one" (
+  district: District,
+  seed: Seed,
+  moves: List<Move>,
+) {
+  var game = Game(district, seed)
+  town = game.address().plan().town
+
+  // Random moves seldom come round to a bottle, so these end by going round a block.
+  for move in moves[..min(moves.size, 12)] + moves_of("G B") + List.filled(12, Move.drive(1)) {
+    game.make(move)
+  }
+
+  trail = trace(game.sheet.sketch, take_notes(town, game.moves))
+  real = real_stops(town, game.moves).map(stop => stop.arrival.corner)
+  expect trail.clash is none and trail.cart() is not none
+  if trail.lead is some(lead) {
+    left = trail.stops.find_where(stop => stop.corner == lead.left_at) else panic("it was visited")
+    expect lead.arrival == trail.stops[lead.stop] and lead.arrival.corner != lead.left_at
+    expect real[left] == real[lead.stop]
   }
 }

@@ -69,3 +69,18 @@ test "someone who draws by hand goes on doing so in the next round" {
   drive(tab, "1")
   expect not tab.is_checked("Auto-pencil") and corners(tab) == "A"
 }
+
+test "a slower round leaves the best score as it was, in any tab" {
+  first = open_tab("/")
+  second = open_tab("/")
+  map_first_town(first)
+  first.click("Hand in map")
+  second.visit("/?district=buttercup&town=2")
+  map_first_town(second)
+  drive(second, "0")
+  first.click("Hand in map")
+  for tab in [first, second] {
+    expect tab.texts(css(".verdict dd")) == ["6", "0"]
+      and tab.is_visible("Your best here: 5 streets")
+  }
+}

@@ -71,6 +71,14 @@ test "Undo takes back an edit, and keeps what was driven since" {
   expect has_streets(tab, "A2-A3 A1-B1") and places(tab) == "AAB"
 }
 
+test "Undo is forgotten at a reload, and the map is kept" {
+  tab = open_tab("/")
+  join(tab, "A2-A3")
+  expect tab.is_enabled("Undo")
+  tab.reload()
+  expect has_streets(tab, "A2-A3") and tab.is_disabled("Undo")
+}
+
 test "dragging a loose end draws a street to another, or to a new corner" {
   set_time_limit(2m)
   tab = open_tab("/")
