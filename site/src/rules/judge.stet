@@ -91,9 +91,6 @@ proof fn streets_give_the_corners(a: Sketch, b: Sketch) {
   prove every corner, _ in b.corners { a.corners.has(corner) } by {
     prove b.streets.ends.has(Exit { corner, slot: 0 })
   }
-
-  pigeonhole(a.corners.keys(), corner => corner, b.corners.keys())
-  pigeonhole(b.corners.keys(), corner => corner, a.corners.keys())
 }
 
 // Returns a pairing under which the sketch is the town, or none if there isn't one.

@@ -156,7 +156,6 @@ pub fn take_notes(town: Town, moves: [Move]) -> List<Note> {
     invariant identical(round.town, town) and round.stop() == whereabouts(town, moves[..at])
     invariant notes == notebook(town, moves[..at])
     invariant last_sight(notes) == in_sight(round.stop())
-    invariant streets_driven(notes) == departures(town, moves[..at]).size
 
     if round.make(move) { notes.push(Note { move, sight: round.sight() }) }
   }

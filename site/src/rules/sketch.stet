@@ -60,14 +60,10 @@ pub fn Sketch.loose_ends(self) -> List<Exit> {
   in_order = @corners.keys().sorted()
   exits = in_order.flat_map(corner => exits_of(corner, @ways))
   prove every corner, _ in @corners { in_order.has(corner) }
-  prove every corner in in_order {
-    every slot in 0..@ways { exits.has(exits_of(corner, @ways)[slot]) }
-  }
 
   prove every exit: Exit {
     if @has(exit) { exits.has(exit) }
   } by {
-    prove in_order.has(exit.corner)
     prove exits_of(exit.corner, @ways)[exit.slot] == exit
   }
 
