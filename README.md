@@ -21,25 +21,49 @@ There are six districts, of 4 to 14 corners. The very first town is the same for
 
 ## The rules, and how each is kept
 
-These are proved, for every town and every map:
+### Proved
+
+These hold for every town, every map and every list of moves:
 
 - **Streets lead back the way they came,** in the town and on your map. After any drive, going back returns you to the corner that you left.
 - **A town is in one piece, and every exit has a street.**
 - **Exit N is N places clockwise** from the road just used.
-- **There are exactly two bottles,** each on the cart or at one corner. A bottle moves only when you set it down from the cart, or collect it at its own corner. You see it just when you're at that corner.
-- **A map is accepted if and only if it has the town's connections and clockwise orders.** Where its corners are drawn, what their letters are and which way they face make no difference.
-- **Handing in** judges the map on the sheet against that round's town. This one assumes that making the town and judging the map come to an end without a panic.
-- **A best score is never replaced by a worse one.**
+- **There are exactly two bottles,** each on the cart or at one corner. A bottle moves only when you set it down from the cart, or collect it at its own corner. Until you collect it, you see it if and only if you're back at the corner where you left it.
+- **The notes of your drive, what's in sight now and the stops of the replay** all follow those rules, from the first move to the last. rules/rulebook.stet has the plain version that they're proved to equal.
+- **Only the bottles tell corners apart.** Until you set one down, the same drive gives the same notes in any two towns whose corners have as many roads.
+- **A map is accepted if and only if it has the town's connections and clockwise orders.** Where its corners are drawn, what their letters are and which way they face make no difference. A true map can always be handed in while the fog lasts, even after wrong ones, and nothing else wins a round.
+- **The reason that's picked for a wrong map is the right one:** too few corners, too many, a mirror image, or else the wrong streets.
+- **A round stays in its town.** No move or wrong map is taken back, and a round that's over keeps its map and its result.
+- **Moving a corner** puts it in its new place, and moves no other. Neither that nor tidying changes what the map says, and the pencil never changes a street that's there.
+- **A score is earned only by a true map,** and counts that round's wrong maps and streets driven. A district's best is the better of that score and the old best, and no other district's changes.
 
-These are only tested:
+Where the proofs stop:
 
-- Making up a town: that it fits its briefing and has no crossings, and that the streets you see at the end are the ones you drove.
+- They're about the functions in rules/, and tidying. That the page calls them with the right values, and draws what they return, is only tested.
+- They're about calls that return. No claim says that the code never panics, or that making up a town ends.
+- That a true map can always be handed in is proved of a round that was begun and played by these rules. Someone who edits the saved round by hand can add a false refusal, or award themselves a win.
+
+### Checked by the compiler
+
+package.stet has these limits:
+
+- Only rules/game.stet may call the generator. The town that's driven, the one that's judged and the one that's revealed all come from `Game.address`.
+- The street's views can't read the page's state. They're handed the number of roads, the notes and what's in sight.
+
+### Checked at run time
+
+- A town that's been made up is checked against the rules for a town, and for its size and its loops. If it fails, another is tried.
+- A saved map is checked as it's read: its streets have to lead back, and to end at corners that are on the sheet.
+
+### Only tested
+
+- **That every corner looks the same.** The street's markup is compared on arriving by every exit of four towns, with both bottles on the cart. The test reads a fixed list of attributes, and not the pixels.
+- That the page drives, judges and reveals the same town. One town of each district is driven all over and handed in, and two `tested claim`s in state/play.stet compare the towns after each event of every page test.
+- Making up a town: that it ends, fits its briefing and has no crossings. The gate tries a sample, and slow/every_town.stet tries all six million in a few minutes. That the streets you see at the end keep their clockwise order is only tried on a sample.
 - That a town can be mapped by the bottles alone. A robot that sees only what you see maps generated towns of every district.
-- That a true map can always be handed in, and the reason that's given for a wrong one.
-- The notebook, the pencil, merging, the warnings about finds and missing bottles, Undo, and tidying.
-- Everything that's drawn or clicked, including that a corner's exits are shown in their clockwise order, and saving.
-
-That all corners look alike comes from how the code is arranged: the street's picture is drawn from the number of roads and the bottles in sight, and nothing else about the town.
+- What the pencil draws, merging, the warnings about finds and missing bottles, Undo, and how neat a tidied map is.
+- Everything that's drawn or clicked, including the notebook's lines, the words for each wrong map, and that a corner's exits are shown in their clockwise order.
+- Saving, and several tabs, including one that has missed another's changes.
 
 ## What the brief left open
 
@@ -54,7 +78,7 @@ That all corners look alike comes from how the code is arranged: the street's pi
 
 ## The code
 
-All of it is in site/src.
+All of the page is in site/src.
 
 | Folder | What's there |
 |-|-|
@@ -62,6 +86,7 @@ All of it is in site/src.
 | planning | Making up a town from a seed, and its scenery |
 | shapes | The curves and the layout of a sketch |
 | state | The page's vars: the saved round, and what's being picked or dragged |
-| views | What's drawn, each with its style sheet |
+| street | The foggy corner and the bottles' buttons, which know only what the driver does |
+| views | The rest of what's drawn, each with its style sheet |
 
 The page uses Stet's look, icons, dialogs, toasts, shortcuts, extra/undo and extra/zoomable. It leaves extra/data_table, because the notebook is a log that only makes sense in its own order, with nothing to sort or filter. It leaves extra/panes, because the street is a square that takes its size from the window.
