@@ -84,3 +84,30 @@ test "a slower round leaves the best score as it was, in any tab" {
       and tab.is_visible("Your best here: 5 streets")
   }
 }
+
+test "agreeing to throw away one round doesn't throw away a later one" {
+  tab = open_tab("/")
+  drive(tab, "1")
+  link = open_tab("/?district=dairy&town=7")
+  expect link.is_visible("Your unfinished map of Buttercup Close will be thrown away.")
+  tab.visit("/?district=clover&town=1")
+  tab.click("Set out")
+  drive(tab, "1 2 3")
+  link.click("Set out")
+  expect corners(tab) == "ABCD"
+  expect link.is_visible("Your unfinished map of Clover Cross will be thrown away.")
+  link.click("Set out")
+  expect tab.texts(css(".sheet h2")) == ["Dairy Hill"] and corners(tab) == "A"
+}
+
+test "agreeing to give up one round doesn't give up a later one" {
+  tab = open_tab("/")
+  other = open_tab("/")
+  other.click("Give up")
+  map_first_town(tab)
+  tab.click("Hand in map")
+  tab.click("On to Churn Lane")
+  drive(tab, "1 2")
+  other.click("Lift the fog")
+  expect corners(tab) == "ABC" and other.is_visible("The round has changed in another tab.")
+}
