@@ -1,4 +1,7 @@
+import json
 import test_tabs { BrowserTab, css, open_tab }
+import ./planning/district { District }
+import ./rules/samples { game_with_map, moves_of, streets_of }
 import ./helpers { advice, corners, drive, has_streets, map_first_town, places }
 
 with test_tabs
@@ -103,4 +106,50 @@ test "a tab that missed a new round can't bring its old sheet into it by Undo" {
   tab.click("Undo")
   expect corners(tab) == "A" and tab.is_disabled("Undo")
   expect tab.count(css("#map .knob")) == tab.count(css(".sign"))
+}
+
+// The steps that can't be undone. Some of them ask first.
+type Step = drive | set_down | hand_in | give_up | new_round | link
+
+// Does all of a step but its last click, and returns what's left to click.
+fn lead_up_to(tab: BrowserTab, step: Step, is_asked: Bool) -> Text {
+  match step {
+    :drive => "Exit 1"
+    :set_down => "Set down gold top"
+    :hand_in => "Hand in map"
+    :give_up => {
+      tab.click("Give up")
+      "Lift the fog"
+    }
+    :new_round => {
+      tab.click("New round")
+      district = css(".districts b", text: "Clover Cross")
+      if not is_asked { return district }
+      tab.click(district)
+      "Set out"
+    }
+    :link => {
+      tab.visit("/?district=dairy&town=7")
+      "Set out"
+    }
+  }
+}
+
+test "a step that can't be undone is only taken in the round that the player was shown" {
+  set_time_limit(2m)
+  step = each(Step.all)
+  is_blank = step == :new_round and each(true, false)
+  tab = open_tab("/")
+  shown = game_with_map(:buttercup, 2, streets_of("A0-B0 A1-B2 A2-B1").pairs())
+  if not is_blank { tab.store(:local, "round", json.encode(shown)) }
+  last_click = lead_up_to(tab, step, not is_blank)
+
+  // Another tab starts again, here or elsewhere. This one misses that, or has a question open.
+  (district, seed) = each((shown.district, 2), (shown.district, 3), (District.churn, 2))
+  var later = game_with_map(district, seed, streets_of("A0-A1 A2-B0 B1-B2").pairs())
+  for move in moves_of("1 2") { later.make(move) }
+  is_heard = tab.count(css("dialog")) > 0 and not is_blank and each(true, false)
+  tab.store(:local, "round", json.encode(later), is_heard: is_heard)
+  tab.click(last_click)
+  expect tab.stored(:local, "round") == json.encode(later)
 }
