@@ -1,6 +1,7 @@
 // The round that's being played, which is saved at every change.
 import storage
 import extra/undo
+import widgets/toasts
 import ../planning/district { District }
 import ../rules/game { Game, Seed }
 import ../rules/round { Bottle, Move, last_sight, streets_driven, take_notes }
@@ -34,14 +35,30 @@ pub live trail = trace(@sketch, @notes)
 tested claim @notes == take_notes(@game.address().plan().town, @game.moves)
 tested claim if @revealed_plan is some(shown) { shown == @game.address().plan() }
 
-pub fn begin(chosen: District, town_seed: Seed) {
+// Another tab may have changed the round while a question was open here, or while this tab was
+// frozen. So each step that can't be undone checks that the round is as the player saw it.
+fn is_still(take seen: Game) -> Bool {
+  @saved.read_again()
+  if @game != seen {
+    toasts.show("The round has changed in another tab.", kind: :warning)
+  }
+
+  @game == seen
+}
+
+// Returns false, and begins nothing, unless `seen` is the round that would be replaced.
+pub fn begin(chosen: District, town_seed: Seed, seen: Game) -> Bool {
+  if not is_still(seen) { return false }
   var fresh = Game(chosen, town_seed)
   fresh.set_pencil(@game.has_pencil)
   @saved.set(fresh)
   @history.clear()
+  true
 }
 
-pub fn make(move: Move) { @saved.change(game => game.make(move)) }
+pub fn make(move: Move) {
+  if is_still(@game) { @saved.change(game => game.make(move)) }
+}
 
 // Sets a bottle down or collects it, whichever can be done.
 pub fn handle(bottle: Bottle) {
@@ -78,10 +95,13 @@ pub fn redo_edit() {
 pub fn set_pencil(is_on: Bool) { @saved.change(game => game.set_pencil(is_on)) }
 
 pub fn hand_in() {
+  if not is_still(@game) { return }
   @saved.change(game => game.hand_in())
   score = @game.score() else return
   mapped = copy @district
   @saved_scores.change(all => all.add(mapped, score))
 }
 
-pub fn give_up() { @saved.change(game => game.give_up()) }
+pub fn give_up(seen: Game) {
+  if is_still(seen) { @saved.change(game => game.give_up()) }
+}

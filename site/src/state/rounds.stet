@@ -13,14 +13,18 @@ pub action set_out(district: District) {
   await switch_to(district, Random.below(seed_count))
 }
 
+// If the round changes while the question is open, it's asked again.
 fn switch_to(district: District, seed: Seed) {
-  if play.game.is_under_way() {
-    question = "Set out for {district.title}?"
-    detail = "Your unfinished map of {play.district.title} will be thrown away."
-    if not await dialog.confirm(question, detail: detail, accept: "Set out") { return }
-  }
+  loop {
+    seen = copy play.game
+    if seen.is_under_way() {
+      question = "Set out for {district.title}?"
+      detail = "Your unfinished map of {seen.district.title} will be thrown away."
+      if not await dialog.confirm(question, detail: detail, accept: "Set out") { return }
+    }
 
-  play.begin(district, seed)
+    if play.begin(district, seed, seen) { return }
+  }
 }
 
 task follow_link {

@@ -5,9 +5,10 @@ import ../state/play
 action give_up() {
   skip if running
 
+  seen = copy play.game
   detail = "You'll see the real streets, and this round will be over."
   if await dialog.confirm("Give up and wait for the sun?", detail: detail, accept: "Lift the fog") {
-    play.give_up()
+    play.give_up(seen)
   }
 }
 
