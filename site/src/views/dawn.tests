@@ -1,6 +1,6 @@
 import test_tabs { BrowserTab, css, open_tab, wait }
 import ../shapes/point { Point }
-import ../helpers { drive, join, map_first_town }
+import ../helpers { choose, corners, drive, join, map_first_town, pick }
 
 with test_tabs
 
@@ -34,6 +34,22 @@ test "a wrong map is refused, counted once, and can be put right" {
   tab.click("Hand in map")
   expect tab.is_visible("The fog lifts!") and tab.texts(css(".verdict dd"))[..2] == ["0", "1"]
   expect tab.is_visible("Your best here: 0 streets, 1 wrong map")
+}
+
+test "a wrong map that's merged again under other letters is known to be the same one" {
+  tab = open_tab("/")
+  drive(tab, "1 1")
+  join(tab, "A1-A3")
+  for corner in ["Corner C", "Corner B"] { pick(tab, corner) }
+  choose(tab, "B's exit 1, coming from C")
+  tab.click("Hand in map")
+  expect corners(tab) == "AB"
+  tab.click("Undo")
+  for corner in ["Corner B", "Corner C"] { pick(tab, corner) }
+  choose(tab, "C's exit 1, coming from B")
+  expect corners(tab) == "AC" and tab.is_disabled("Hand in map")
+  expect tab.texts(css(".refusal"))
+    == ["The fog stays. There are more corners out there than on your map."]
 }
 
 test "giving up asks first" {
