@@ -4,6 +4,7 @@ import json { Json }
 import ../planning/district { District }
 import ../planning/plan { Plan, plan_town }
 import ./judge { Fault, find_fault, is_true_map, streets_decide, true_maps_are_finished }
+import ./redrawing { can_be_matched, is_redrawing }
 import ./round { Move, turns_of }
 import ./scores { Score }
 import ./sheet { Edit, Sheet }
@@ -67,11 +68,11 @@ spec fn Game.has_fair_refusals(self) -> Bool {
   if plan_town(@district, @seed) returns plan { are_all_wrong(@refusals, plan.town) }
 }
 
-// No true map has the streets of one that was refused.
+// No true map is the same as one that was refused, under any letters.
 spec fn are_all_wrong(refusals: [Refusal], town: Town) -> Bool {
   every refusal in refusals {
     every sketch: Sketch {
-      sketch.streets != refusal.streets or not is_true_map(sketch, town)
+      not can_be_matched(sketch, refusal.streets) or not is_true_map(sketch, town)
     }
   }
 }
@@ -142,10 +143,10 @@ fn Game.catch_up(edit self) {
   if @has_pencil { @sheet.catch_up(turns) } else { @sheet.drives = turns.size }
 }
 
-// Why the map that's on the sheet was refused, if it has been handed in before.
+// Why the map that's on the sheet was refused, if it has been handed in before, under any letters.
 pub fn Game.known_fault(self) -> Fault? {
   if not @sheet.sketch.loose_ends().is_empty() { return none }
-  @refusals.first_where(refusal => refusal.streets == @sheet.sketch.streets)?.fault
+  @refusals.first_where(refusal => is_redrawing(@sheet.sketch, refusal.streets))?.fault
 }
 
 // A map has to be finished, and a wrong one is only counted once.
@@ -186,7 +187,7 @@ pub fn Game.hand_in(edit self) {
   if not @can_hand_in() { return }
   town = @address().plan().town
   prove every other: Sketch {
-    if other.streets == @sheet.sketch.streets and is_true_map(other, town) {
+    if can_be_matched(other, @sheet.sketch.streets) and is_true_map(other, town) {
       is_true_map(@sheet.sketch, town)
     }
   } by {

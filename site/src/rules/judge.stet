@@ -3,8 +3,9 @@
 // A *pairing* is a list with an entry for each of the town's corners. It gives the exit on the
 // sketch that stands for that corner's first exit. The corner's other exits follow on clockwise.
 import json { Json }
+import ./redrawing { Renaming, can_be_matched, matches, renamed }
 import ./sketch { Sketch, max_corners }
-import ./streets { Exit, Ways }
+import ./streets { Exit, Turn, Ways }
 import ./town { Town }
 
 // What it means for a map to be true. This is for the proofs, and shares no code with the judge.
@@ -64,17 +65,105 @@ proof fn pairing_leaves_no_loose_end(sketch: Sketch, town: Town, pairing: [Exit]
   }
 }
 
-// So a finished map that was refused can be known again by its streets alone.
+// So a finished map that was refused can be known again by its streets, under any letters.
 pub proof fn streets_decide(refused: Sketch, other: Sketch, town: Town) {
-  require refused.is_finished() and other.streets == refused.streets
+  require refused.is_finished() and can_be_matched(other, refused.streets)
   claim if is_true_map(other, town) { is_true_map(refused, town) }
 
   prove every pairing: List<Exit> {
-    if shows_town(other, town, pairing) { shows_town(refused, town, pairing) }
+    if shows_town(other, town, pairing) and other.streets == refused.streets {
+      shows_town(refused, town, pairing)
+    }
   } by {
     pairing_leaves_no_loose_end(other, town, pairing)
     streets_give_the_corners(refused, other)
   }
+
+  prove every pairing: List<Exit> {
+    every renaming: Renaming {
+      if shows_town(other, town, pairing) and matches(other, refused.streets, renaming) {
+        is_true_map(refused, town)
+      }
+    }
+  } by {
+    renaming_keeps_a_map_true(refused, other, town, pairing, renaming)
+  }
+}
+
+proof fn renaming_keeps_a_map_true(
+  refused: Sketch,
+  other: Sketch,
+  town: Town,
+  pairing: List<Exit>,
+  renaming: Renaming,
+) {
+  require refused.is_finished() and matches(other, refused.streets, renaming)
+  require shows_town(other, town, pairing)
+  claim is_true_map(refused, town)
+
+  pairing_leaves_no_loose_end(other, town, pairing)
+  pigeonhole(pairing, drawn => drawn.corner, other.corners.keys())
+  spec carried = pairing.map(drawn => clockwise(renaming[drawn.corner], drawn.slot, town.ways))
+  prove refused.streets.ends.has(Exit { corner: 0, slot: refused.ways - 1 })
+  prove every corner, first in renaming {
+    refused.streets.ends.has(Exit { corner: first.corner, slot: other.ways - 1 })
+  } by {
+    prove other.streets.ends.has(Exit { corner, slot: other.ways - 1 - first.slot })
+  }
+
+  prove refused.ways == town.ways
+  prove every drawn in carried { refused.corners.has(drawn.corner) and drawn.slot < town.ways }
+  prove every b in 0..town.size {
+    every a in 0..b { carried[a].corner != carried[b].corner }
+  }
+
+  prove every corner, _ in refused.corners {
+    any drawn in carried { drawn.corner == corner }
+  } by {
+    prove refused.streets.ends.has(Exit { corner, slot: 0 })
+  }
+
+  pigeonhole(carried, drawn => drawn.corner, refused.corners.keys())
+  pigeonhole(refused.corners.keys(), corner => corner, carried.map(drawn => drawn.corner))
+  prove refused.corners.size == town.size
+  prove every corner in 0..town.size {
+    every slot in 0..town.ways { shows_street(refused, town, carried, Exit { corner, slot }) }
+  } by {
+    renaming_keeps_a_street(refused, other, town, pairing, renaming, Exit { corner, slot })
+  }
+
+  prove shows_town(refused, town, carried)
+}
+
+proof fn renaming_keeps_a_street(
+  refused: Sketch,
+  other: Sketch,
+  town: Town,
+  pairing: [Exit],
+  renaming: Renaming,
+  near: Exit,
+) {
+  require matches(other, refused.streets, renaming) and other.ways == town.ways
+  require shows_street(other, town, pairing, near)
+  require every drawn in pairing { renaming.has(drawn.corner) }
+
+  spec carried = pairing.map(drawn => clockwise(renaming[drawn.corner], drawn.slot, town.ways))
+  claim shows_street(refused, town, carried, near)
+
+  far = town.streets.ends[near]
+  from = clockwise(pairing[near.corner], near.slot, town.ways)
+  to = clockwise(pairing[far.corner], far.slot, town.ways)
+  prove other.streets.ends.get(from) == to
+  renaming_keeps_the_order(renaming, pairing[near.corner], near.slot, town.ways)
+  renaming_keeps_the_order(renaming, pairing[far.corner], far.slot, town.ways)
+  prove renamed(from, renaming, town.ways) == clockwise(carried[near.corner], near.slot, town.ways)
+  prove renamed(to, renaming, town.ways) == clockwise(carried[far.corner], far.slot, town.ways)
+}
+
+proof fn renaming_keeps_the_order(renaming: Renaming, drawn: Exit, places: Turn, ways: Ways) {
+  require renaming.has(drawn.corner)
+  claim renamed(clockwise(drawn, places, ways), renaming, ways)
+    == clockwise(clockwise(renaming[drawn.corner], drawn.slot, ways), places, ways)
 }
 
 proof fn streets_give_the_corners(a: Sketch, b: Sketch) {
