@@ -3,8 +3,9 @@ import test_tabs { css, open_tab }
 import ../planning/district { District }
 import ../planning/plan { plan_town }
 import ../rules/game { Seed }
-import ../rules/samples { game_with_map, streets_of }
+import ../rules/samples { game_with_map, moves_of, streets_of }
 import ../rules/streets { Exit }
+import ../helpers { advice }
 
 with test_tabs
 
@@ -43,4 +44,15 @@ test "a mirror image is told so, with three roads to a corner or four" {
 
   expect refusal(district, 1, streets)
     == "The fog stays. Your map is a mirror image: its exits run counterclockwise."
+}
+
+test "a true map that's drawn with A facing another way isn't called wrong" {
+  turned = "A0-D0 A1-B0 A2-C0 B1-E0 B2-E2 C1-F0 C2-D1 D2-F2 E1-F1"
+  var game = game_with_map(:churn, 2, streets_of(turned).pairs())
+  for move in moves_of("G 2 2 2") { game.make(move) }
+  tab = open_tab("/")
+  tab.store(:local, "round", json.encode(game))
+  expect advice(tab).starts_with("Your map fits your notebook")
+  tab.click("Hand in map")
+  expect tab.is_visible("The fog lifts!")
 }
