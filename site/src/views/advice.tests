@@ -3,8 +3,9 @@ import test_tabs { css, open_tab }
 import ../planning/district { District }
 import ../planning/plan { plan_town }
 import ../rules/game { Seed }
-import ../rules/samples { game_with_map, moves_of, streets_of }
-import ../rules/streets { Exit }
+import ../rules/round { Move }
+import ../rules/samples { game_with_map, moves_of, streets_of, tour }
+import ../rules/streets { Exit, Ways, exits_of }
 import ../helpers { advice }
 
 with test_tabs
@@ -55,4 +56,32 @@ test "a true map that's drawn with A facing another way isn't called wrong" {
   expect advice(tab).starts_with("Your map fits your notebook")
   tab.click("Hand in map")
   expect tab.is_visible("The fog lifts!")
+}
+
+// The exit that this one becomes, when a map is lettered and turned so as to begin at `first`.
+fn begun_at(first: Exit, exit: Exit, ways: Ways) -> Exit {
+  if exit.corner == first.corner { return Exit { corner: 0, slot: first.turn_to(exit, ways) } }
+  if exit.corner == 0 { Exit { ..exit, corner: first.corner } } else { exit }
+}
+
+test "no true map is warned against, wherever it has the cart setting out" {
+  set_time_limit(3m)
+  district = each(District.churn, District.clover)
+  town = plan_town(district, 2).town
+  moves = moves_of("G 1 B 0 0") + tour(town).map(drive => Move.drive(drive.0))
+  tab = open_tab("/")
+  for corner in 0..town.size {
+    for first in exits_of(corner, town.ways) {
+      streets = town.streets.pairs().map(((a, b)) => {
+        (begun_at(first, a, town.ways), begun_at(first, b, town.ways))
+      })
+
+      var game = game_with_map(district, 2, streets)
+      for move in moves { game.make(move) }
+      tab.store(:local, "round", json.encode(game))
+      expect tab.texts(css(".advice b")) is ["No loose ends!" | "Your map fits your notebook"]
+      game.hand_in()
+      expect game.outcome == :mapped
+    }
+  }
 }
