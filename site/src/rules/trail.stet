@@ -2,7 +2,7 @@
 // bottles, and where the two disagree. It knows only what the player does, and never sees the town.
 import ./round { Bottle, Bottles, Move, Note, start, turns_of }
 import ./sketch { Sketch, max_corners }
-import ./streets { Exit, Turn }
+import ./streets { Exit, Turn, exits_of }
 
 // A bottle was found at a corner other than the one where it was left, so those two are the same.
 // `arrival` is the exit that the cart came in by when it found the bottle.
@@ -24,9 +24,9 @@ pub data Trail {
 // last letter. That lets it find its way back onto the sheet if the driver turns round.
 pub fn is_on_sheet(corner: Size) -> Bool { corner < max_corners }
 
-// The exit that the cart comes in by at each stop, if it makes these turns from the start.
-pub fn follow(sketch: Sketch, turns: [Turn]) -> List<Exit> {
-  var stops: List<Exit> = [start], cart = start, streets = copy sketch.streets
+// The exit that the cart comes in by at each stop, if it makes these turns.
+pub fn follow(sketch: Sketch, turns: [Turn], from: Exit = start) -> List<Exit> {
+  var stops: List<Exit> = [from], cart = from, streets = copy sketch.streets
   for turn in turns {
     leaving = cart.turned(turn, sketch.ways)
     unseen = Exit { corner: max_corners + stops.size, slot: 0 }
@@ -38,8 +38,9 @@ pub fn follow(sketch: Sketch, turns: [Turn]) -> List<Exit> {
   stops
 }
 
-pub fn trace(sketch: Sketch, notes: [Note]) -> Trail {
-  var trail = Trail { stops: follow(sketch, turns_of(notes.map(note => note.move))) }, stop = 0
+pub fn trace(sketch: Sketch, notes: [Note], from: Exit = start) -> Trail {
+  turns = turns_of(notes.map(note => note.move))
+  var trail = Trail { stops: follow(sketch, turns, from: from) }, stop = 0
   for note in notes {
     match note.move {
       :drive(_) => {
@@ -52,6 +53,15 @@ pub fn trace(sketch: Sketch, notes: [Note]) -> Trail {
   }
 
   trail
+}
+
+// A true map needn't have the cart setting out by A's first road. This finds the first exit from
+// which a finished map would have every bottle where it was seen, and nowhere else.
+pub fn fitting_start(sketch: Sketch, notes: [Note]) -> Exit? {
+  exits = sketch.corners.keys().sorted().flat_map(corner => exits_of(corner, sketch.ways))
+  exits.first_where(
+    exit => trace(sketch, notes, from: exit) is Trail { lead: none, clash: none, .. }
+  )
 }
 
 // Where the cart is now, or none if it's off the edge of the map.

@@ -1,8 +1,9 @@
 // The strip under the map, which says what can be done next.
 import ../rules/judge { Fault }
-import ../rules/round { Sight }
+import ../rules/round { Sight, start }
 import ../rules/sketch { letter }
-import ../rules/trail { Clash, Lead }
+import ../rules/streets { Exit }
+import ../rules/trail { Clash, Lead, fitting_start }
 import ../state/desk { Mark }
 import ../state/play
 import ./art { BottleIcon }
@@ -15,12 +16,20 @@ table explain(fault: Fault) -> Str {
 }
 
 pub view Advice() {
+  live fits_from = if play.game.can_hand_in() {
+    fitting_start(play.sketch, play.notes)
+  } else {
+    none
+  }
+
   if play.game.known_fault() is some(fault) {
     <p class="refusal" role="alert"><b>"The fog stays. "</b>{explain(fault)}</p>
   }
   <div class="advice" aria-live="polite" tabindex="-1">
     if desk.picked is some(mark) {
       <Picked mark={mark}/>
+    } else if @fits_from is some(exit) and exit != start {
+      <OtherStart exit={exit}/>
     } else if play.trail.clash is some(clash) {
       <Contradiction clash={clash}/>
     } else if play.trail.lead is some(lead) {
@@ -76,6 +85,19 @@ view Picked(mark: Mark) {
   }
   if desk.can_rub_out { <button on.click={desk.rub_out()}>"Rub out"</button> }
   <button class="ghost" on.click={desk.put_down()}>"Cancel"</button>
+}
+
+view OtherStart(exit: Exit) {
+  live place = if exit.corner == start.corner {
+    "facing another way at A"
+  } else {
+    "from {letter(exit.corner)}, and not from A"
+  }
+
+  <p>
+    <b>"Your map fits your notebook"</b>
+    " if you set out {@place}. A true map may start anywhere, but check any street that was a guess."
+  </p>
 }
 
 view Contradiction(clash: Clash) {

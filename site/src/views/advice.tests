@@ -53,7 +53,7 @@ test "a true map that's drawn with A facing another way isn't called wrong" {
   for move in moves_of("G 2 2 2") { game.make(move) }
   tab = open_tab("/")
   tab.store(:local, "round", json.encode(game))
-  expect advice(tab).starts_with("Your map fits your notebook")
+  expect advice(tab).starts_with("Your map fits your notebook if you set out facing another way")
   tab.click("Hand in map")
   expect tab.is_visible("The fog lifts!")
 }
@@ -84,4 +84,12 @@ test "no true map is warned against, wherever it has the cart setting out" {
       expect game.outcome == :mapped
     }
   }
+}
+
+test "a finished map that fits from no start is still called wrong" {
+  var game = game_with_map(:buttercup, 2, streets_of("A0-B0 A1-B2 A2-B1").pairs())
+  for move in moves_of("G 1 1") { game.make(move) }
+  tab = open_tab("/")
+  tab.store(:local, "round", json.encode(game))
+  expect advice(tab).starts_with("Something on your map is wrong.")
 }
