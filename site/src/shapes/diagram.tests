@@ -45,3 +45,8 @@ test "a street that sets off the wrong way doesn't double back through its own c
   line = diagram.curve(exit("C1"), exit("D2")).line(40)
   expect line[3..38].all(point => places.all(place => point.distance_to(place) > 28.0))
 }
+
+test "a street between a crossroads' opposite exits goes round the corner" {
+  line = Diagram(sketch_of(4, 1, "A0-A2")).curve(exit("A0"), exit("A2")).line(40)
+  expect line[20].length() > loose_length
+}
