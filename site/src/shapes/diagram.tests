@@ -50,3 +50,19 @@ test "a street between a crossroads' opposite exits goes round the corner" {
   line = Diagram(sketch_of(4, 1, "A0-A2")).curve(exit("A0"), exit("A2")).line(40)
   expect line[20].length() > loose_length
 }
+
+test "every loop stays clear of its corner and its loose ends, however it faces" (x: i8, y: i8) {
+  ways = each(3, 4)
+  (near, far) = (Exit { corner: 0, slot: each(0..ways) }, Exit { corner: 0, slot: each(0..ways) })
+  var sketch = Sketch(ways)
+  if not sketch.join(near, far) { return }
+
+  // A corner swivels to face its neighbor.
+  _ = sketch.extend(sketch.loose_ends()[0], Point { x: F64(x), y: F64(y) })
+  diagram = Diagram(sketch)
+  line = diagram.curve(near, far).line(40)
+  expect line[2..39].all(point => point.length() > corner_radius + 6.0)
+  for loose in sketch.loose_ends().filter(end => end.corner == 0) {
+    expect line.all(point => point.distance_to(diagram.along(loose, loose_length)) > 20.0)
+  }
+}
