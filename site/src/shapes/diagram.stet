@@ -92,12 +92,20 @@ fn Diagram.reach(self, near: Exit, far: Exit) -> F64 {
 
 // A street that sets off the wrong way goes round to one side, and not back through its own corner.
 fn Diagram.detour(self, near: Exit, far: Exit) -> Point {
+  if near.corner == far.corner { return @loop_detour(near, far) }
   span = @sketch.corners[far.corner] - @sketch.corners[near.corner]
   worst = if @bend(near, far) >= @bend(far, near) { near } else { far }
   excess = max(@bend(near, far), @bend(far, near)) - 1.6
   if excess <= 0.0 { return Point {} }
   side = if span.cross(Point.toward(@angle(worst))) < 0.0 { -1.0 } else { 1.0 }
   span.unit().rotated(side * pi / 2.0) * (excess * (100.0 + span.length()))
+}
+
+// A loop between opposite exits goes round one of the others, and round a loose end if it can.
+fn Diagram.loop_detour(self, near: Exit, far: Exit) -> Point {
+  if 2 * near.turn_to(far, @sketch.ways) != @sketch.ways { return Point {} }
+  (one, other) = (near.turned(1, @sketch.ways), far.turned(1, @sketch.ways))
+  Point.toward(@angle(if @sketch.is_loose(one) { one } else { other })) * (loose_length + 34.0)
 }
 
 pub fn Diagram.frame(self, least: F64 = 460.0) -> Frame {
