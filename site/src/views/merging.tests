@@ -1,5 +1,5 @@
 import test_tabs { css, open_tab }
-import ../helpers { advice, choose, corners, drive, has_streets, pick, places }
+import ../helpers { advice, choose, corners, drive, has_streets, join, pick, places }
 
 with test_tabs
 
@@ -78,4 +78,15 @@ test "a merge that swallows both of its corners can still be shown and chosen" {
   pick(tab, "Corner B")
   choose(tab, "B's street to A")
   expect corners(tab) == "AEFGHIJ" and places(tab) == "AAAAEFGHIJ"
+}
+
+test "where two streets join the same corners, the ways round still have different names" {
+  tab = open_tab("/?district=clover&town=3")
+  drive(tab, "1")
+  join(tab, "A4-B2")
+  drive(tab, "2")
+  pick(tab, "Corner C")
+  pick(tab, "Corner A")
+  expect tab.texts(css(".choice:enabled b"))
+    == ["A's exit 1, coming from B (road 1)", "A's exit 1, coming from B (road 3)"]
 }
