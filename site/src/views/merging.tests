@@ -1,4 +1,5 @@
 import test_tabs { css, open_tab }
+import ../rules/samples { sketch_of }
 import ../helpers { advice, choose, corners, drive, has_streets, join, pick, places }
 
 with test_tabs
@@ -89,4 +90,17 @@ test "where two streets join the same corners, the ways round still have differe
   pick(tab, "Corner A")
   expect tab.texts(css(".choice:enabled b"))
     == ["A's exit 1, coming from B (road 1)", "A's exit 1, coming from B (road 3)"]
+}
+
+test "no two roads of a corner are ever given the same name" (picks: List<(u8, u8)>) {
+  var sketch = sketch_of(each(3, 4), 3, "")
+  for (a, b) in picks[..min(picks.size, 6)] {
+    loose = sketch.loose_ends()
+    if loose.is_empty() { break }
+    _ = sketch.join(loose[a % loose.size], loose[b % loose.size])
+    for corner, _ in sketch.corners {
+      names = exits_of(corner, sketch.ways).map(road => describe(sketch, road))
+      expect Set.of(names).size == sketch.ways
+    }
+  }
 }
