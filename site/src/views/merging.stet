@@ -23,8 +23,15 @@ fn choice_of(road: Exit, kept: Exit) -> Choice {
   Choice { kept, result, clash: trail.clash, lead: trail.lead }
 }
 
-// Names a road by where it leads, or else by where it is among the others.
+// Two of a corner's streets may lead to one place. Then the road's number tells them apart.
 fn describe(sketch: Sketch, road: Exit) -> Text {
+  name = plain_name(sketch, road)
+  alike = exits_of(road.corner, sketch.ways).count(other => plain_name(sketch, other) == name)
+  if alike > 1 { "{name} (road {road.slot + 1})" } else { name }
+}
+
+// Names a road by where it leads, or else by where it is among the others.
+fn plain_name(sketch: Sketch, road: Exit) -> Text {
   if sketch.streets.far_end(road) is some(far) { return "street to {letter(far.corner)}" }
   for turn in 1..sketch.ways {
     far = sketch.streets.far_end(road.turned(sketch.ways - turn, sketch.ways)) else continue
