@@ -1,4 +1,4 @@
-import test_tabs { css, open_tab }
+import test_tabs { css, open_tab, wait }
 import ../helpers { choose, pick, places }
 
 with test_tabs
@@ -26,4 +26,24 @@ test "a key that's held down drives one street" {
   tab.key_repeat("1")
   tab.key_up("1")
   expect places(tab) == "AB"
+}
+
+test "a picked corner is moved from the keyboard, and Undo moves it back" {
+  (key, place) = each(
+    ("shift+left", "-40.0 0.0"),
+    ("shift+right", "40.0 0.0"),
+    ("shift+up", "0.0 -40.0"),
+    ("shift+down", "0.0 40.0"),
+  )
+
+  tab = open_tab("/")
+  corner = css("[aria-label='Corner A'] > g")
+  tab.press(key)
+  expect tab.is_disabled("Undo")
+  tab.press_in("Corner A", "enter")
+  tab.press(key)
+  tab.press(key)
+  tab.press("ctrl+z")
+  wait(1s)
+  expect tab.attribute(corner, "transform") == "translate({place})"
 }
