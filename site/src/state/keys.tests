@@ -1,5 +1,5 @@
 import test_tabs { css, open_tab, wait }
-import ../helpers { choose, pick, places }
+import ../helpers { choose, corners, has_streets, join, loose_end, pick, places }
 
 with test_tabs
 
@@ -46,4 +46,34 @@ test "a picked corner is moved from the keyboard, and Undo moves it back" {
   tab.press("ctrl+z")
   wait(1s)
   expect tab.attribute(corner, "transform") == "translate({place})"
+}
+
+// All that a drag can do on the sheet.
+type Drag = join | extend | merge | move
+
+test "whatever a drag does, the keyboard does too" {
+  tab = open_tab("/")
+  tab.press("1")
+  match each(Drag.all) {
+    :join => {
+      join(tab, "A1-B2")
+      expect has_streets(tab, "A1-B2 A2-B1")
+    }
+    :extend => {
+      tab.press_in(loose_end("A1"), "enter")
+      tab.press_in("Draw a new corner", "enter")
+      expect has_streets(tab, "A1-C1 A2-B1")
+    }
+    :merge => {
+      for corner in ["Corner B", "Corner A"] { tab.press_in(corner, "enter") }
+      tab.press_in(css(".choice:first-child"), "enter")
+      expect corners(tab) == "A"
+    }
+    :move => {
+      before = tab.stored(:local, "round")
+      tab.press_in("Corner B", "enter")
+      tab.press("shift+down")
+      expect tab.stored(:local, "round") != before and has_streets(tab, "A2-B1")
+    }
+  }
 }
