@@ -2,7 +2,10 @@
 import ../rules/round { start }
 import ../rules/sheet { Edit }
 import ../rules/streets { Exit }
+import ../shapes/point { Point }
 import ./play
+
+const nudge_length = 40.0
 
 // Something on the map that can be picked. A street is known by the lesser of its ends.
 pub type Mark = corner(Size) | loose_end(Exit) | street(Exit)
@@ -47,6 +50,13 @@ pub fn begin_merge(first: Size, second: Size) {
     else Exit { corner: gone, slot: 0 }
   @picked = none
   @merging = Merging { road, kept }
+}
+
+// Moves the picked corner one step. It stays picked, so that it can be moved again.
+pub fn nudge(direction: Point) {
+  some(:corner(corner)) = copy @picked else return
+  place = play.sketch.corners.get(corner) else return
+  play.draw(:move(corner, place + direction * nudge_length))
 }
 
 pub live can_rub_out = match @picked {

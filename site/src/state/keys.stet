@@ -2,11 +2,21 @@
 import widgets/shortcuts { Command }
 import ../rules/round { Bottle }
 import ../rules/streets { Turn }
+import ../shapes/point { Point }
 import ./desk
 import ./easel
 import ./play
 
-pub type Order = drive(Turn) | handle(Bottle) | merge | rub_out | put_down | tidy | undo | redo
+pub type Order =
+  | drive(Turn)
+  | handle(Bottle)
+  | merge
+  | nudge(x: Int, y: Int)
+  | rub_out
+  | put_down
+  | tidy
+  | undo
+  | redo
 
 const every_command: List<Command<Order>> = [
   Command { id: :drive(1), label: "Take exit 1", keys: "1" },
@@ -16,6 +26,10 @@ const every_command: List<Command<Order>> = [
   Command { id: :handle(:gold), label: "Set down or collect gold", keys: "g" },
   Command { id: :handle(:blue), label: "Set down or collect blue", keys: "b" },
   Command { id: :merge, label: "Merge after a find", keys: "m" },
+  Command { id: :nudge(-1, 0), label: "Move the picked corner left", keys: "shift+left" },
+  Command { id: :nudge(1, 0), label: "Move it right", keys: "shift+right" },
+  Command { id: :nudge(0, -1), label: "Move it up", keys: "shift+up" },
+  Command { id: :nudge(0, 1), label: "Move it down", keys: "shift+down" },
   Command { id: :rub_out, label: "Rub out what's picked", keys: "delete" },
   Command { id: :put_down, label: "Cancel a pick or a drag", keys: "escape" },
   Command { id: :tidy, label: "Tidy the map", keys: "t" },
@@ -39,6 +53,7 @@ pub fn press(event: KeyEvent) {
     :merge => if play.trail.lead is some(lead) {
       desk.begin_merge(lead.arrival.corner, lead.left_at)
     }
+    :nudge(x, y) => desk.nudge(Point { x: F64(x), y: F64(y) })
     :rub_out => desk.rub_out()
     :put_down => {
       desk.put_down()
