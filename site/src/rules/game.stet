@@ -8,7 +8,7 @@ import ./redrawing { can_be_matched, is_redrawing }
 import ./round { Move, turns_of }
 import ./scores { Score }
 import ./sheet { Edit, Sheet }
-import ./sketch { Sketch }
+import ./sketch { Sketch, has_moved, keeps_streets, says_the_same }
 import ./streets { Streets }
 import ./town { Town }
 
@@ -50,6 +50,9 @@ pub type Game {
   claim every method { @district == old @district and @seed == old @seed }
   claim every method except [make] { @moves == old @moves }
   claim every method except [hand_in] { identical(@refusals, old @refusals) }
+  claim every method except [hand_in, give_up] { @outcome == old @outcome }
+  // Only drawing and Undo can take a street off the map. The pencil can't.
+  claim every method except [draw, restore] { keeps_streets(@sheet.sketch, old @sheet.sketch) }
   // Once the fog has lifted, the round stays as it ended.
   claim every method except [set_pencil] {
     if old @outcome != :foggy { identical(self, old self) }
@@ -126,11 +129,21 @@ pub fn Game.make(edit self, move: Move) {
 }
 
 pub fn Game.draw(edit self, change: Edit) {
+  claim if change is :move(_, _) | :tidy { says_the_same(@sheet.sketch, old @sheet.sketch) }
+  claim if change is :retrace { keeps_streets(@sheet.sketch, old @sheet.sketch) }
+  claim if change is :move(corner, to) and @outcome == :foggy {
+    has_moved(@sheet.sketch, old @sheet.sketch, corner, to)
+  }
+
   if not @is_over() { @sheet.apply(change, turns_of(@moves)) }
 }
 
 // Goes back to another version of the sheet. What has been driven since then still counts.
 pub fn Game.restore(edit self, take sheet: Sheet) {
+  claim if @outcome == :foggy and (old sheet).sketch.ways == @district.ways {
+    keeps_streets(@sheet.sketch, (old sheet).sketch)
+  }
+
   if @is_over() or sheet.sketch.ways != @district.ways { return }
   @sheet = sheet
   @catch_up()
@@ -145,6 +158,12 @@ fn Game.catch_up(edit self) {
 
 // Why the map that's on the sheet was refused, if it has been handed in before, under any letters.
 pub fn Game.known_fault(self) -> Fault? {
+  claim if result is some(fault) {
+    any refusal in @refusals {
+      refusal.fault == fault and can_be_matched(@sheet.sketch, refusal.streets)
+    }
+  }
+
   if not @sheet.sketch.loose_ends().is_empty() { return none }
   @refusals.first_where(refusal => is_redrawing(@sheet.sketch, refusal.streets))?.fault
 }
@@ -171,6 +190,14 @@ pub fn Game.hand_in(edit self) {
     @outcome == :foggy and @refusals.size == old @refusals.size + 1 and not @can_hand_in()
   } else {
     identical(@refusals, old @refusals)
+  }
+
+  // The earlier wrong maps stay, and this one is kept with the judge's reason.
+  claim @refusals[..old @refusals.size] == old @refusals
+  claim if @refusals.get(old @refusals.size) is some(refusal) {
+    refusal.streets == @sheet.sketch.streets
+      and plan_town(@district, @seed) returns _
+      and find_fault(@sheet.sketch, plan_town(@district, @seed).town) == refusal.fault
   }
 
   // The map on the sheet is what's judged, against this round's own town.
@@ -201,6 +228,8 @@ pub fn Game.hand_in(edit self) {
 }
 
 pub fn Game.give_up(edit self) {
+  claim identical(@sheet, old @sheet) and @is_over()
+
   if not @is_over() { @outcome = :gave_up }
 }
 

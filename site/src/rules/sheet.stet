@@ -5,7 +5,7 @@ import ../shapes/diagram { Diagram }
 import ../shapes/point { Point }
 import ../shapes/tidy { tidied }
 import ./merge { merged }
-import ./sketch { Sketch, says_the_same }
+import ./sketch { Sketch, has_moved, keeps_streets, says_the_same }
 import ./streets { Exit, Turn }
 import ./trail { follow, is_on_sheet }
 
@@ -57,6 +57,8 @@ pub type Edit =
 pub fn Sheet.apply(edit self, change: Edit, turns: [Turn]) {
   claim @sketch.ways == old @sketch.ways
   claim if change is :move(_, _) | :tidy { says_the_same(@sketch, old @sketch) }
+  claim if change is :move(corner, to) { has_moved(@sketch, old @sketch, corner, to) }
+  claim if change is :retrace { keeps_streets(@sketch, old @sketch) }
 
   match change {
     :add_corner => _ = @sketch.add_corner(Diagram(@sketch).free_room())

@@ -35,6 +35,19 @@ pub spec fn says_the_same(a: Sketch, b: Sketch) -> Bool {
   a.ways == b.ways and identical(a.streets, b.streets) and a.corners.keys() == b.corners.keys()
 }
 
+// Every street of `before` is still there.
+pub spec fn keeps_streets(after: Sketch, before: Sketch) -> Bool {
+  every near, far in before.streets.ends { after.streets.ends.get(near) == far }
+}
+
+// That corner has gone to that place, and no other has moved.
+pub spec fn has_moved(after: Sketch, before: Sketch, corner: Size, to: Point) -> Bool {
+  every other, at in before.corners {
+    after.corners.has(other)
+      and identical(after.corners[other], if other == corner { to } else { at })
+  }
+}
+
 pub fn letter(corner: Size) -> Text { "{Char('A' + u8(corner))}" }
 
 pub fn Sketch.has(self, exit: Exit) -> Bool { @corners.has(exit.corner) and exit.slot < @ways }
@@ -108,11 +121,7 @@ pub fn Sketch.extend(edit self, from: Exit, to: Point) -> Exit? {
 pub fn Sketch.move_corner(edit self, corner: Size, to: Point) {
   // Rearranging the drawing never changes what it says.
   claim says_the_same(self, old self)
-
-  // That corner goes to that place, and no other moves.
-  claim every other, at in old @corners {
-    identical(@corners[other], if other == corner { to } else { at })
-  }
+  claim has_moved(self, old self, corner, to)
 
   if @corners.has(corner) { @corners[corner] = to }
 }
