@@ -111,7 +111,6 @@ proof fn renaming_keeps_a_map_true(
     prove other.streets.ends.has(Exit { corner, slot: other.ways - 1 - first.slot })
   }
 
-  prove refused.ways == town.ways
   prove every drawn in carried { refused.corners.has(drawn.corner) and drawn.slot < town.ways }
   prove every b in 0..town.size {
     every a in 0..b { carried[a].corner != carried[b].corner }
@@ -123,15 +122,18 @@ proof fn renaming_keeps_a_map_true(
     prove refused.streets.ends.has(Exit { corner, slot: 0 })
   }
 
+  // So the two maps have as many corners.
   pigeonhole(carried, drawn => drawn.corner, refused.corners.keys())
   pigeonhole(refused.corners.keys(), corner => corner, carried.map(drawn => drawn.corner))
   prove refused.corners.size == town.size
+
   prove every corner in 0..town.size {
     every slot in 0..town.ways { shows_street(refused, town, carried, Exit { corner, slot }) }
   } by {
     renaming_keeps_a_street(refused, other, town, pairing, renaming, Exit { corner, slot })
   }
 
+  // The pairing, carried across by the renaming, is the one that makes the refused map true.
   prove shows_town(refused, town, carried)
 }
 
@@ -151,13 +153,8 @@ proof fn renaming_keeps_a_street(
   claim shows_street(refused, town, carried, near)
 
   far = town.streets.ends[near]
-  from = clockwise(pairing[near.corner], near.slot, town.ways)
-  to = clockwise(pairing[far.corner], far.slot, town.ways)
-  prove other.streets.ends.get(from) == to
   renaming_keeps_the_order(renaming, pairing[near.corner], near.slot, town.ways)
   renaming_keeps_the_order(renaming, pairing[far.corner], far.slot, town.ways)
-  prove renamed(from, renaming, town.ways) == clockwise(carried[near.corner], near.slot, town.ways)
-  prove renamed(to, renaming, town.ways) == clockwise(carried[far.corner], far.slot, town.ways)
 }
 
 proof fn renaming_keeps_the_order(renaming: Renaming, drawn: Exit, places: Turn, ways: Ways) {
