@@ -22,7 +22,7 @@ pub live district = @game.district
 live address = @game.address()
 live plan = @address.plan()
 
-// The views can't get at the real town while it's foggy.
+// The views are only handed the real town once the fog has lifted.
 pub live revealed_plan = if @game.is_over() { some(@plan) } else { none }
 
 pub live notes = take_notes(@plan.town, @game.moves)
