@@ -9,12 +9,19 @@ It's a web page of HTML and SVG, written in Stet. Stet's pages are experimental,
     stet prove          # proves the claims
     stet release        # writes the site to site/dist
 
+## Open questions
+
+- **Should a town that you've already seen earn a best score?** It does. You can give up, open your own link, and copy the town for a best of 0 streets.
+- **Should Clear ask first?** It doesn't. Undo brings the map back, but not after a reload or a change in another tab.
+- **Should a link ask before it replaces a round that's over?** It only asks about an unfinished one. The score is kept, and the finished map isn't.
+- **Should a saved round be checked or repaired?** One that can't be read is set aside without a word. One that has been edited by hand is believed.
+
 ## How to play
 
 - **Drive** by the numbered signs, which count clockwise from the road you came in by. The keys are 1, 2, 3, and R to go back.
 - **Set down a bottle** (G or B), and you'll know that corner when you come to it again.
 - **Merge.** Down an unmapped street, the pencil always draws a new corner. When a bottle shows that two corners are one, merge them and choose which way round. Whatever follows from that is merged too.
-- **Draw.** Drag a loose end onto another to join them, or a corner onto another to merge them. Picking one and then the other does the same, and works from the keyboard. Switch off Auto-pencil to draw everything yourself.
+- **Draw.** Drag a loose end onto another to join them, or a corner onto another to merge them. Picking one and then the other does the same, and works from the keyboard. Drag a corner to move it, or pick it and press Shift and an arrow. Switch off Auto-pencil to draw everything yourself.
 - **Hand in the map** once it has no loose ends.
 
 There are six districts, of 4 to 14 corners. The very first town is the same for everyone, and each later one is made up afresh. At the end of a round you can copy a link that sends a friend to the same town.
@@ -32,7 +39,7 @@ These hold for every town, every map and every list of moves:
 - **The notes of your drive, what's in sight now and the stops of the replay** all follow those rules, from the first move to the last. rules/rulebook.stet has the plain version that they're proved to equal.
 - **Only the bottles tell corners apart.** Until you set one down, the same drive gives the same notes in any two towns whose corners have as many roads.
 - **A map is accepted if and only if it has the town's connections and clockwise orders.** Where its corners are drawn, what their letters are and which way they face make no difference. A true map can always be handed in while the fog lasts, even after wrong ones, and nothing else wins a round.
-- **The reason that's picked for a wrong map is the right one:** too few corners, too many, a mirror image, or else the wrong streets.
+- **The reason that's recorded for a wrong map is the right one:** too few corners, too many, a mirror image, or else the wrong streets.
 - **A round stays in its town.** No move or wrong map is taken back, and a round that's over keeps its map and its result.
 - **Moving a corner** puts it in its new place, and moves no other. Neither that nor tidying changes what the map says, and the pencil never changes a street that's there.
 - **A score is earned only by a true map,** and counts that round's wrong maps and streets driven. A district's best is the better of that score and the old best, and no other district's changes.
@@ -48,7 +55,7 @@ Where the proofs stop:
 package.stet has these limits:
 
 - Only rules/game.stet may call the generator. The town that's driven, the one that's judged and the one that's revealed all come from `Game.address`.
-- The street's views can't read the page's state. They're handed the number of roads, the notes and what's in sight.
+- The street's views can't read the page's state. Only state/play.stet may read what's saved. The street's views are handed the number of roads, the notes and what's in sight.
 
 ### Checked at run time
 
@@ -61,20 +68,22 @@ package.stet has these limits:
 - That the page drives, judges and reveals the same town. One town of each district is driven all over and handed in, and two `tested claim`s in state/play.stet compare the towns after each event of every page test.
 - Making up a town: that it ends, fits its briefing and has no crossings. The gate tries a sample, and slow/every_town.stet tries all six million in a few minutes. That the streets you see at the end keep their clockwise order is only tried on a sample.
 - That a town can be mapped by the bottles alone. A robot that sees only what you see maps generated towns of every district.
+- That a wrong map is known again under other letters, and isn't counted twice. That a true map is never mistaken for it is proved.
 - What the pencil draws, merging, the warnings about finds and missing bottles, Undo, and how neat a tidied map is.
 - Everything that's drawn or clicked, including the notebook's lines, the words for each wrong map, and that a corner's exits are shown in their clockwise order.
-- Saving, and several tabs, including one that has missed another's changes.
+- Saving, and several tabs, including one that has missed another's changes or has a question open.
 
 ## What the brief left open
 
 - All of a town's corners have the same number of roads, three or four, so that counting them tells you nothing.
 - The bottles can be told apart. A bottle marks a corner, and not one of its roads.
 - Two streets may join the same corners, and in later districts a street may loop back to its own. There are no bridges or dead ends.
-- A mirror image is a wrong map. A wrong map doesn't end the round, and the same one is counted only once.
+- A mirror image is a wrong map. A wrong map doesn't end the round, and the same one is counted only once, however it's lettered and turned.
 - Scores are compared by wrong maps first, and then by streets driven.
 - Undo takes back drawing, but never driving, and it's forgotten at a reload.
 - A sheet holds 26 corners. Corner A is where you set out, and can't be rubbed out.
-- One round is kept at a time, in the browser, and all tabs share it. If what's saved can't be read, the page starts again at the first town.
+- The cart on your map, and the warnings, go by that start. If a finished map only fits your notebook from another start, the page says so, and doesn't call it wrong.
+- One round is kept at a time, in the browser, and all tabs share it. A step that can't be undone is only taken if the round is still the one that you were shown. If what's saved can't be read, the page starts again at the first town.
 
 ## The code
 
