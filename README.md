@@ -9,13 +9,6 @@ It's a web page of HTML and SVG, written in Stet. Stet's pages are experimental,
     stet prove          # proves the claims
     stet release        # writes the site to site/dist
 
-## Open questions
-
-- **Should a town that you've already seen earn a best score?** It does. You can give up, open your own link, and copy the town for a best of 0 streets.
-- **Should Clear ask first?** It doesn't. Undo brings the map back, but not after a reload or a change in another tab.
-- **Should a link ask before it replaces a round that's over?** It only asks about an unfinished one. The score is kept, and the finished map isn't.
-- **Should a saved round be checked or repaired?** One that can't be read is set aside without a word. One that has been edited by hand is believed.
-
 ## How to play
 
 - **Drive** by the numbered signs, which count clockwise from the road you came in by. The keys are 1, 2, 3, and R to go back.
@@ -25,6 +18,22 @@ It's a web page of HTML and SVG, written in Stet. Stet's pages are experimental,
 - **Hand in the map** once it has no loose ends.
 
 There are six districts, of 4 to 14 corners. The very first town is the same for everyone, and each later one is made up afresh. At the end of a round you can copy a link that sends a friend to the same town.
+
+## Your work and your scores
+
+Two things always hold:
+
+- **A map or a drive is never lost** without your agreeing to it or being told.
+- **A best score changes only when a true map lifts a town's fog for the first time** in this browser.
+
+They come down to these rules:
+
+- **One round is kept at a time,** in the browser, and all tabs share it. A step that can't be undone is only taken if the round is still the one that you were shown.
+- **A browser that dies keeps your work.** The round and the best scores come back as they were two seconds before the end, or later.
+- **A notice says when a save can't be read.** If it's the round, the page starts at the first town. A round whose sheet or drives don't fit its district's number of roads is one that can't be read. The best scores have a notice of their own, and losing one doesn't lose the other. Nothing is repaired, and any other save that was edited by hand is believed.
+- **A town that has been seen earns no best score.** A town is a district and a number. It's seen once its fog has lifted in this browser, by a true map or by giving up, and it stays seen. Playing it again is a practice round, which says so, and is judged and counted as ever. Of the rounds from before there were practice rounds, only the saved one counts as seen, and only if it's over. Their scores stay.
+- **Clear asks first,** unless the sheet has only corner A and no street. The notebook and the bottles stay, and Undo brings the map back. If the round changed while the question was open, nothing is cleared.
+- **A link replaces a finished round without asking,** as New round does.
 
 ## The rules, and how each is kept
 
@@ -83,7 +92,6 @@ package.stet has these limits:
 - Undo takes back drawing, but never driving, and it's forgotten at a reload.
 - A sheet holds 26 corners. Corner A is where you set out, and can't be rubbed out.
 - The cart on your map, and the warnings, go by that start. If a finished map only fits your notebook from another start, the page says so, and doesn't call it wrong.
-- One round is kept at a time, in the browser, and all tabs share it. A step that can't be undone is only taken if the round is still the one that you were shown. If what's saved can't be read, the page starts again at the first town.
 
 ## The code
 
