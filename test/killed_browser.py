@@ -104,7 +104,40 @@ def forty_drives_come_back(browser):
     browser.expect(SHOWN, shown)
 
 
-CASES = [forty_drives_come_back]
+def draw_first_town(browser):
+    browser.click("Add corner", "Add corner", "Add corner")
+    for end in "D2 C3 D3 A1 D1 B2 C1 B1 A2 C2 B3 A3".split():
+        browser.click(f"Loose end, road {end[1]} of {end[0]}")
+
+
+def each_kind_of_work_comes_back(browser):
+    browser.visit()
+    for work in [
+        lambda: browser.click("Set down gold top"),
+        lambda: draw_first_town(browser),
+        lambda: browser.click("Hand in map"),  # The end of a round shows the best score too.
+        lambda: browser.click("On to Churn Lane"),
+        lambda: browser.click("Give up", "Lift the fog"),
+    ]:
+        work()
+        shown = browser.die_and_start_again()
+        browser.visit()
+        browser.expect(SHOWN, shown)
+
+
+def a_link_goes_by_the_round_that_comes_back(browser):
+    browser.visit("?district=churn&town=5")
+    browser.expect_text(".sheet h2", "Churn Lane")
+    browser.click("Exit 1", "Exit 2")
+    shown = browser.die_and_start_again()
+    browser.visit("?district=dairy&town=7")
+    browser.expect_text("dialog p", "Your unfinished map of Churn Lane will be thrown away.")
+    browser.expect(SHOWN, shown)
+    browser.click("Set out")
+    browser.expect_text(".sheet h2", "Dairy Hill")
+
+
+CASES = [forty_drives_come_back, each_kind_of_work_comes_back, a_link_goes_by_the_round_that_comes_back]
 
 
 def passes(site, case):

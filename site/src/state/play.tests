@@ -5,7 +5,7 @@ import ../planning/scenery { Scenery }
 import ../rules/game { seed_count }
 import ../rules/samples { game_with_map, tour }
 import ../shapes/point { path_through }
-import ../helpers { drive }
+import ../helpers { drive, map_first_town }
 
 with test_tabs
 
@@ -56,4 +56,13 @@ test "each round after the first is in a town of its own" {
   }
 
   expect seeds.size == 4
+}
+
+test "all that's saved is in the area that outlasts a killed browser" {
+  tab = open_tab("/")
+  map_first_town(tab)
+  tab.click("Hand in map")
+  tab.click("On to Churn Lane")
+  expect tab.stored_keys(:local).is_empty() and tab.stored_keys(:session).is_empty()
+  expect tab.stored_keys(:unsent) == ["round", "scores"]
 }
