@@ -20,6 +20,10 @@ import ./views/toolbar { Toolbar }
 const config = site.Config { base: "./" }
 
 view Page() {
+  if play.is_loaded { <Morning/> }
+}
+
+view Morning() {
   var is_choosing = false
   var is_reading_help = false
 

@@ -54,10 +54,14 @@ test "the page fits a phone, in the fog and out of it" {
 test "a saved map whose street doesn't lead back is set aside" {
   tab = open_tab("/")
   drive(tab, "1")
-  saved = tab.stored(:local, "round") else panic("the round is saved")
+  saved = tab.stored(:unsent, "round") else panic("the round is saved")
   street = `[{"corner":1,"slot":0},{"corner":0,"slot":1}]`
   expect saved.contains(street)
-  tab.store(:local, "round", saved.replace(street, `[{"corner":1,"slot":0},{"corner":0,"slot":2}]`))
+  tab.store(
+    :unsent,
+    "round",
+    saved.replace(street, `[{"corner":1,"slot":0},{"corner":0,"slot":2}]`),
+  )
   tab.reload()
   expect corners(tab) == "A" and places(tab) == "A"
 }
@@ -82,7 +86,7 @@ test "random clicking breaks nothing" {
 
 // Has `tab` miss what `other` does to the round, as a tab that's frozen would.
 fn miss(tab: BrowserTab, other: BrowserTab) {
-  tab.store(:local, "round", other.stored(:local, "round"), is_heard: false)
+  tab.store(:unsent, "round", other.stored(:unsent, "round"), is_heard: false)
 }
 
 test "a tab that missed a change of district can't take an exit that the new one lacks" {
@@ -141,7 +145,7 @@ test "a step that can't be undone is only taken in the round that the player was
   is_blank = step == :new_round and each(true, false)
   tab = open_tab("/")
   shown = game_with_map(:buttercup, 2, streets_of("A0-B0 A1-B2 A2-B1").pairs())
-  if not is_blank { tab.store(:local, "round", json.encode(shown)) }
+  if not is_blank { tab.store(:unsent, "round", json.encode(shown)) }
   last_click = lead_up_to(tab, step, not is_blank)
 
   // Another tab starts again, here or elsewhere. This one misses that, or has a question open.
@@ -149,7 +153,7 @@ test "a step that can't be undone is only taken in the round that the player was
   var later = game_with_map(district, seed, streets_of("A0-A1 A2-B0 B1-B2").pairs())
   for move in moves_of("1 2") { later.make(move) }
   is_heard = tab.count(css("dialog")) > 0 and not is_blank and each(true, false)
-  tab.store(:local, "round", json.encode(later), is_heard: is_heard)
+  tab.store(:unsent, "round", json.encode(later), is_heard: is_heard)
   tab.click(last_click)
-  expect tab.stored(:local, "round") == json.encode(later)
+  expect tab.stored(:unsent, "round") == json.encode(later)
 }

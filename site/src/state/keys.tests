@@ -70,10 +70,10 @@ test "whatever a drag does, the keyboard does too" {
       expect corners(tab) == "A"
     }
     :move => {
-      before = tab.stored(:local, "round")
+      before = tab.stored(:unsent, "round")
       tab.press_in("Corner B", "enter")
       tab.press("shift+down")
-      expect tab.stored(:local, "round") != before and has_streets(tab, "A2-B1")
+      expect tab.stored(:unsent, "round") != before and has_streets(tab, "A2-B1")
     }
   }
 }

@@ -10,10 +10,30 @@ import ../rules/sheet { Edit, Sheet }
 import ../rules/trail { trace }
 
 // Everyone's first round is in the same small town.
-live saved = storage.slot("round", Game(:buttercup, 2), on.outside_change: @history.clear())
+const first_round = Game(:buttercup, 2)
 
-live saved_scores = storage.slot("scores", Scores())
+// `:unsent` is the area that outlasts a killed browser.
+live saved = storage.slot("round", first_round, area: :unsent, on.outside_change: @history.clear())
+live saved_scores = storage.slot("scores", Scores(), area: :unsent)
 pub live scores = @saved_scores.value
+
+// Earlier pages saved here. These are only read, and only count while `:unsent` has nothing.
+live earlier_round = storage.slot("round", first_round)
+live earlier_scores = storage.slot("scores", Scores())
+
+// Until this is true, the round may be a stale one, and a change to it would be lost.
+pub var is_loaded = false
+
+task load {
+  // What a crash took is put back a moment after the page opens, and Storage answers no question
+  // about a file until then. test/killed_browser.py checks that, since Stet doesn't promise it.
+  _ = await Storage.get_file("round")
+  if is_missing("round") and @earlier_round.found is some(round) { @saved.set(round) }
+  if is_missing("scores") and @earlier_scores.found is some(all) { @saved_scores.set(all) }
+  @is_loaded = true
+}
+
+fn is_missing(key: Str) -> Bool { Storage.get(:unsent, key) is none }
 
 pub var history = undo.History<Sheet>.new(max_steps: 200)
 

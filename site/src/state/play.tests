@@ -35,8 +35,8 @@ test "a map of the town that the link names is accepted, and that town is reveal
   seed = late_seed(chosen)
   real = plan_town(chosen, seed)
   tab = open_town(chosen, seed)
-  expect tab.stored(:local, "round") == json.encode(Game(chosen, seed))
-  tab.store(:local, "round", json.encode(game_with_map(chosen, seed, real.town.streets.pairs())))
+  expect tab.stored(:unsent, "round") == json.encode(Game(chosen, seed))
+  tab.store(:unsent, "round", json.encode(game_with_map(chosen, seed, real.town.streets.pairs())))
   tab.click("Hand in map")
   expect tab.is_visible("The fog lifts!")
   streets = Scenery(real, seed).streets
@@ -52,7 +52,7 @@ test "each round after the first is in a town of its own" {
   for _ in 0..4 {
     tab.click("New round")
     tab.click(css(".districts b", text: "Churn Lane"))
-    seeds.add(json.decode<Game>(tab.stored(:local, "round") else "").seed)
+    seeds.add(json.decode<Game>(tab.stored(:unsent, "round") else "").seed)
   }
 
   expect seeds.size == 4

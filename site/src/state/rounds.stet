@@ -28,6 +28,7 @@ fn switch_to(district: District, seed: Seed) {
 }
 
 task follow_link {
+  await until play.is_loaded
   name = router.query("district") else return
   number = router.query("town")?.to_int() else -1
 

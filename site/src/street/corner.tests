@@ -116,7 +116,7 @@ test "every corner looks the same, in any town, from any road, whatever the map 
       for each_turn in [turn, 0, 0] { game.make(:drive(each_turn)) }
       if tried.has(arrival) { continue }
       tried.add(arrival)
-      tab.store(:local, "round", json.encode(game))
+      tab.store(:unsent, "round", json.encode(game))
       expect tab.is_visible(district.title) and picture.is_shown(tab)
     }
   }

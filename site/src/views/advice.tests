@@ -13,7 +13,7 @@ with test_tabs
 // Hands in a map with these streets, and returns what the page says of it.
 fn refusal(district: District, seed: Seed, streets: [(Exit, Exit)]) -> Text {
   tab = open_tab("/")
-  tab.store(:local, "round", json.encode(game_with_map(district, seed, streets)))
+  tab.store(:unsent, "round", json.encode(game_with_map(district, seed, streets)))
   tab.click("Hand in map")
   expect tab.is_visible("Exit 1") and tab.is_disabled("Hand in map")
   tab.texts(css(".refusal")).join(" ")
@@ -52,7 +52,7 @@ test "a true map that's drawn with A facing another way isn't called wrong" {
   var game = game_with_map(:churn, 2, streets_of(turned).pairs())
   for move in moves_of("G 2 2 2") { game.make(move) }
   tab = open_tab("/")
-  tab.store(:local, "round", json.encode(game))
+  tab.store(:unsent, "round", json.encode(game))
   expect advice(tab).starts_with("Your map fits your notebook if you set out facing another way")
   tab.click("Hand in map")
   expect tab.is_visible("The fog lifts!")
@@ -78,7 +78,7 @@ test "no true map is warned against, wherever it has the cart setting out" {
 
       var game = game_with_map(district, 2, streets)
       for move in moves { game.make(move) }
-      tab.store(:local, "round", json.encode(game))
+      tab.store(:unsent, "round", json.encode(game))
       expect tab.texts(css(".advice b")) is ["No loose ends!" | "Your map fits your notebook"]
       game.hand_in()
       expect game.outcome == :mapped
@@ -90,6 +90,6 @@ test "a finished map that fits from no start is still called wrong" {
   var game = game_with_map(:buttercup, 2, streets_of("A0-B0 A1-B2 A2-B1").pairs())
   for move in moves_of("G 1 1") { game.make(move) }
   tab = open_tab("/")
-  tab.store(:local, "round", json.encode(game))
+  tab.store(:unsent, "round", json.encode(game))
   expect advice(tab).starts_with("Something on your map is wrong.")
 }
