@@ -1,6 +1,6 @@
 // What the page makes of the saves that it finds.
-import test_tabs { BrowserTab, css, open_blank_tab }
-import ../helpers { drive, has_streets, places }
+import test_tabs { BrowserTab, css, open_blank_tab, open_tab }
+import ../helpers { drive, has_streets, map_first_town, places }
 
 with test_tabs
 
@@ -53,4 +53,23 @@ test "a link asks before it replaces an earlier page's round" {
   tab = after_earlier_page(earlier_round("foggy"), earlier_scores)
   tab.visit("/?district=dairy&town=7")
   expect tab.is_visible("Your unfinished map of Churn Lane will be thrown away.")
+}
+
+// A browser with a best in Buttercup Close, and three streets driven in Churn Lane.
+fn with_best_and_round() -> BrowserTab {
+  tab = open_tab("/")
+  map_first_town(tab)
+  tab.click("Hand in map")
+  tab.visit("/?district=churn&town=5")
+  drive(tab, "G 1 2 1")
+  tab
+}
+
+test "a round that's spoiled or unreadable gives way to the first town, and the best stays" {
+  tab = with_best_and_round()
+  round = tab.stored(:unsent, "round") else panic("the round is saved")
+  tab.store(:unsent, "round", each(round.replace("churn", "clover"), "\{oops"), is_heard: false)
+  tab.reload()
+  expect tab.texts(css(".sheet h2")) == ["Buttercup Close"] and places(tab) == "A"
+  expect bests(tab) == ["Buttercup Close", "Best: 5 streets"]
 }
