@@ -186,3 +186,17 @@ test "every town can be mapped by the bottles alone" (district: District, seed: 
   game.hand_in()
   expect game.outcome == :mapped
 }
+
+// A round as anyone might write it, whether or not its parts belong together.
+data Written { district: District, seed: Seed, moves: List<Move>, sheet: Sheet, outcome: Outcome }
+Written is Json
+
+test "a saved round is read if and only if its sheet and its drives fit its district" (
+  moves: List<Move>,
+  outcome: Outcome,
+) {
+  (district, ways) = (each(District.all), each(3, 4))
+  written = Written { district, seed: 5, moves, sheet: Sheet { sketch: Sketch(ways) }, outcome }
+  fits = ways == district.ways and (ways == 4 or not moves.has(:drive(3)))
+  expect (json.try_decode<Game>(json.encode(written)) is not none) == fits
+}
