@@ -40,8 +40,12 @@ pub type Game {
   pub readonly outcome: Outcome = :foggy,
   pub readonly refusals: List<Refusal> = [],
 }
-  claim every method {
-    if (old self).fits_district() { @fits_district() }
+  // The sheet's corners have as many roads as the town's, or no true map could be drawn. The pencil
+  // follows every drive, so each is one that the cart could make. A save that breaks either of
+  // these can't be read.
+  claim @sheet.sketch.ways == @district.ways
+  claim every move in @moves {
+    if move is :drive(turn) { turn < @district.ways }
   }
   claim every method {
     if (old self).has_fair_refusals() { @has_fair_refusals() }
@@ -80,20 +84,12 @@ spec fn are_all_wrong(refusals: [Refusal], town: Town) -> Bool {
   }
 }
 
-// The sheet's corners have as many roads as the town's, or no true map could be drawn. The pencil
-// follows every drive, so each is one that the cart could make.
-spec fn Game.fits_district(self) -> Bool {
-  @sheet.sketch.ways == @district.ways and every move in @moves {
-    if move is :drive(turn) { turn < @district.ways }
-  }
-}
-
 pub Game is Json
 
 pub fn Game.new(district: District, seed: Seed) -> Game {
   claim result.district == district and result.seed == seed and result.outcome == :foggy
   claim result.moves.is_empty() and result.refusals.is_empty()
-  claim result.fits_district() and result.has_fair_refusals()
+  claim result.has_fair_refusals()
 
   Game { district, seed, sheet: Sheet { sketch: Sketch(district.ways) } }
 }
