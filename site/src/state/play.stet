@@ -28,12 +28,29 @@ task load {
   // What a crash took is put back a moment after the page opens, and Storage answers no question
   // about a file until then. test/killed_browser.py checks that, since Stet doesn't promise it.
   _ = await Storage.get_file("round")
-  if is_missing("round") and @earlier_round.found is some(round) { @saved.set(round) }
-  if is_missing("scores") and @earlier_scores.found is some(all) { @saved_scores.set(all) }
+  load_round()
+  load_scores()
   @is_loaded = true
 }
 
-fn is_missing(key: Str) -> Bool { Storage.get(:unsent, key) is none }
+fn load_round() {
+  is_new = Storage.get(:unsent, "round") is none
+  if is_new and @earlier_round.found is some(round) { @saved.set(round) }
+  if @saved.is_unreadable or (is_new and @earlier_round.is_unreadable) {
+    report_loss("Your saved round couldn't be read.")
+  }
+}
+
+fn load_scores() {
+  is_new = Storage.get(:unsent, "scores") is none
+  if is_new and @earlier_scores.found is some(all) { @saved_scores.set(all) }
+  if @saved_scores.is_unreadable or (is_new and @earlier_scores.is_unreadable) {
+    report_loss("Your best scores couldn't be read.")
+  }
+}
+
+// The notice stays until it's dismissed, since the page may have opened in the background.
+fn report_loss(notice: Str) { toasts.show(notice, kind: :warning, duration: 0s) }
 
 pub var history = undo.History<Sheet>.new(max_steps: 200)
 

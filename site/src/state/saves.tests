@@ -1,5 +1,7 @@
 // What the page makes of the saves that it finds.
-import test_tabs { BrowserTab, css, open_blank_tab, open_tab }
+import json
+import test_tabs { BrowserTab, TabStorageArea, css, open_blank_tab, open_tab, wait }
+import ../rules/game { Game }
 import ../helpers { drive, has_streets, map_first_town, places }
 
 with test_tabs
@@ -23,6 +25,14 @@ fn after_earlier_page(round: Str, scores: Str) -> BrowserTab {
   tab.store(:local, "round", round)
   tab.store(:local, "scores", scores)
   tab
+}
+
+const round_notice = "Your saved round couldn't be read."
+const scores_notice = "Your best scores couldn't be read."
+
+// The newest comes first.
+fn notices(tab: BrowserTab) -> List<Text> {
+  tab.texts(css(".toast")).map(it => it.replace(" ×", ""))
 }
 
 fn bests(tab: BrowserTab) -> List<Text> {
@@ -71,5 +81,49 @@ test "a round that's spoiled or unreadable gives way to the first town, and the 
   tab.store(:unsent, "round", each(round.replace("churn", "clover"), "\{oops"), is_heard: false)
   tab.reload()
   expect tab.texts(css(".sheet h2")) == ["Buttercup Close"] and places(tab) == "A"
-  expect bests(tab) == ["Buttercup Close", "Best: 5 streets"]
+  expect notices(tab) == [round_notice] and bests(tab) == ["Buttercup Close", "Best: 5 streets"]
+  drive(tab, "1")
+  tab.reload()
+  expect places(tab) == "AB" and notices(tab).is_empty()
+}
+
+test "each save that can't be read has its own notice, and the other is kept" {
+  (round_reads, scores_read) = (each(true, false), each(true, false))
+  area = each(TabStorageArea.local, TabStorageArea.unsent)
+  tab = open_tab("/")
+  tab.store(area, "round", if round_reads { earlier_round("foggy") } else { "\{oops" })
+  tab.store(area, "scores", if scores_read { earlier_scores } else { "[]" })
+
+  // A link saves its own round at once, in place of one that can't be read.
+  tab.visit(each("/", "/?district=churn&town=5"))
+  wait(1m)
+  expect notices(tab) == match (round_reads, scores_read) {
+    (true, true) => List<Text>()
+    (false, true) => [round_notice]
+    (true, false) => [scores_notice]
+    (false, false) => [scores_notice, round_notice]
+  }
+
+  expect places(tab) == if round_reads { "AB" } else { "A" }
+  expect bests(tab).has("Best: 0 streets") == scores_read
+}
+
+test "a round that can't be read doesn't bring back the earlier page's" {
+  tab = after_earlier_page(earlier_round("foggy"), earlier_scores)
+  tab.visit("/")
+  tab.store(:unsent, "round", "\{oops")
+  tab.reload()
+  expect tab.is_visible("Buttercup Close") and notices(tab) == [round_notice]
+}
+
+test "an open page keeps its round and its scores if their saves are spoiled meanwhile" {
+  tab = after_earlier_page(json.encode(Game(:buttercup, 2)), earlier_scores)
+  tab.visit("/")
+  map_first_town(tab)
+  is_heard = each(true, false)
+  for key in ["round", "scores"] { tab.store(:unsent, key, "\{oops", is_heard: is_heard) }
+  tab.click("Hand in map")
+  tab.reload()
+  expect tab.is_visible("The fog lifts!") and notices(tab).is_empty()
+  expect bests(tab) == ["Buttercup Close", "Best: 5 streets", "The Pea-Souper", "Best: 0 streets"]
 }
