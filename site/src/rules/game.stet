@@ -20,6 +20,7 @@ pub const seed_count = 1_000_000
 // Which town a round is in. It stays the same from move to move, so the page can keep the plan that
 // it leads to, which is slow to make.
 pub type Address { district: District, seed: Seed }
+pub Address is Json
 
 pub fn Address.plan(self) -> Plan { plan_town(@district, @seed) }
 
