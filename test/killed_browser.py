@@ -123,6 +123,8 @@ def each_kind_of_work_comes_back(browser):
         shown = browser.die_and_start_again()
         browser.visit()
         browser.expect(SHOWN, shown)
+    browser.visit("?district=buttercup&town=2")
+    browser.expect_text(".practice b", "Practice round")
 
 
 def a_link_goes_by_the_round_that_comes_back(browser):

@@ -73,3 +73,16 @@ pub fn map_first_town(tab: BrowserTab) {
   merge(tab, "B's exit 1, coming from C")
   join(tab, "C3-E3")
 }
+
+pub fn give_up(tab: BrowserTab) {
+  tab.click("Give up")
+  tab.click("Lift the fog")
+}
+
+// Each district that has a best score, followed by that score.
+pub fn bests(tab: BrowserTab) -> List<Text> {
+  tab.click("New round")
+  found = tab.texts(css(".districts li:has(.best) b, .districts .best"))
+  tab.click("Stay here")
+  found
+}

@@ -6,6 +6,7 @@ import ../planning/district { District }
 import ../rules/game { Game, Seed }
 import ../rules/round { Bottle, Move, last_sight, streets_driven, take_notes }
 import ../rules/scores { Scores }
+import ../rules/seen_towns { SeenTowns }
 import ../rules/sheet { Edit, Sheet }
 import ../rules/trail { trace }
 
@@ -16,6 +17,9 @@ const first_round = Game(:buttercup, 2)
 live saved = storage.slot("round", first_round, area: :unsent, on.outside_change: @history.clear())
 live saved_scores = storage.slot("scores", Scores(), area: :unsent)
 pub live scores = @saved_scores.value
+
+// These are kept apart from the round and the scores, so that they aren't lost with either.
+live seen_towns = storage.slot("seen", SeenTowns(), area: :unsent)
 
 // Earlier pages saved here. These are only read, and only count while `:unsent` has nothing.
 live earlier_round = storage.slot("round", first_round)
@@ -30,6 +34,7 @@ task load {
   _ = await Storage.get_file("round")
   load_round()
   load_scores()
+  load_seen_towns()
   @is_loaded = true
 }
 
@@ -49,6 +54,18 @@ fn load_scores() {
   }
 }
 
+fn load_seen_towns() {
+  if @seen_towns.is_unreadable {
+    report_loss("The list of towns that you've seen couldn't be read.")
+  }
+
+  // An earlier page kept no such list, and has already scored its round.
+  round = copy @game
+  if round.is_over() and not @seen_towns.value.has(@address) {
+    _ = @seen_towns.change(towns => towns.add(round))
+  }
+}
+
 // The notice stays until it's dismissed, since the page may have opened in the background.
 fn report_loss(notice: Str) { toasts.show(notice, kind: :warning, duration: 0s) }
 
@@ -58,6 +75,7 @@ pub live game = @saved.value
 pub live district = @game.district
 live address = @game.address()
 live plan = @address.plan()
+pub live is_practice = @seen_towns.value.is_practice(@game)
 
 // The views are only handed the real town once the fog has lifted.
 pub live revealed_plan = if @game.is_over() { some(@plan) } else { none }
@@ -76,6 +94,7 @@ tested claim if @revealed_plan is some(shown) { shown == @game.address().plan() 
 // frozen. So each step that can't be undone checks that the round is as the player saw it.
 fn is_still(take seen: Game) -> Bool {
   @saved.read_again()
+  @seen_towns.read_again()
   if @game != seen {
     toasts.show("The round has changed in another tab.", kind: :warning)
   }
@@ -132,13 +151,21 @@ pub fn redo_edit() {
 pub fn set_pencil(is_on: Bool) { @saved.change(game => game.set_pencil(is_on)) }
 
 pub fn hand_in() {
-  if not is_still(@game) { return }
+  if not is_still(@game) or @game.is_over() { return }
   @saved.change(game => game.hand_in())
-  score = @game.score() else return
-  mapped = copy @district
-  @saved_scores.change(all => all.add(mapped, score))
+  record_ending()
 }
 
 pub fn give_up(seen: Game) {
-  if is_still(seen) { @saved.change(game => game.give_up()) }
+  if not is_still(seen) or @game.is_over() { return }
+  @saved.change(game => game.give_up())
+  record_ending()
+}
+
+// If the fog has just lifted, the town is seen from now on, and may have earned a score.
+fn record_ending() {
+  round = copy @game
+  if not round.is_over() { return }
+  score = @seen_towns.change(towns => towns.add(round)) else return
+  @saved_scores.change(all => all.add(round.district, score))
 }

@@ -64,5 +64,5 @@ test "all that's saved is in the area that outlasts a killed browser" {
   tab.click("Hand in map")
   tab.click("On to Churn Lane")
   expect tab.stored_keys(:local).is_empty() and tab.stored_keys(:session).is_empty()
-  expect tab.stored_keys(:unsent) == ["round", "scores"]
+  expect tab.stored_keys(:unsent) == ["round", "scores", "seen"]
 }

@@ -75,7 +75,9 @@ test "a slower round leaves the best score as it was, in any tab" {
   second = open_tab("/")
   map_first_town(first)
   first.click("Hand in map")
-  second.visit("/?district=buttercup&town=2")
+
+  // This town has the same streets as the first, and hasn't been seen.
+  second.visit("/?district=buttercup&town=4")
   map_first_town(second)
   drive(second, "0")
   first.click("Hand in map")

@@ -2,7 +2,7 @@
 import json
 import test_tabs { BrowserTab, TabStorageArea, css, open_blank_tab, open_tab, wait }
 import ../rules/game { Game }
-import ../helpers { drive, has_streets, map_first_town, places }
+import ../helpers { bests, drive, has_streets, map_first_town, places }
 
 with test_tabs
 
@@ -33,13 +33,6 @@ const scores_notice = "Your best scores couldn't be read."
 // The newest comes first.
 fn notices(tab: BrowserTab) -> List<Text> {
   tab.texts(css(".toast")).map(it => it.replace(" ×", ""))
-}
-
-fn bests(tab: BrowserTab) -> List<Text> {
-  tab.click("New round")
-  found = tab.texts(css(".districts li:has(.best) b, .districts .best"))
-  tab.click("Stay here")
-  found
 }
 
 test "an earlier page's round and scores open, and don't replace what's played since" {
@@ -126,4 +119,30 @@ test "an open page keeps its round and its scores if their saves are spoiled mea
   tab.reload()
   expect tab.is_visible("The fog lifts!") and notices(tab).is_empty()
   expect bests(tab) == ["Buttercup Close", "Best: 5 streets", "The Pea-Souper", "Best: 0 streets"]
+}
+
+test "the earlier page's town is seen if its round was over, and its scores stay as they were" {
+  outcome = each("gave_up", "mapped", "foggy")
+  tab = after_earlier_page(earlier_round(outcome), earlier_scores)
+  if each(true, false) {
+    tab.visit("/")
+    expect tab.is_visible("The sun does it for you") == (outcome == "gave_up")
+    expect tab.is_visible("The fog lifts!") == (outcome == "mapped")
+    tab.reload()
+    expect not tab.is_visible("Practice round")
+  }
+
+  tab.visit("/?district=churn&town=5")
+  expect tab.count(css("dialog")) == 0 and tab.is_visible("Practice round") == (outcome != "foggy")
+  expect bests(tab) == ["The Pea-Souper", "Best: 0 streets"]
+  tab.visit("/?district=souper&town=5")
+  expect not tab.is_visible("Practice round")
+}
+
+test "a list of seen towns that can't be read has a notice, and costs nothing else" {
+  tab = with_best_and_round()
+  tab.store(:unsent, "seen", "\{oops")
+  tab.reload()
+  expect notices(tab) == ["The list of towns that you've seen couldn't be read."]
+  expect places(tab) == "ABCD" and bests(tab) == ["Buttercup Close", "Best: 5 streets"]
 }

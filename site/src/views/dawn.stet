@@ -4,6 +4,7 @@ import ../shapes/diagram { Diagram }
 import ../state/play
 import ../state/rounds
 import ./ink { Thumbnail }
+import ./practice { PracticeNote }
 import ./town { TownView }
 
 pub view Dawn() {
@@ -24,6 +25,7 @@ pub view Dawn() {
       <div><dt>"Streets driven"</dt><dd>"{play.stop}"</dd></div>
       <div><dt>"Wrong maps"</dt><dd>"{play.game.refusals.size}"</dd></div>
     </dl>
+    if play.is_practice { <PracticeNote/> }
     if play.scores.best.get(play.district) is some(best) {
       <p class="best">"Your best here: {best.summary()}"</p>
     }

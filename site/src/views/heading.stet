@@ -1,6 +1,7 @@
 // The top of the sheet: what's being mapped, how far the map has got, and the way to hand it in.
 import widgets/dialog
 import ../state/play
+import ./practice { PracticeNote }
 
 action give_up() {
   skip if running
@@ -29,4 +30,5 @@ pub view Heading() {
       "Hand in map"
     </button>
   </header>
+  if play.is_practice { <div class="note"><PracticeNote/></div> }
 }
