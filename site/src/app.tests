@@ -113,7 +113,7 @@ test "a tab that missed a new round can't bring its old sheet into it by Undo" {
 }
 
 // The steps that can't be undone. Some of them ask first.
-type Step = drive | set_down | hand_in | give_up | new_round | link
+type Step = drive | set_down | hand_in | clear | give_up | new_round | link
 
 // Does all of a step but its last click, and returns what's left to click.
 fn lead_up_to(tab: BrowserTab, step: Step, is_asked: Bool) -> Text {
@@ -121,6 +121,11 @@ fn lead_up_to(tab: BrowserTab, step: Step, is_asked: Bool) -> Text {
     :drive => "Exit 1"
     :set_down => "Set down gold top"
     :hand_in => "Hand in map"
+    :clear => {
+      if not is_asked { return "Clear" }
+      tab.click("Clear")
+      "Clear the map"
+    }
     :give_up => {
       tab.click("Give up")
       "Lift the fog"
@@ -142,7 +147,7 @@ fn lead_up_to(tab: BrowserTab, step: Step, is_asked: Bool) -> Text {
 test "a step that can't be undone is only taken in the round that the player was shown" {
   set_time_limit(2m)
   step = each(Step.all)
-  is_blank = step == :new_round and each(true, false)
+  is_blank = step is :clear | :new_round and each(true, false)
   tab = open_tab("/")
   shown = game_with_map(:buttercup, 2, streets_of("A0-B0 A1-B2 A2-B1").pairs())
   if not is_blank { tab.store(:unsent, "round", json.encode(shown)) }

@@ -74,6 +74,11 @@ pub fn map_first_town(tab: BrowserTab) {
   join(tab, "C3-E3")
 }
 
+pub fn clear(tab: BrowserTab) {
+  tab.click("Clear")
+  tab.click("Clear the map")
+}
+
 pub fn give_up(tab: BrowserTab) {
   tab.click("Give up")
   tab.click("Lift the fog")

@@ -54,6 +54,9 @@ pub fn Sketch.has(self, exit: Exit) -> Bool { @corners.has(exit.corner) and exit
 
 pub fn Sketch.is_loose(self, exit: Exit) -> Bool { @has(exit) and not @streets.ends.has(exit) }
 
+// Whether there's only corner A, wherever it has been moved to, and no street.
+pub fn Sketch.is_blank(self) -> Bool { @corners.size == 1 and @streets.ends.is_empty() }
+
 pub fn Sketch.is_full(self) -> Bool { @corners.size >= max_corners }
 
 pub spec fn Sketch.is_finished(self) -> Bool {

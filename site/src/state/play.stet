@@ -138,6 +138,10 @@ pub fn draw(change: Edit) {
   if @sketch != before.sketch { @history.record(before) }
 }
 
+pub fn clear(seen: Game) {
+  if is_still(seen) { draw(:clear) }
+}
+
 pub fn undo_edit() {
   var sheet = latest_sheet()
   if @history.undo(edit sheet) { @saved.change(game => game.restore(sheet)) }

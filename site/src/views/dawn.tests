@@ -1,6 +1,6 @@
 import test_tabs { BrowserTab, css, open_tab, wait }
 import ../shapes/point { Point }
-import ../helpers { choose, corners, drive, join, map_first_town, pick }
+import ../helpers { choose, clear, corners, drive, join, map_first_town, pick }
 
 with test_tabs
 
@@ -25,7 +25,7 @@ test "a wrong map is refused, counted once, and can be put right" {
     == ["The fog stays. There are more corners out there than on your map."]
   tab.click("Tidy")
   expect tab.is_disabled("Hand in map")
-  tab.click("Clear")
+  clear(tab)
   expect tab.count(css(".refusal")) == 0
 
   // This is the wheel, with D at its hub, and it's drawn without driving a yard.

@@ -1,6 +1,6 @@
 import test_tabs { BrowserTab, css, open_blank_tab, open_tab, wait }
 import ../helpers {
-  advice, choose, corners, drive, has_streets, join, loose_end, pick, places, street,
+  advice, choose, clear, corners, drive, has_streets, join, loose_end, pick, places, street,
 }
 
 with test_tabs
@@ -54,7 +54,7 @@ test "streets and corners are rubbed out, but the start stays" {
 test "a cleared sheet can be penciled in again" {
   tab = open_tab("/")
   drive(tab, "2 1")
-  tab.click("Clear")
+  clear(tab)
   expect corners(tab) == "A"
   tab.click("Pencil in my trail")
   expect has_streets(tab, "A3-B1 B2-C1") and places(tab) == "ABC"

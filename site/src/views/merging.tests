@@ -1,6 +1,6 @@
 import test_tabs { css, open_tab }
 import ../rules/samples { sketch_of }
-import ../helpers { advice, choose, corners, drive, has_streets, join, pick, places }
+import ../helpers { advice, choose, clear, corners, drive, has_streets, join, pick, places }
 
 with test_tabs
 
@@ -68,7 +68,7 @@ test "a question about a corner goes away when another tab rubs that corner out"
   second = open_tab("/")
   drive(first, "G 1 1 1")
   first.click("Merge D and A")
-  second.click("Clear")
+  clear(second)
   expect first.count(css("dialog")) == 0 and corners(first) == "A"
 }
 

@@ -1,7 +1,28 @@
 // The tools above the map.
 import icons { Icon }
+import widgets/dialog
 import ../state/desk
 import ../state/play
+
+action clear() {
+  skip if running
+
+  seen = copy play.game
+  if not seen.sheet.sketch.is_blank() {
+    detail = "Your map will go. Your notebook and the bottles stay as they are."
+    if not await dialog.confirm(
+      "Clear the sheet?",
+      detail: detail,
+      accept: "Clear the map",
+      is_destructive: true,
+    ) {
+      return
+    }
+  }
+
+  desk.put_down()
+  play.clear(seen)
+}
 
 pub view Toolbar() {
   <div class="toolbar">
@@ -15,7 +36,7 @@ pub view Toolbar() {
       <Icon name={icons.circle_plus}/>
     </Tool>
     <Tool label="Tidy" on.click={desk.draw(:tidy)}><Icon name={icons.wand_sparkles}/></Tool>
-    <Tool label="Clear" on.click={desk.draw(:clear)}><Icon name={icons.eraser}/></Tool>
+    <Tool label="Clear" on.click={clear()}><Icon name={icons.eraser}/></Tool>
     <label>
       <input
         type="checkbox"
