@@ -44,6 +44,14 @@ fn load_round() {
   if @saved.is_unreadable or (is_new and @earlier_round.is_unreadable) {
     report_loss("Your saved round couldn't be read.")
   }
+
+  // A tab that still has an earlier page goes on saving in the old place.
+  earlier = Storage.get(:local, "round") else return
+  if Storage.get(:unsent, "earlier round") == earlier { return }
+  _ = Storage.set(:unsent, "earlier round", earlier)
+  if not is_new {
+    report_loss("What you played in a tab with an older version of this page wasn't kept.")
+  }
 }
 
 fn load_scores() {

@@ -44,6 +44,20 @@ test "an earlier page's round and scores open, and don't replace what's played s
   expect places(tab) == "ABC" and bests(tab) == ["The Pea-Souper", "Best: 0 streets"]
 }
 
+test "playing on in a tab with the earlier page is reported once, and replaces nothing" {
+  tab = after_earlier_page(earlier_round("foggy"), earlier_scores)
+  tab.visit("/")
+  drive(tab, "2")
+  tab.reload()
+  expect notices(tab).is_empty()
+  tab.store(:local, "round", earlier_round("gave_up"))
+  tab.reload()
+  expect notices(tab)
+    == ["What you played in a tab with an older version of this page wasn't kept."]
+  tab.reload()
+  expect notices(tab).is_empty() and places(tab) == "ABC"
+}
+
 test "an earlier page's saves open even when there's no room to save them again" {
   tab = after_earlier_page(earlier_round("foggy"), earlier_scores)
   tab.set_storage_full(true)
