@@ -5,7 +5,7 @@ A mapmaking puzzle. You drive a milk cart through a neighborhood where every cor
 It's a web page of HTML and SVG, written in Stet. Stet's pages are experimental, and this one has only been tried in Chromium.
 
     stet run --watch    # serves it at http://127.0.0.1:8080 (needs Node 22.15 or later)
-    stet test           # runs the tests
+    stet test           # runs the tests (--scripts adds one that needs Python 3, and kills Chromium)
     stet prove          # proves the claims
     stet release        # writes the site to site/dist
 
@@ -30,10 +30,12 @@ They come down to these rules:
 
 - **One round is kept at a time,** in the browser, and all tabs share it. A step that can't be undone is only taken if the round is still the one that you were shown.
 - **A browser that dies keeps your work.** The round and the best scores come back as they were two seconds before the end, or later.
-- **A notice says when a save can't be read.** If it's the round, the page starts at the first town. A round whose sheet or drives don't fit its district's number of roads is one that can't be read. The best scores have a notice of their own, and losing one doesn't lose the other. Nothing is repaired, and any other save that was edited by hand is believed.
+- **A notice says when a save can't be read.** If it's the round, the page starts at the first town. A round whose sheet or drives don't fit its district's number of roads is one that can't be read. The best scores have a notice of their own, and losing one doesn't lose the other. So does the list of towns that you've seen, which then starts afresh. A notice comes each time that the page opens, until that save has been replaced.
+- **Nothing is repaired,** and any other save that was edited by hand is believed, even a forged win or a shortened list of towns.
 - **A town that has been seen earns no best score.** A town is a district and a number. It's seen once its fog has lifted in this browser, by a true map or by giving up, and it stays seen. Playing it again is a practice round, which says so, and is judged and counted as ever. Of the rounds from before there were practice rounds, only the saved one counts as seen, and only if it's over. Their scores stay.
 - **Clear asks first,** unless the sheet has only corner A and no street. The notebook and the bottles stay, and Undo brings the map back. If the round changed while the question was open, nothing is cleared.
 - **A link replaces a finished round without asking,** as New round does.
+- **What an older version of the page saved is taken over once.** If you play on in a tab that still has that version, it isn't kept, and a notice says so the next time that the page opens.
 
 ## The rules, and how each is kept
 
@@ -52,6 +54,8 @@ These hold for every town, every map and every list of moves:
 - **A round stays in its town.** No move or wrong map is taken back, and a round that's over keeps its map and its result.
 - **Moving a corner** puts it in its new place, and moves no other. Neither that nor tidying changes what the map says, and the pencil never changes a street that's there.
 - **A score is earned only by a true map,** and counts that round's wrong maps and streets driven. A district's best is the better of that score and the old best, and no other district's changes.
+- **A town that's on the list of those seen gives no score, and stays on it.** Recording a round's end adds that town and no other, and gives the round's score if the town is new. The round counts as practice, before and after its end, just if the town was on the list already. That the page records each end, once, is only tested.
+- **A round's sheet and drives fit its district's number of roads.**
 
 Where the proofs stop:
 
@@ -64,12 +68,13 @@ Where the proofs stop:
 package.stet has these limits:
 
 - Only rules/game.stet may call the generator. The town that's driven, the one that's judged and the one that's revealed all come from `Game.address`.
+- Only state/play.stet may add a score.
 - The street's views can't read the page's state. Only state/play.stet may read what's saved. The street's views are handed the number of roads, the notes and what's in sight.
 
 ### Checked at run time
 
 - A town that's been made up is checked against the rules for a town, and for its size and its loops. If it fails, another is tried.
-- A saved map is checked as it's read: its streets have to lead back, and to end at corners that are on the sheet.
+- A saved map is checked as it's read: its streets have to lead back, and to end at corners that are on the sheet. So is a saved round, whose sheet and drives have to fit its district.
 
 ### Only tested
 
@@ -80,7 +85,9 @@ package.stet has these limits:
 - That a wrong map is known again under other letters, and isn't counted twice. That a true map is never mistaken for it is proved.
 - What the pencil draws, merging, the warnings about finds and missing bottles, Undo, and how neat a tidied map is.
 - Everything that's drawn or clicked, including the notebook's lines, the words for each wrong map, and that a corner's exits are shown in their clockwise order.
-- Saving, and several tabs, including one that has missed another's changes or has a question open.
+- Saving, the notices, an older page's saves, and Clear's question.
+- Several tabs, including one that has missed another's changes or has a question open.
+- That work outlasts a killed browser. test/killed_browser.py kills Chromium after each kind of step. The page waits for that work to come back by asking Storage for a file, which works today but isn't promised by Stet.
 
 ## What the brief left open
 
@@ -99,7 +106,7 @@ All of the page is in site/src.
 
 | Folder | What's there |
 |-|-|
-| rules | Streets, towns, the round, the sketch and the judge, with their claims |
+| rules | Streets, towns, the round, the sketch, the judge and the scores, with their claims |
 | planning | Making up a town from a seed, and its scenery |
 | shapes | The curves and the layout of a sketch |
 | state | The page's vars: the saved round, and what's being picked or dragged |

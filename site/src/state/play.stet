@@ -1,4 +1,4 @@
-// The round that's being played, which is saved at every change.
+// The round that's being played, which is saved at every change, and what's kept of past rounds.
 import storage
 import extra/undo
 import widgets/toasts
@@ -21,7 +21,7 @@ pub live scores = @saved_scores.value
 // These are kept apart from the round and the scores, so that they aren't lost with either.
 live seen_towns = storage.slot("seen", SeenTowns(), area: :unsent)
 
-// Earlier pages saved here. These are only read, and only count while `:unsent` has nothing.
+// Earlier pages saved in `:local`. These are only read, and only count while `:unsent` has nothing.
 live earlier_round = storage.slot("round", first_round)
 live earlier_scores = storage.slot("scores", Scores())
 
