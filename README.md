@@ -15,9 +15,37 @@ It's a web page of HTML and SVG, written in Stet. Stet's pages are experimental,
 - **Set down a bottle** (G or B), and you'll know that corner when you come to it again.
 - **Merge.** Down an unmapped street, the pencil always draws a new corner. When a bottle shows that two corners are one, merge them and choose which way round. Whatever follows from that is merged too.
 - **Draw.** Drag a loose end onto another to join them, or a corner onto another to merge them. Picking one and then the other does the same, and works from the keyboard. Drag a corner to move it, or pick it and press Shift and an arrow. Switch off Auto-pencil to draw everything yourself.
+- **Check the map** once it has no loose ends, to learn whether it's proved. If it isn't, a test drive helps to settle it.
 - **Hand in the map** once it has no loose ends.
 
 There are six districts, of 4 to 14 corners. The very first town is the same for everyone, and each later one is made up afresh. At the end of a round you can copy a link that sends a friend to the same town.
+
+## Checking a map
+
+Two things always hold:
+
+- **A map that's called proved lifts the fog,** and a true map is never told that it can't be right.
+- **The check gives away nothing.** In two towns of a district, the same notebook, map and wrong maps give the same answer, rival and drive, on any machine.
+
+**Check my map** is there while the fog lasts and the map has no loose ends. It costs nothing, and changes nothing in the round. A town is *possible* if:
+
+1. It has the briefing's corners and roads. It has no loops, unless the briefing allows them, and then any number.
+2. It's in one piece, and can be laid flat.
+3. From some start, your moves would have given your notebook.
+4. It would have refused each of your wrong maps, for the reason given.
+
+The answer comes within two seconds, even with 10,000 moves:
+
+| Answer | What it means |
+|-|-|
+| Can't be right | Your map isn't a possible town. It names the first condition that fails. You can still hand the map in. |
+| Proved | It's the only possible town. |
+| In doubt | Another is possible. One such *rival* is drawn beside your map, with a test drive. |
+| Too tangled to tell | The search gave up, which counts as not proved. It never does in the first four districts with up to 1,000 moves. |
+
+- **A test drive** can be made in both pictures, which agree on what you'd see until its last stop. Its moves are ordinary ones, whether you make them or press Drive it. It stops early if you see what neither picture expects, and then both are ruled out.
+- **The answer is dropped** by any other move, by a change to the map's corners or streets, by a wrong map and by a reload. Moving a corner and Tidy keep it.
+- **A winning map is proved** if the check would have said so as it was handed in, whether or not you pressed it. A round or a best that an older page saved is not proved.
 
 ## Your work and your scores
 
@@ -95,7 +123,7 @@ package.stet has these limits:
 - The bottles can be told apart. A bottle marks a corner, and not one of its roads.
 - Two streets may join the same corners, and in later districts a street may loop back to its own. There are no bridges or dead ends.
 - A mirror image is a wrong map. A wrong map doesn't end the round, and the same one is counted only once, however it's lettered and turned.
-- Scores are compared by wrong maps first, and then by streets driven.
+- Scores are compared by wrong maps, then proved before not proved, and then by streets driven.
 - Undo takes back drawing, but never driving, and it's forgotten at a reload.
 - A sheet holds 26 corners. Corner A is where you set out, and can't be rubbed out.
 - The cart on your map, and the warnings, go by that start. If a finished map only fits your notebook from another start, the page says so, and doesn't call it wrong.
