@@ -1,0 +1,39 @@
+// Maps for the tests of the check.
+import random { Rng }
+import ../rules/samples { streets_of }
+import ../rules/streets { Exit, Streets, Ways, exits_of }
+
+// The only two shapes that Buttercup Close can have.
+pub const pyramid = "A1-B1 A2-C1 A3-D1 B2-D3 B3-C2 C3-D2"
+pub const ring = "A1-B1 A2-C1 A3-C3 B2-D1 B3-D3 C2-D2"
+
+// The pyramid's connections, with A's roads in the other order.
+pub const twisted = "A1-B1 A2-D1 A3-C1 B2-D3 B3-C2 C3-D2"
+
+// Reads streets such as "A1-B1", whose roads count from 1, as the page's loose ends do.
+pub fn drawn(text: Str) -> Streets {
+  streets_of(text.replace("1", "0").replace("2", "1").replace("3", "2").replace("4", "3"))
+}
+
+pub fn joined(pairs: [(Exit, Exit)]) -> Streets {
+  var streets = Streets()
+  for (near, far) in pairs { expect streets.join(near, far) }
+  streets
+}
+
+// A finished map whose streets are laid at random. It may be in several pieces.
+pub fn random_streets(ways: Ways, size: Size, edit rng: Rng) -> Streets {
+  var ends = List.filled_by(size, corner => exits_of(corner, ways)).flat_map(exits => exits)
+  rng.shuffle(edit ends)
+  joined(ends.chunks(2).map(pair => (pair[0], pair[1])))
+}
+
+// The same map, with its corners lettered in any order, and each facing any way.
+pub fn scrambled(streets: Streets, ways: Ways, edit rng: Rng) -> Streets {
+  size = streets.ends.size / ways
+  var firsts = List.filled_by(size, corner => Exit { corner, slot: rng.below(ways) })
+  rng.shuffle(edit firsts)
+  joined(streets.pairs().map(((a, b)) => {
+    (firsts[a.corner].turned(a.slot, ways), firsts[b.corner].turned(b.slot, ways))
+  }))
+}
