@@ -1,7 +1,11 @@
 // Maps for the tests of the check.
 import random { Rng }
-import ../rules/samples { streets_of }
+import ../planning/district { District }
+import ../rules/game { Game, Seed }
+import ../rules/round { take_notes }
+import ../rules/samples { game_with_map, moves_of, streets_of }
 import ../rules/streets { Exit, Streets, Ways, exits_of }
+import ./evidence { Evidence }
 
 // The only two shapes that Buttercup Close can have.
 pub const pyramid = "A1-B1 A2-C1 A3-D1 B2-D3 B3-C2 C3-D2"
@@ -36,4 +40,24 @@ pub fn scrambled(streets: Streets, ways: Ways, edit rng: Rng) -> Streets {
   joined(streets.pairs().map(((a, b)) => {
     (firsts[a.corner].turned(a.slot, ways), firsts[b.corner].turned(b.slot, ways))
   }))
+}
+
+// The same connections, with every corner's exits in the opposite order.
+pub fn reflected(streets: Streets, ways: Ways) -> Streets {
+  joined(streets.pairs().map(((a, b)) => {
+    (Exit { ..a, slot: ways - 1 - a.slot }, Exit { ..b, slot: ways - 1 - b.slot })
+  }))
+}
+
+// What the player knows after making moves such as "G 1 1", and then handing in these maps.
+pub fn evidence_in(district: District, seed: Seed, moves: Str, wrong: [Streets] = []) -> Evidence {
+  var game = Game(district, seed)
+  for streets in wrong {
+    game.restore(game_with_map(district, seed, streets.pairs()).sheet)
+    game.hand_in()
+  }
+
+  expect not game.is_over()
+  notes = take_notes(game.address().plan().town, moves_of(moves))
+  Evidence { district, notes, refusals: game.refusals }
 }
