@@ -2,7 +2,7 @@
 import random { Rng }
 import ../planning/district { District }
 import ../rules/game { Game, Seed }
-import ../rules/round { take_notes }
+import ../rules/round { Bottle, Move, take_notes }
 import ../rules/samples { game_with_map, moves_of, streets_of }
 import ../rules/streets { Exit, Streets, Ways, exits_of }
 import ./evidence { Evidence }
@@ -60,4 +60,13 @@ pub fn evidence_in(district: District, seed: Seed, moves: Str, wrong: [Streets] 
   expect not game.is_over()
   notes = take_notes(game.address().plan().town, moves_of(moves))
   Evidence { district, notes, refusals: game.refusals }
+}
+
+// Mostly drives. Those of the others that can't be made are left out of a notebook.
+pub fn random_moves(ways: Ways, count: Size, edit rng: Rng) -> List<Move> {
+  List.filled_by(count, _ => match rng.below(8) {
+    0 => :set_down(Bottle.all[rng.below(2)])
+    1 => :collect(Bottle.all[rng.below(2)])
+    else => :drive(rng.below(ways))
+  })
 }

@@ -57,6 +57,8 @@ pub fn count_corners(streets: Streets) -> Size {
 
 pub fn Shape.size(self) -> Size { @ends.size / @ways }
 
+pub fn Shape.streets(self) -> Streets { streets_with(@ways, @ends) }
+
 // A map can be laid flat just when its corners and blocks outnumber its streets by two (Euler). A
 // block is what's gone round by always taking exit 1, and the outside counts as one.
 pub fn Shape.is_flat(self) -> Bool {

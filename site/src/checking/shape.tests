@@ -41,7 +41,7 @@ test "shapes are equal, or mirror images, just when the judge says so" (seed: In
   var rng = random.new(seed)
   (ways, size) = each((3, 4), (4, 2), (4, 3))
   shape = Shape.of(ways, random_streets(ways, size, edit rng)) else return
-  town = Town.of(ways, size, streets_with(ways, shape.ends)) else panic("a shape is a town")
+  town = Town.of(ways, size, shape.streets()) else panic("a shape is a town")
   for _ in 0..10 {
     var sketch = sketch_of(ways, size, "")
     for (near, far) in random_streets(ways, size, edit rng).pairs() {
