@@ -70,3 +70,10 @@ pub fn random_moves(ways: Ways, count: Size, edit rng: Rng) -> List<Move> {
     else => :drive(rng.below(ways))
   })
 }
+
+// The true map of The Pea-Souper 1, and the 54 streets that prove it.
+pub const souper_1 = "A1-B1 A2-C1 A3-D1 B2-E1 B3-C2 C3-D2 D3-F1 E2-G1 E3-G3 F2-H1 F3-I1 G2-J1"
+  + " H2-J3 H3-K1 I2-L1 I3-L3 J2-K2 K3-M1 L2-N1 M2-N3 M3-N2"
+
+pub const souper_1_moves = "G 0 0 1 2 1 0 1 1 2 0 2 1 B 1 1 1 1 1 1 1 1 1 1 1 1 1 2 1 1 1 1 1"
+  + " 2 1 2 1 1 2 1 2 1 0 1 2 1 2 2 2 1 2 2 0 2 1 1"

@@ -1,0 +1,102 @@
+import random
+import ../planning/district { District }
+import ../planning/plan { plan_town }
+import ../rules/game { Seed }
+import ../rules/round { Move, streets_driven, take_notes }
+import ../rules/town { Town }
+import ./maps {
+  drawn, evidence_in, pyramid, reflected, ring, scrambled, souper_1, souper_1_moves, twisted,
+}
+
+fn answer(district: District, seed: Seed, moves: Str, map: Str) -> Answer {
+  check_map(evidence_in(district, seed, moves), drawn(map))
+}
+
+fn has_rival(given: Answer, streets: Str) -> Bool {
+  given is :in_doubt(Doubt { rival, .. })
+    and Shape.of(rival.ways, rival.streets) == Shape.of(rival.ways, drawn(streets))
+}
+
+test "with no moves, the pyramid's rival is the ring, in either town" {
+  expect has_rival(answer(:buttercup, 2, "", pyramid), ring)
+  expect answer(:buttercup, 2, "", pyramid) == answer(:buttercup, 3, "", pyramid)
+}
+
+test "going round one block settles Buttercup Close" {
+  expect has_rival(answer(:buttercup, 4, "G 1 1", pyramid), ring)
+  expect answer(:buttercup, 4, "G 1 1 1", pyramid) == :proved
+  expect answer(:buttercup, 4, "G 1 1 1", ring) == :cannot_be_right(:notebook)
+  expect answer(:buttercup, 3, "G 1 1", ring) == :proved
+}
+
+test "a rival may have more loops than any real town of its district" {
+  map = "A1-B1 A2-C1 A3-C4 A4-C3 B2-D1 B3-B4 C2-D2 D3-D4"
+  rival = "A1-C1 A2-D2 A3-B1 A4-B4 B2-B3 C2-D1 C3-C4 D3-D4"
+  expect has_rival(answer(:clover, 4, "G 2 3 1 1 2 1 1 1 3", map), rival)
+}
+
+test "a wrong map can be what proves the right one" {
+  expect check_map(evidence_in(:buttercup, 5, "", wrong: [drawn(pyramid)]), drawn(ring)) == :proved
+  expect has_rival(
+    check_map(evidence_in(:buttercup, 5, "", wrong: [drawn(twisted)]), drawn(ring)),
+    pyramid,
+  )
+}
+
+test "a refused mirror image proves the map, even in The Pea-Souper" {
+  evidence = evidence_in(:souper, 1, "", wrong: [reflected(drawn(souper_1), 3)])
+  expect check_map(evidence, drawn(souper_1)) == :proved
+}
+
+test "The Pea-Souper 1 is proved by its 54th street" {
+  expect answer(:souper, 1, souper_1_moves[..souper_1_moves.size - 2], souper_1) is :in_doubt(_)
+  expect answer(:souper, 1, souper_1_moves, souper_1) == :proved
+}
+
+test "the wrong maps narrow the number of corners" {
+  [five, six, seven] = [5, 6, 7].filter_map(size => {
+    List.filled_by(20, seed => seed).first_where(seed => plan_town(:curdle, seed).town.size == size)
+  }) else panic("there's a town of each size")
+
+  (real, guess, fewest, most) =
+    each((six, five, 6, 7), (six, seven, 5, 6), (seven, six, 7, 7), (five, six, 5, 5))
+
+  wrong = plan_town(:curdle, guess).town.streets
+  briefing = narrowed(evidence_in(:curdle, Seed(real), "", wrong: [wrong]))
+  expect (briefing.fewest, briefing.most) == (fewest, most)
+}
+
+// Checks a true map and takes its test drive until it's proved, and returns the streets driven.
+fn streets_to_prove(district: District, town: Town, map: Streets) -> Int {
+  var moves = List<Move>()
+  loop {
+    notes = take_notes(town, moves)
+    given = check_map(Evidence { district, notes }, map)
+    if given == :proved { return streets_driven(notes) }
+    :in_doubt(doubt) = given else panic("a true map is proved or in doubt")
+
+    // The real town is possible too, so a rival that's drawn as the map mustn't be proved.
+    expect check_map(Evidence { district, notes }, doubt.rival.streets) is :in_doubt(_)
+    for step in doubt.drive.steps() {
+      moves.push(step.move)
+      if take_notes(town, moves).last() != step { break }
+    }
+  }
+}
+
+test "test drives prove town 1 of each district within 150 streets, however it's drawn" (
+  seed: Int,
+) {
+  set_time_limit(3m)
+  var rng = random.new(seed)
+  district = each(District.all)
+  town = plan_town(district, 1).town
+  map = if seed == 0 { copy town.streets } else { scrambled(town.streets, town.ways, edit rng) }
+  expect streets_to_prove(district, town, map) <= 150
+}
+
+test "in any town, test drives prove the true map and no other" (district: District, seed: Seed) {
+  set_time_limit(3m)
+  town = plan_town(district, seed).town
+  expect streets_to_prove(district, town, town.streets) <= 150
+}
