@@ -47,6 +47,13 @@ pub fn join(tab: BrowserTab, streets: Str) {
   }
 }
 
+// Switches off Auto-pencil, and draws a whole map such as "A1-B1 A2-B3 A3-B2" on a blank sheet.
+pub fn draw_map(tab: BrowserTab, streets: Str) {
+  if tab.is_checked("Auto-pencil") { tab.click("Auto-pencil") }
+  for _ in 'A'..(streets.bytes.max() else 'A') { tab.click("Add corner") }
+  join(tab, streets)
+}
+
 // Whether the map has these streets and no others.
 pub fn has_streets(tab: BrowserTab, streets: Str) -> Bool {
   names = streets.words().list()

@@ -1,12 +1,14 @@
 // One round, from setting out until the fog lifts. This is what's saved. The town, the cart and the
 // bottles are worked out from it, so that no saved text can break their rules.
 import json { Json }
+import ../checking/check { Answer, check_map }
+import ../checking/evidence { Evidence }
 import ../planning/district { District }
 import ../planning/plan { Plan, plan_town }
 import ./judge { Fault, find_fault, is_true_map, streets_decide, true_maps_are_finished }
 import ./redrawing { can_be_matched, is_redrawing }
-import ./round { Move, turns_of }
-import ./scores { Score }
+import ./round { Move, take_notes, turns_of }
+import ./scores { Score, Standing }
 import ./sheet { Edit, Sheet }
 import ./sketch { Sketch, has_moved, keeps_streets, says_the_same }
 import ./streets { Streets }
@@ -40,6 +42,8 @@ pub type Game {
   pub readonly has_pencil: Bool = true,
   pub readonly outcome: Outcome = :foggy,
   pub readonly refusals: List<Refusal> = [],
+  // What the check made of the map that won, if one has.
+  pub readonly standing: Standing = :not_proved,
 }
   // The sheet's corners have as many roads as the town's, or no true map could be drawn. The pencil
   // follows every drive, so each is one that the cart could make. A save that breaks either of
@@ -55,6 +59,7 @@ pub type Game {
   claim every method { @district == old @district and @seed == old @seed }
   claim every method except [make] { @moves == old @moves }
   claim every method except [hand_in] { identical(@refusals, old @refusals) }
+  claim every method except [hand_in] { @standing == old @standing }
   claim every method except [hand_in, give_up] { @outcome == old @outcome }
   // Only drawing and Undo can take a street off the map. The pencil can't.
   claim every method except [draw, restore] { keeps_streets(@sheet.sketch, old @sheet.sketch) }
@@ -165,6 +170,16 @@ pub fn Game.known_fault(self) -> Fault? {
   @refusals.first_where(refusal => is_redrawing(@sheet.sketch, refusal.streets))?.fault
 }
 
+pub fn Game.can_check(self) -> Bool { not @is_over() and @sheet.sketch.loose_ends().is_empty() }
+
+// The town only comes into this by way of the notebook.
+pub fn Game.check(self) -> Answer {
+  proved require @can_check()
+
+  notes = take_notes(@address().plan().town, @moves)
+  check_map(Evidence { district: @district, notes, refusals: @refusals }, @sheet.sketch.streets)
+}
+
 // A map has to be finished, and a wrong one is only counted once.
 pub fn Game.can_hand_in(self) -> Bool {
   // A true map is never turned away.
@@ -208,6 +223,11 @@ pub fn Game.hand_in(edit self) {
     (@outcome == :mapped) == (old self).has_true_map()
   }
 
+  // A win is proved just if the check would have said so.
+  claim if old @outcome == :foggy and @outcome == :mapped {
+    (@standing == :proved) == ((old self).check() is :proved)
+  }
+
   if not @can_hand_in() { return }
   town = @address().plan().town
   prove every other: Sketch {
@@ -220,7 +240,10 @@ pub fn Game.hand_in(edit self) {
 
   match find_fault(@sheet.sketch, town) {
     some(fault) => @refusals.push(Refusal { streets: @sheet.sketch.streets, fault })
-    none => @outcome = :mapped
+    none => {
+      @standing = if @check() is :proved { :proved } else { :not_proved }
+      @outcome = :mapped
+    }
   }
 }
 
@@ -235,12 +258,14 @@ pub fn Game.score(self) -> Score? {
   claim (result is not none) == (@outcome == :mapped)
   claim if result is some(earned) {
     earned.wrong_maps == @refusals.size
+      and earned.standing == @standing
       and earned.streets == @moves.count(move => move is :drive(turn) and turn < @district.ways)
   }
 
   if @outcome != :mapped { return none }
   Score {
     wrong_maps: @refusals.size,
+    standing: @standing,
     streets: turns_of(@moves).count(turn => turn < @district.ways),
   }
 }

@@ -2,15 +2,25 @@
 import json { Json }
 import ../planning/district { District }
 
-// Care counts for more than speed, so scores are compared by wrong maps first. Less is better.
-pub data Score { wrong_maps: Size, streets: Size }
+// Whether the check would have called a winning map proved.
+pub table Standing | title: Str {
+  proved           | "Proved"
+  not_proved       | "Not proved"
+}
+
+pub Standing is Json
+
+// A score that was saved before there was a check has no standing, and so isn't proved.
+pub data Score { wrong_maps: Size, standing: Standing = :not_proved, streets: Size }
 pub Score is Json
-pub Score is Ordered
+
+// Care counts for more than speed. Less is better.
+fn Score.rank(self) -> (Size, Bool, Size) { (@wrong_maps, @standing != :proved, @streets) }
 
 pub fn Score.summary(self) -> Text {
   driven = @streets.with_noun("street", "streets")
-  if @wrong_maps == 0 { return driven }
-  "{driven}, {@wrong_maps.with_noun("wrong map", "wrong maps")}"
+  if @wrong_maps == 0 { return "{driven} · {@standing.title}" }
+  "{driven}, {@wrong_maps.with_noun("wrong map", "wrong maps")} · {@standing.title}"
 }
 
 pub type Scores { pub readonly best: Map<District, Score> = Map() }
@@ -19,8 +29,9 @@ pub Scores is Json
 pub fn Scores.new() -> Scores { Scores {} }
 
 spec fn beats(score: Score, other: Score) -> Bool {
-  score.wrong_maps < other.wrong_maps
-    or (score.wrong_maps == other.wrong_maps and score.streets < other.streets)
+  if score.wrong_maps != other.wrong_maps { return score.wrong_maps < other.wrong_maps }
+  if score.standing != other.standing { return score.standing == :proved }
+  score.streets < other.streets
 }
 
 pub fn Scores.add(edit self, district: District, score: Score) {
@@ -34,11 +45,18 @@ pub fn Scores.add(edit self, district: District, score: Score) {
     other == district or @best.get(other) == old @best.get(other)
   }
 
-  claim @best.get(district) is some(kept) and kept <= score
+  claim @best.get(district) is some(kept) and not beats(score, kept)
 
   // A best score is never lost to a worse one.
-  claim every other, before in old @best { @best.get(other) is some(kept) and kept <= before }
+  claim every other, before in old @best {
+    @best.get(other) is some(kept) and not beats(before, kept)
+  }
 
-  if @best.get(district) is some(before) and before <= score { return }
+  // A guess never takes the place of a proof, unless it took fewer wrong maps.
+  claim if old @best.get(district) is some(before) and before.standing == :proved {
+    @best[district].standing == :proved or @best[district].wrong_maps < before.wrong_maps
+  }
+
+  if @best.get(district) is some(before) and before.rank() <= score.rank() { return }
   @best[district] = score
 }

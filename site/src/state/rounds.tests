@@ -7,13 +7,13 @@ test "a mapped district keeps its best score, and leads on to the next" {
   tab = open_tab("/")
   map_first_town(tab)
   tab.click("Hand in map")
-  expect tab.is_visible("Your best here: 5 streets")
+  expect tab.is_visible("Your best here: 5 streets · Proved")
   tab.click("On to Churn Lane")
   expect tab.texts(css(".briefing")) == ["6 three-way corners."]
   expect corners(tab) == "A" and places(tab) == "A" and tab.is_disabled("Undo")
   expect tab.is_visible("Set down gold top") and tab.is_visible("Set down blue top")
   tab.click("New round")
-  expect tab.texts(css(".districts .best")) == ["Best: 5 streets"]
+  expect tab.texts(css(".districts .best")) == ["Best: 5 streets · Proved"]
 }
 
 test "giving up earns no score" {
@@ -83,7 +83,7 @@ test "a slower round leaves the best score as it was, in any tab" {
   first.click("Hand in map")
   for tab in [first, second] {
     expect tab.texts(css(".verdict dd")) == ["6", "0"]
-      and tab.is_visible("Your best here: 5 streets")
+      and tab.is_visible("Your best here: 5 streets · Proved")
   }
 }
 

@@ -41,7 +41,7 @@ test "an earlier page's round and scores open, and don't replace what's played s
   expect tab.is_visible("Churn Lane") and has_streets(tab, "A2-B1") and tab.is_visible("Left gold")
   drive(tab, "2")
   tab.reload()
-  expect places(tab) == "ABC" and bests(tab) == ["The Pea-Souper", "Best: 0 streets"]
+  expect places(tab) == "ABC" and bests(tab) == ["The Pea-Souper", "Best: 0 streets · Not proved"]
 }
 
 test "playing on in a tab with the earlier page is reported once, and replaces nothing" {
@@ -63,7 +63,7 @@ test "an earlier page's saves open even when there's no room to save them again"
   tab.set_storage_full(true)
   tab.visit("/")
   drive(tab, "2")
-  expect places(tab) == "ABC" and bests(tab) == ["The Pea-Souper", "Best: 0 streets"]
+  expect places(tab) == "ABC" and bests(tab) == ["The Pea-Souper", "Best: 0 streets · Not proved"]
 }
 
 test "a link asks before it replaces an earlier page's round" {
@@ -88,7 +88,8 @@ test "a round that's spoiled or unreadable gives way to the first town, and the 
   tab.store(:unsent, "round", each(round.replace("churn", "clover"), "\{oops"), is_heard: false)
   tab.reload()
   expect tab.texts(css(".sheet h2")) == ["Buttercup Close"] and places(tab) == "A"
-  expect notices(tab) == [round_notice] and bests(tab) == ["Buttercup Close", "Best: 5 streets"]
+  expect notices(tab) == [round_notice]
+    and bests(tab) == ["Buttercup Close", "Best: 5 streets · Proved"]
   drive(tab, "1")
   tab.reload()
   expect places(tab) == "AB" and notices(tab).is_empty()
@@ -112,7 +113,7 @@ test "each save that can't be read has its own notice, and the other is kept" {
   }
 
   expect places(tab) == if round_reads { "AB" } else { "A" }
-  expect bests(tab).has("Best: 0 streets") == scores_read
+  expect bests(tab).has("Best: 0 streets · Not proved") == scores_read
 }
 
 test "a round that can't be read doesn't bring back the earlier page's" {
@@ -132,7 +133,12 @@ test "an open page keeps its round and its scores if their saves are spoiled mea
   tab.click("Hand in map")
   tab.reload()
   expect tab.is_visible("The fog lifts!") and notices(tab).is_empty()
-  expect bests(tab) == ["Buttercup Close", "Best: 5 streets", "The Pea-Souper", "Best: 0 streets"]
+  expect bests(tab) == [
+    "Buttercup Close",
+    "Best: 5 streets · Proved",
+    "The Pea-Souper",
+    "Best: 0 streets · Not proved",
+  ]
 }
 
 test "the earlier page's town is seen if its round was over, and its scores stay as they were" {
@@ -148,7 +154,7 @@ test "the earlier page's town is seen if its round was over, and its scores stay
 
   tab.visit("/?district=churn&town=5")
   expect tab.count(css("dialog")) == 0 and tab.is_visible("Practice round") == (outcome != "foggy")
-  expect bests(tab) == ["The Pea-Souper", "Best: 0 streets"]
+  expect bests(tab) == ["The Pea-Souper", "Best: 0 streets · Not proved"]
   tab.visit("/?district=souper&town=5")
   expect not tab.is_visible("Practice round")
 }
@@ -158,5 +164,5 @@ test "a list of seen towns that can't be read has a notice, and costs nothing el
   tab.store(:unsent, "seen", "\{oops")
   tab.reload()
   expect notices(tab) == ["The list of towns that you've seen couldn't be read."]
-  expect places(tab) == "ABCD" and bests(tab) == ["Buttercup Close", "Best: 5 streets"]
+  expect places(tab) == "ABCD" and bests(tab) == ["Buttercup Close", "Best: 5 streets · Proved"]
 }

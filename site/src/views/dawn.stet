@@ -21,6 +21,15 @@ pub view Dawn() {
         "This is how {play.district.title} really lies. Each corner shows the letters that your map gave it."
       }
     </p>
+    if @is_mapped {
+      <p class="standing {play.game.standing.name}">
+        <b>{play.game.standing.title}</b>
+        match play.game.standing {
+          :proved => " No other town agreed with all that you'd been told."
+          :not_proved => " Your map was right, but the check hadn't ruled out every other town."
+        }
+      </p>
+    }
     <dl>
       <div><dt>"Streets driven"</dt><dd>"{play.stop}"</dd></div>
       <div><dt>"Wrong maps"</dt><dd>"{play.game.refusals.size}"</dd></div>

@@ -33,7 +33,7 @@ test "a wrong map is refused, counted once, and can be put right" {
   join(tab, "D2-C3 D3-A1 D1-B2 C1-B1 A2-C2 B3-A3")
   tab.click("Hand in map")
   expect tab.is_visible("The fog lifts!") and tab.texts(css(".verdict dd"))[..2] == ["0", "1"]
-  expect tab.is_visible("Your best here: 0 streets, 1 wrong map")
+  expect tab.is_visible("Your best here: 0 streets, 1 wrong map · Not proved")
 }
 
 test "a wrong map that's merged again under other letters is known to be the same one" {

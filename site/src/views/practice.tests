@@ -42,14 +42,14 @@ test "only a town's first true map counts toward the best" {
   hand_in(tab, town_2, 20)
   expect not is_practice(tab)
   tab.reload()
-  expect not is_practice(tab) and tab.is_visible("Your best here: 20 streets")
+  expect not is_practice(tab) and tab.is_visible("Your best here: 20 streets · Not proved")
   tab.visit("/?district=buttercup&town=2")
   hand_in(tab, town_2, 12)
   expect is_practice(tab) and tab.texts(css(".verdict dd")) == ["12", "0"]
-  expect tab.is_visible("Your best here: 20 streets")
+  expect tab.is_visible("Your best here: 20 streets · Not proved")
   tab.visit("/?district=buttercup&town=3")
   hand_in(tab, town_3, 15)
-  expect not is_practice(tab) and tab.is_visible("Your best here: 15 streets")
+  expect not is_practice(tab) and tab.is_visible("Your best here: 15 streets · Not proved")
 }
 
 test "a wrong map or a round that's thrown away doesn't make a town seen" {
@@ -61,7 +61,7 @@ test "a wrong map or a round that's thrown away doesn't make a town seen" {
   give_up(tab)
   tab.visit("/?district=buttercup&town=2")
   hand_in(tab, town_2, 1)
-  expect not is_practice(tab) and tab.is_visible("Your best here: 1 street")
+  expect not is_practice(tab) and tab.is_visible("Your best here: 1 street · Not proved")
 }
 
 test "a practice round counts its wrong maps, and says what it is when it's given up" {
