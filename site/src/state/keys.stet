@@ -3,6 +3,7 @@ import widgets/shortcuts { Command }
 import ../rules/round { Bottle }
 import ../rules/streets { Turn }
 import ../shapes/point { Point }
+import ./checker
 import ./desk
 import ./easel
 import ./play
@@ -11,6 +12,7 @@ pub type Order =
   | drive(Turn)
   | handle(Bottle)
   | merge
+  | check
   | nudge(x: Int, y: Int)
   | rub_out
   | put_down
@@ -26,6 +28,7 @@ const every_command: List<Command<Order>> = [
   Command { id: :handle(:gold), label: "Set down or collect gold", keys: "g" },
   Command { id: :handle(:blue), label: "Set down or collect blue", keys: "b" },
   Command { id: :merge, label: "Merge after a find", keys: "m" },
+  Command { id: :check, label: "Check my map", keys: "c" },
   Command { id: :nudge(-1, 0), label: "Move the picked corner left", keys: "shift+left" },
   Command { id: :nudge(1, 0), label: "Move it right", keys: "shift+right" },
   Command { id: :nudge(0, -1), label: "Move it up", keys: "shift+up" },
@@ -53,6 +56,7 @@ pub fn press(event: KeyEvent) {
     :merge => if play.trail.lead is some(lead) {
       desk.begin_merge(lead.arrival.corner, lead.left_at)
     }
+    :check => checker.check_map()
     :nudge(x, y) => desk.nudge(Point { x: F64(x), y: F64(y) })
     :rub_out => desk.rub_out()
     :put_down => {

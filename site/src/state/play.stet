@@ -2,6 +2,7 @@
 import storage
 import extra/undo
 import widgets/toasts
+import ../checking/check { Answer }
 import ../planning/district { District }
 import ../rules/game { Game, Seed }
 import ../rules/round { Bottle, Move, last_sight, streets_driven, take_notes }
@@ -161,6 +162,11 @@ pub fn redo_edit() {
 }
 
 pub fn set_pencil(is_on: Bool) { @saved.change(game => game.set_pencil(is_on)) }
+
+// Returns none if there's nothing to check.
+pub fn check_map() -> Answer? {
+  if is_still(@game) and @game.can_check() { @game.check() } else { none }
+}
 
 pub fn hand_in() {
   if not is_still(@game) or @game.is_over() { return }

@@ -4,8 +4,10 @@ import ../rules/round { Sight, start }
 import ../rules/sketch { letter }
 import ../rules/streets { Exit }
 import ../rules/trail { Clash, Lead, fitting_start }
+import ../state/checker
 import ../state/desk { Mark }
 import ../state/play
+import ./answer { AnswerNote }
 import ./art { BottleIcon }
 
 table explain(fault: Fault) -> Str {
@@ -25,9 +27,11 @@ pub view Advice() {
   if play.game.known_fault() is some(fault) {
     <p class="refusal" role="alert"><b>"The fog stays. "</b>{explain(fault)}</p>
   }
-  <div class="advice" aria-live="polite" tabindex="-1">
+  <div id="advice" class="advice" aria-live="polite" tabindex="-1">
     if desk.picked is some(mark) {
       <Picked mark={mark}/>
+    } else if checker.answer is some(given) {
+      <AnswerNote answer={given}/>
     } else if @fits_from is some(exit) and exit != start {
       <OtherStart exit={exit}/>
     } else if play.trail.clash is some(clash) {
@@ -41,7 +45,7 @@ pub view Advice() {
     } else if play.game.can_hand_in() {
       <p>
         <b>"No loose ends!"</b>
-        " Hand in your map, or drive round first and check that the bottles turn up where it says."
+        " Check my map says whether it's proved, or gives you a test drive to settle it. That costs nothing, and a proved map scores better than a guess."
       </p>
     } else {
       <Tip/>
@@ -96,7 +100,7 @@ view OtherStart(exit: Exit) {
 
   <p>
     <b>"Your map fits your notebook"</b>
-    " if you set out {@place}. A true map may start anywhere, but check any street that was a guess."
+    " if you set out {@place}. A true map may start anywhere, and Check my map says whether it's proved."
   </p>
 }
 

@@ -9,7 +9,8 @@ p { margin: 0; color: #5b646d; font-size: 0.875rem; }
   header { gap: 0 0.25rem; padding: 0.5rem 0.6rem 0 0.8rem; }
   hgroup { display: contents; }
   h2 { flex: 1; font-size: 1.15rem; }
-  p { order: 1; flex-basis: 100%; margin-top: 0.2rem; font-size: 0.8rem; }
+  p { order: 1; flex: 1 1 55%; margin-top: 0.2rem; font-size: 0.8rem; }
+  .check { order: 2; margin-top: 0.3rem; }
   .note { padding-inline: 0.8rem; }
   .tally { display: block; }
   button { padding-inline: 0.6rem; }

@@ -1,5 +1,6 @@
 // The top of the sheet: what's being mapped, how far the map has got, and the way to hand it in.
 import widgets/dialog
+import ../state/checker
 import ../state/play
 import ./practice { PracticeNote }
 
@@ -26,6 +27,9 @@ pub view Heading() {
       </p>
     </hgroup>
     <button class="ghost" on.click={give_up()}>"Give up"</button>
+    if play.game.can_check() {
+      <button class="check" on.click={checker.check_map()}>"Check my map"</button>
+    }
     <button class="primary" disabled={not play.game.can_hand_in()} on.click={play.hand_in()}>
       "Hand in map"
     </button>

@@ -26,8 +26,14 @@ pub view HelpDialog(on.close) {
         "Drag one loose end to another to join them, or onto blank paper for a new corner. Switch off Auto-pencil to draw it all yourself."
       </li>
       <li>
+        <b>"Check. "</b>
+        "Once there are no loose ends, Check my map says whether yours is the only town that fits the briefing, your notebook and your wrong maps. If so, it's proved. "
+        "If not, it says why your map can't be right, or draws a rival and offers a test drive that tells the two apart. Checking is free, and a test drive counts like any other."
+      </li>
+      <li>
         <b>"Hand it in. "</b>
-        "Any map with the right connections and the right clockwise order at each corner lifts the fog, however it's drawn."
+        "Any map with the right connections and the right clockwise order at each corner lifts the fog, however it's drawn. "
+        "Scores go by wrong maps, then proved before not proved, and then streets driven."
       </li>
     </ol>
     <p class="muted">

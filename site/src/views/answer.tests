@@ -1,0 +1,140 @@
+import json
+import random
+import test_tabs { BrowserTab, css, open_tab }
+import ../checking/maps { drawn, pyramid, ring, souper_1, souper_1_moves, twisted }
+import ../planning/district { District }
+import ../rules/game { Seed }
+import ../rules/samples { game_with_map, moves_of }
+import ../helpers { advice, draw_map, drive, give_up, join, pick, places, street }
+
+with test_tabs
+
+fn with_map(town: Seed, map: Str) -> BrowserTab {
+  tab = open_tab("/?district=buttercup&town={town}")
+  draw_map(tab, map)
+  tab
+}
+
+// A round that's as if this map had been drawn, and these moves made.
+fn with_round(district: District, town: Seed, map: Str, moves: Str) -> BrowserTab {
+  var game = game_with_map(district, town, drawn(map).pairs())
+  game.set_pencil(false)
+  for move in moves_of(moves) { game.make(move) }
+  tab = open_tab("/")
+  tab.store(:unsent, "round", json.encode(game))
+  tab
+}
+
+fn headline(tab: BrowserTab) -> Text { tab.texts(css(".advice b")).join(" ") }
+
+fn checked(tab: BrowserTab) -> Text {
+  tab.click("Check my map")
+  headline(tab)
+}
+
+test "only a finished map can be checked, and that changes nothing in the round" {
+  tab = with_map(2, "A1-B1 A2-C1 A3-D1 B2-D3 B3-C2")
+  tab.press("c")
+  expect not tab.is_visible("Check my map")
+    and headline(tab) == "Map the neighborhood to lift the fog."
+  join(tab, "C3-D2")
+  before = tab.stored(:unsent, "round")
+  expect checked(tab) == "In doubt." and tab.is_focused(css(".advice"))
+  expect tab.stored(:unsent, "round") == before and places(tab) == "A"
+  give_up(tab)
+  expect not tab.is_visible("Check my map")
+}
+
+test "a practice round can be checked, and from the keyboard" {
+  tab = open_tab("/")
+  give_up(tab)
+  tab.visit("/?district=buttercup&town=2")
+  draw_map(tab, pyramid)
+  tab.press("c")
+  expect tab.is_visible("Practice round") and headline(tab) == "In doubt."
+}
+
+test "one more exit proves the pyramid, and rules out the ring" {
+  tab = with_round(:buttercup, 4, pyramid, "G 1 1")
+  expect checked(tab) == "In doubt."
+  drive(tab, "1")
+  expect tab.is_visible("Collect gold top") and checked(tab) == "Proved."
+  other = with_round(:buttercup, 4, ring, "G 1 1 1")
+  other.click("Check my map")
+  expect advice(other) == "Can't be right. From no start would your map have given your notebook."
+}
+
+test "a map is proved even if it only fits from another start" {
+  tab = with_round(:buttercup, 3, ring, "G 1 1")
+  expect headline(tab) == "Your map fits your notebook" and checked(tab) == "Proved."
+}
+
+test "a map that can't be right is told why, and can still be handed in" {
+  (map, why) = each(
+    ("A1-B1 A2-B3 A3-B2", "has too few corners. The briefing says 4 three-way corners."),
+    ("{ring} E1-F1 E2-F3 E3-F2", "has too many corners. The briefing says 4 three-way corners."),
+    ("A1-B1 A2-C1 A3-D1 B2-B3 C2-C3 D2-D3", "has a loop, and the briefing allows no loops here."),
+    ("A1-B1 A2-B3 A3-B2 C1-D1 C2-D3 C3-D2", "isn't in one piece."),
+    (twisted, "can't be laid flat: however it's drawn, one street crosses another."),
+  )
+
+  tab = with_round(:buttercup, 2, map, "")
+  tab.click("Check my map")
+  expect advice(tab) == "Can't be right. Your map {why}"
+  tab.click("Hand in map")
+  give_up(tab)
+  expect tab.texts(css(".verdict dd")) == ["0", "1"]
+}
+
+test "a wrong map drops the answer, and then can't be right" {
+  tab = with_map(5, pyramid)
+  expect checked(tab) == "In doubt."
+  tab.click("Hand in map")
+  expect advice(tab).starts_with("Undo a merge")
+  tab.click("Check my map")
+  expect advice(tab)
+    == "Can't be right. A town like your map wouldn't have refused wrong map 1 for how its streets join up."
+}
+
+test "the largest district is proved by the drive that settles it" {
+  set_time_limit(2m)
+  tab = with_round(:souper, 1, souper_1, souper_1_moves[..souper_1_moves.size - 2])
+  expect checked(tab) == "In doubt."
+  drive(tab, "1")
+  expect checked(tab) == "Proved."
+}
+
+test "a long wander with no bottle to go by can be too tangled, and wins as not proved" {
+  set_time_limit(3m)
+  var rng = random.new(1)
+  wander = List.filled_by(100, _ => "{1 + rng.below(2)}").join(" ")
+  tab = with_round(:souper, 1, souper_1, "G 1 0 g {wander} G {wander} B {wander}")
+  expect checked(tab) == "Too tangled to tell."
+  tab.click("Hand in map")
+  expect tab.texts(css(".standing b")) == ["Not proved"]
+}
+
+type Change = drive | add_corner | rub_out | nudge | tidy
+
+test "a move or a change to the map drops the answer for good, but rearranging it doesn't" {
+  tab = with_round(:buttercup, 2, pyramid, each("", "G 1 1 1"))
+  given = checked(tab)
+  change = each(Change.all)
+  match change {
+    :drive => drive(tab, "0")
+    :add_corner => tab.click("Add corner")
+    :rub_out => {
+      tab.press_in(street("A1-B1"), "enter")
+      tab.press("delete")
+    }
+    :nudge => {
+      pick(tab, "Corner B")
+      for key in ["shift+left", "escape"] { tab.press(key) }
+    }
+    :tidy => tab.click("Tidy")
+  }
+
+  expect (headline(tab) == given) == (change is :nudge | :tidy)
+  tab.press("ctrl+z")
+  expect (headline(tab) == given) == (change is :nudge | :tidy)
+}
