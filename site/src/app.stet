@@ -2,6 +2,7 @@ import icons { Icon }
 import site
 import widgets/dialog
 import widgets/toasts
+import ./state/checker
 import ./state/desk
 import ./state/keys
 import ./state/play
@@ -49,8 +50,8 @@ view Morning() {
 
 view InTheFog() {
   <section class="street" aria-label="The street">
-    <Corner ways={play.district.ways} notes={play.notes} on.drive={play.make(:drive(value))}/>
-    <Crate sight={play.sight} on.handle={play.handle(value)}/>
+    <Corner ways={play.district.ways} notes={play.notes} next={checker.next_move} on.drive={play.make(:drive(value))}/>
+    <Crate sight={play.sight} next={checker.next_move} on.handle={play.handle(value)}/>
   </section>
   <section class="sheet" aria-label="Your map">
     <Heading/>

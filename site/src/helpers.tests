@@ -1,6 +1,11 @@
 // Steps and questions that the page tests share. Most of them play in the first town, which is
 // a wheel of four corners: any three turns the same way go round a block.
-import test_tabs { BrowserTab, css, wait }
+import json
+import test_tabs { BrowserTab, css, open_tab, wait }
+import ./checking/maps { drawn }
+import ./planning/district { District }
+import ./rules/game { Seed }
+import ./rules/samples { game_with_map, moves_of }
 
 // Makes moves such as "G 1 1 0 g", where a capital sets a bottle down and a small letter collects
 // it.
@@ -97,4 +102,22 @@ pub fn bests(tab: BrowserTab) -> List<Text> {
   found = tab.texts(css(".districts li:has(.best) b, .districts .best"))
   tab.click("Stay here")
   found
+}
+
+// A round that's as if this map had been drawn, and these moves made.
+pub fn with_round(district: District, town: Seed, map: Str, moves: Str) -> BrowserTab {
+  var game = game_with_map(district, town, drawn(map).pairs())
+  game.set_pencil(false)
+  for move in moves_of(moves) { game.make(move) }
+  tab = open_tab("/")
+  tab.store(:unsent, "round", json.encode(game))
+  tab
+}
+
+pub fn headline(tab: BrowserTab) -> Text { tab.texts(css(".advice b")).join(" ") }
+
+// Presses Check my map, and returns the answer's first words.
+pub fn checked(tab: BrowserTab) -> Text {
+  tab.click("Check my map")
+  headline(tab)
 }

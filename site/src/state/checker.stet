@@ -1,7 +1,8 @@
 // The answer to Check my map, for as long as it stands. It isn't saved.
 import ../checking/check { Answer }
+import ../checking/test_drive { Progress }
 import ../rules/game { Address, Refusal }
-import ../rules/round { Note }
+import ../rules/round { Move, Note }
 import ../rules/streets { Streets }
 import ./desk
 import ./play
@@ -20,10 +21,30 @@ live question = Question {
   refusals: play.game.refusals,
 }
 
-pub live answer: Answer? = match @checked {
-  some(last) if last.question == @question and last.notes == play.notes => last.answer
+// What has been added to the notebook since the check, if nothing else has changed.
+live notes_since: List<Note>? = match @checked {
+  some(last) if last.question == @question => play.notes.strip_prefix(last.notes)
   else => none
 }
+
+pub live progress: Progress? = match (@checked?.answer, @notes_since) {
+  (some(:in_doubt(doubt)), some(made)) => doubt.drive.progress(made)
+  else => none
+}
+
+// It outlasts the moves of its own test drive, and no others.
+pub live answer: Answer? = if @progress is not none or @notes_since?.size == 0 {
+  @checked?.answer
+} else {
+  none
+}
+
+live steps_left: List<Note> = match (@answer, @progress) {
+  (some(:in_doubt(doubt)), some(:next(step))) => doubt.drive.steps()[step..]
+  else => []
+}
+
+pub live next_move: Move? = @steps_left.first()?.move
 
 // Without this, Undo would bring back an answer that had been dropped.
 task forget_dropped_answer {
@@ -38,3 +59,5 @@ pub fn check_map() {
   @checked = Checked { question: @question, notes: play.notes, answer: given }
   Window.focus("advice")
 }
+
+pub fn drive_it() { play.make_while_expected(copy @steps_left) }

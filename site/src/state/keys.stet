@@ -13,6 +13,7 @@ pub type Order =
   | handle(Bottle)
   | merge
   | check
+  | test_drive
   | nudge(x: Int, y: Int)
   | rub_out
   | put_down
@@ -29,6 +30,7 @@ const every_command: List<Command<Order>> = [
   Command { id: :handle(:blue), label: "Set down or collect blue", keys: "b" },
   Command { id: :merge, label: "Merge after a find", keys: "m" },
   Command { id: :check, label: "Check my map", keys: "c" },
+  Command { id: :test_drive, label: "Drive the test drive", keys: "d" },
   Command { id: :nudge(-1, 0), label: "Move the picked corner left", keys: "shift+left" },
   Command { id: :nudge(1, 0), label: "Move it right", keys: "shift+right" },
   Command { id: :nudge(0, -1), label: "Move it up", keys: "shift+up" },
@@ -57,6 +59,7 @@ pub fn press(event: KeyEvent) {
       desk.begin_merge(lead.arrival.corner, lead.left_at)
     }
     :check => checker.check_map()
+    :test_drive => checker.drive_it()
     :nudge(x, y) => desk.nudge(Point { x: F64(x), y: F64(y) })
     :rub_out => desk.rub_out()
     :put_down => {

@@ -5,7 +5,7 @@ import widgets/toasts
 import ../checking/check { Answer }
 import ../planning/district { District }
 import ../rules/game { Game, Seed }
-import ../rules/round { Bottle, Move, last_sight, streets_driven, take_notes }
+import ../rules/round { Bottle, Move, Note, last_sight, streets_driven, take_notes }
 import ../rules/scores { Scores }
 import ../rules/seen_towns { SeenTowns }
 import ../rules/sheet { Edit, Sheet }
@@ -123,6 +123,17 @@ pub fn begin(chosen: District, town_seed: Seed, seen: Game) -> Bool {
 
 pub fn make(move: Move) {
   if is_still(@game) { @saved.change(game => game.make(move)) }
+}
+
+// Makes these moves, and stops after the first that doesn't show what was expected.
+pub fn make_while_expected(steps: [Note]) {
+  var seen = copy @game
+  for step in steps {
+    if not is_still(seen) { return }
+    @saved.change(game => game.make(step.move))
+    if @sight != step.sight { return }
+    seen.make(step.move)
+  }
 }
 
 // Sets a bottle down or collects it, whichever can be done.

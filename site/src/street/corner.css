@@ -57,6 +57,8 @@ svg { display: block; width: 100%; }
 
 .sign:hover { background: #8f2a1e; }
 
+.sign.next { box-shadow: 0 0 0 5px var(--gold), 0 0 0 7px var(--ink); }
+
 .sign.back {
   --reach: 44.5cqw;
   width: auto;

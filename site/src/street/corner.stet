@@ -1,6 +1,6 @@
 // The corner where the cart stands, seen from above. It's drawn from the driver's notes alone, with
 // the road just used at the bottom, so it can't give away where the cart is or which way it faces.
-import ../rules/round { Bottle, Note, Sight, last_sight, streets_driven }
+import ../rules/round { Bottle, Move, Note, Sight, last_sight, streets_driven }
 import ../rules/streets { Turn, Ways }
 import ../views/art { BottleArt, CartArt, HouseArt, TreeArt }
 
@@ -20,7 +20,8 @@ pub fn exit_name(turn: Turn) -> Text {
 // Degrees clockwise from the road just used.
 fn bearing(turn: Turn, ways: Ways) -> Int { turn * 360 / ways }
 
-pub view Corner(ways: Ways, notes: List<Note>, on.drive: Turn) {
+// `next` is the move to mark, if a test drive is under way.
+pub view Corner(ways: Ways, notes: List<Note>, next: Move?, on.drive: Turn) {
   live stop = streets_driven(notes)
   live sight = last_sight(notes)
   live arrival = notes.last_where(note => note.move is :drive(_))?.sight else Sight {}
@@ -52,15 +53,16 @@ pub view Corner(ways: Ways, notes: List<Note>, on.drive: Turn) {
       </span>
     </p>
     for turn in 1..=ways {
-      <ExitSign turn={turn % ways} ways={ways} on.choose={on.drive(turn % ways)}/>
+      <ExitSign turn={turn % ways} ways={ways} is_next={next == :drive(turn % ways)} on.choose={on.drive(turn % ways)}/>
     }
   </div>
 }
 
-view ExitSign(turn: Turn, ways: Ways, on.choose) {
+view ExitSign(turn: Turn, ways: Ways, is_next: Bool, on.choose) {
   <button
     class="plain sign"
     class.back={turn == 0}
+    class.next={is_next}
     style.--bearing="{bearing(turn, ways)}deg"
     aria-label={exit_name(turn)}
     on.click={on.choose()}

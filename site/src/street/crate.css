@@ -20,6 +20,7 @@ button {
 
 button:hover { background: #fff; }
 button.here { background: #ffe9b0; }
+button.next { box-shadow: 0 0 0 4px var(--gold); }
 
 button:disabled {
   border: 1px dashed #6f8294;

@@ -1,14 +1,16 @@
 // The buttons that set the bottles down and collect them.
-import ../rules/round { Bottle, Sight }
+import ../rules/round { Bottle, Move, Sight }
 import ../views/art { BottleIcon }
 
-pub view Crate(sight: Sight, on.handle: Bottle) {
+// `next` is the move to mark, if a test drive is under way.
+pub view Crate(sight: Sight, next: Move?, on.handle: Bottle) {
   <div class="crate">
     for bottle in Bottle.all {
       seen = sight.of(bottle)
       <button
         class="plain"
         class.here={seen == :here}
+        class.next={next == :set_down(bottle) or next == :collect(bottle)}
         disabled={seen == :out_of_sight}
         on.click={on.handle(bottle)}
       >

@@ -2,7 +2,9 @@
 import ../checking/check { Answer }
 import ../checking/evidence { Flaw }
 import ../rules/judge { Fault }
+import ../state/checker
 import ../state/play
+import ./test_drive { DriveEnd, DriveOffer }
 
 pub view AnswerNote(answer: Answer) {
   match answer {
@@ -13,7 +15,11 @@ pub view AnswerNote(answer: Answer) {
       <b class="right">"Proved."</b>
       " Yours is the only town that agrees with all that you've been told. Hand it in!"
     </p>
-    :in_doubt(_) => <p><b>"In doubt."</b>" Another town fits all that you've been told."</p>
+    :in_doubt(doubt) => match checker.progress {
+      some(:next(step)) => <DriveOffer drive={doubt.drive} next={step}/>
+      some(:ended(ruled_out)) => <DriveEnd ruled_out={ruled_out}/>
+      none => {}
+    }
     :too_tangled => <p>
       <b>"Too tangled to tell."</b>
       " The search gave up, so your map counts as not proved. You can still hand it in."

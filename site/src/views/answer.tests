@@ -1,11 +1,10 @@
-import json
 import random
 import test_tabs { BrowserTab, css, open_tab }
-import ../checking/maps { drawn, pyramid, ring, souper_1, souper_1_moves, twisted }
-import ../planning/district { District }
+import ../checking/maps { pyramid, ring, souper_1, souper_1_moves, twisted }
 import ../rules/game { Seed }
-import ../rules/samples { game_with_map, moves_of }
-import ../helpers { advice, draw_map, drive, give_up, join, pick, places, street }
+import ../helpers {
+  advice, checked, draw_map, drive, give_up, headline, join, pick, places, street, with_round,
+}
 
 with test_tabs
 
@@ -13,23 +12,6 @@ fn with_map(town: Seed, map: Str) -> BrowserTab {
   tab = open_tab("/?district=buttercup&town={town}")
   draw_map(tab, map)
   tab
-}
-
-// A round that's as if this map had been drawn, and these moves made.
-fn with_round(district: District, town: Seed, map: Str, moves: Str) -> BrowserTab {
-  var game = game_with_map(district, town, drawn(map).pairs())
-  game.set_pencil(false)
-  for move in moves_of(moves) { game.make(move) }
-  tab = open_tab("/")
-  tab.store(:unsent, "round", json.encode(game))
-  tab
-}
-
-fn headline(tab: BrowserTab) -> Text { tab.texts(css(".advice b")).join(" ") }
-
-fn checked(tab: BrowserTab) -> Text {
-  tab.click("Check my map")
-  headline(tab)
 }
 
 test "only a finished map can be checked, and that changes nothing in the round" {
