@@ -53,13 +53,6 @@ body { background: var(--night); }
   color: var(--ink);
 }
 
-.paper {
-  position: relative;
-  flex: 1;
-  min-height: 0;
-  background: radial-gradient(#d9d0b8 1px, transparent 1.4px) center / 22px 22px;
-}
-
 dialog { background: var(--paper); color: var(--ink); }
 dialog h2 { font: 600 1.6rem var(--font-heading); }
 
@@ -71,5 +64,4 @@ dialog h2 { font: 600 1.6rem var(--font-heading); }
   .top h1 { font-size: 1.35rem; }
   .top span { display: none; }
   .street { grid-template-columns: minmax(0, min(64%, 22rem)) minmax(0, 1fr); }
-  .paper { flex: none; height: max(17rem, 36dvh); }
 }

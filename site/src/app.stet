@@ -13,9 +13,9 @@ import ./views/dawn { Dawn }
 import ./views/districts { DistrictDialog }
 import ./views/heading { Heading }
 import ./views/help { HelpDialog }
-import ./views/map { MapView }
 import ./views/merging { MergeDialog }
 import ./views/notebook { Notebook }
+import ./views/pictures { Pictures }
 import ./views/toolbar { Toolbar }
 
 const config = site.Config { base: "./" }
@@ -50,13 +50,18 @@ view Morning() {
 
 view InTheFog() {
   <section class="street" aria-label="The street">
-    <Corner ways={play.district.ways} notes={play.notes} next={checker.next_move} on.drive={play.make(:drive(value))}/>
+    <Corner
+      ways={play.district.ways}
+      notes={play.notes}
+      next={checker.next_move}
+      on.drive={play.make(:drive(value))}
+    />
     <Crate sight={play.sight} next={checker.next_move} on.handle={play.handle(value)}/>
   </section>
   <section class="sheet" aria-label="Your map">
     <Heading/>
     <Toolbar/>
-    <div class="paper"><MapView key={play.game.seed}/></div>
+    <Pictures/>
     <Advice/>
   </section>
   <Notebook/>

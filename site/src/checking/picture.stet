@@ -8,7 +8,7 @@ pub data Picture { ways: Ways, streets: Streets, start: Exit, stop: Stop }
 // Sets out from the first exit that would have given this notebook, if any would.
 pub fn Picture.fitting(ways: Ways, streets: Streets, notes: [Note]) -> Picture? {
   for start in streets.ends.keys().sorted() {
-    picture = Picture { ways, streets, start, stop: Stop { arrival: start, bottles: Bottles {} } }
+    picture = Picture { ways, streets: copy streets, start, stop: Stop { arrival: start, bottles: Bottles {} } }
     if picture.after(notes) is some(stop) { return Picture { ..picture, stop } }
   }
 
@@ -25,6 +25,13 @@ pub fn Picture.after(self, notes: [Note]) -> Stop? {
   }
 
   stop
+}
+
+// The picture once these moves have been made, whatever was seen. Returns none if one can't be.
+pub fn Picture.having_made(self, notes: [Note]) -> Picture? {
+  var stop = @stop
+  for note in notes { stop = try @moved(stop, note.move) }
+  Picture { ..self, stop }
 }
 
 // Returns none if the move can't be made.

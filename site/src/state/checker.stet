@@ -1,5 +1,6 @@
 // The answer to Check my map, for as long as it stands. It isn't saved.
 import ../checking/check { Answer }
+import ../checking/picture { Picture }
 import ../checking/test_drive { Progress }
 import ../rules/game { Address, Refusal }
 import ../rules/round { Move, Note }
@@ -37,6 +38,13 @@ pub live answer: Answer? = if @progress is not none or @notes_since?.size == 0 {
   @checked?.answer
 } else {
   none
+}
+
+// The player's map and its rival, each with the cart and the bottles where it has them now.
+pub live pictures: (Picture, Picture)? = match (@answer, @notes_since) {
+  (some(:in_doubt(doubt)), some(made)) =>
+    (try doubt.map.having_made(made), try doubt.rival.having_made(made))
+  else => none
 }
 
 live steps_left: List<Note> = match (@answer, @progress) {

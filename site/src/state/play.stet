@@ -129,7 +129,7 @@ pub fn make(move: Move) {
 pub fn make_while_expected(steps: [Note]) {
   var seen = copy @game
   for step in steps {
-    if not is_still(seen) { return }
+    if not is_still(copy seen) { return }
     @saved.change(game => game.make(step.move))
     if @sight != step.sight { return }
     seen.make(step.move)

@@ -53,7 +53,12 @@ pub view Corner(ways: Ways, notes: List<Note>, next: Move?, on.drive: Turn) {
       </span>
     </p>
     for turn in 1..=ways {
-      <ExitSign turn={turn % ways} ways={ways} is_next={next == :drive(turn % ways)} on.choose={on.drive(turn % ways)}/>
+      <ExitSign
+        turn={turn % ways}
+        ways={ways}
+        is_next={next == :drive(turn % ways)}
+        on.choose={on.drive(turn % ways)}
+      />
     }
   </div>
 }

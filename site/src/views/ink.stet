@@ -1,8 +1,7 @@
 // The marks that a sketch is drawn with.
-import ../rules/round { Bottle, start }
+import ../rules/round { Bottle, Bottles, start }
 import ../rules/sketch { letter }
 import ../rules/streets { Exit }
-import ../rules/trail { Trail }
 import ../shapes/diagram { Curve, Diagram, corner_radius, loose_length }
 import ../shapes/point { Point }
 import ./art { BottleArt, CartArt }
@@ -51,18 +50,18 @@ pub view Thumbnail(diagram: Diagram, stressed: Exit? = none) {
 
 // The cart and the bottles, where the sketch has them. The exits at the cart's corner are numbered
 // as they are in the street.
-pub view TrailInk(diagram: Diagram, trail: Trail) {
+pub view TrailInk(diagram: Diagram, cart: Exit?, bottles: Bottles) {
   <g class="trail">
-    if trail.cart() is some(cart) {
-      heading = diagram.angle(cart).to_degrees() - 90.0
+    if cart is some(arrival) {
+      heading = diagram.angle(arrival).to_degrees() - 90.0
       <g
         class="token"
-        transform="translate({diagram.along(cart, 36.0).svg()}) rotate({heading}) scale(0.5)"
+        transform="translate({diagram.along(arrival, 36.0).svg()}) rotate({heading}) scale(0.5)"
       >
         <CartArt/>
       </g>
       for turn in 1..diagram.sketch.ways {
-        place = diagram.along(cart.turned(turn, diagram.sketch.ways), 31.0)
+        place = diagram.along(arrival.turned(turn, diagram.sketch.ways), 31.0)
         <g class="exit-number" transform="translate({place.svg()})">
           <circle r="8"/>
           <text>"{turn}"</text>
@@ -70,7 +69,7 @@ pub view TrailInk(diagram: Diagram, trail: Trail) {
       }
     }
     for bottle in Bottle.all {
-      :at(corner) = trail.bottles.place(bottle) else continue
+      :at(corner) = bottles.place(bottle) else continue
       middle = diagram.sketch.corners.get(corner) else continue
       gap = diagram.gap_angle(Exit { corner, slot: Int(bottle) })
       <g

@@ -4,13 +4,14 @@ import ../rules/sketch { letter }
 import ../rules/streets { Exit }
 import ../shapes/diagram { corner_radius, loose_length }
 import ../shapes/point { Point }
+import ../state/checker
 import ../state/desk { Mark }
 import ../state/easel
 import ../state/play
 import ./ink { CornerInk, LooseInk, StreetInk, TrailInk }
 
 // For a screen reader, a corner's roads are numbered clockwise.
-fn road_name(exit: Exit) -> Text { "road {exit.slot + 1} of {letter(exit.corner)}" }
+pub fn road_name(exit: Exit) -> Text { "road {exit.slot + 1} of {letter(exit.corner)}" }
 
 pub view MapView() {
   <Zoomable label="Map sheet" fills most={4.0}><Marks/></Zoomable>
@@ -46,7 +47,12 @@ view Marks() {
         <CornerInk corner={corner} at={at}/>
       </Pickable>
     }
-    <TrailInk diagram={easel.diagram} trail={play.trail}/>
+    // A map that's in doubt may only fit from another start than the trail's.
+    if checker.pictures is some((map, _)) {
+      <TrailInk diagram={easel.diagram} cart={map.stop.arrival} bottles={map.stop.bottles}/>
+    } else {
+      <TrailInk diagram={easel.diagram} cart={play.trail.cart()} bottles={play.trail.bottles}/>
+    }
     if easel.dragged is some((:loose_end(exit), at)) and play.sketch.has(exit) {
       <Stroke from={easel.diagram.along(exit, loose_length)} to={at}/>
     }

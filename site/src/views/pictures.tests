@@ -1,0 +1,96 @@
+import test_tabs { BrowserTab, css, wait }
+import ../checking/maps { drawn, pyramid, ring }
+import ../checking/shape { Shape }
+import ../rules/game { Seed }
+import ../helpers { checked, drive, headline, with_round }
+
+with test_tabs
+
+fn rival_in_words(tab: BrowserTab) -> Text { tab.attribute(css("#rival"), "aria-label") else "" }
+
+fn rival_streets(tab: BrowserTab) -> Streets {
+  drawn(rival_in_words(tab).replace("The rival's streets are ", "").cut('.').0)
+}
+
+// The letter that's drawn nearest to a part of one picture.
+fn corner_by(tab: BrowserTab, picture: Str, part: Str) -> Text? {
+  box = tab.bounding_box(css("{picture} {part}"))
+  tab.texts(css("{picture} .letter")).min_by(name => {
+    at = tab.bounding_box(css("{picture} .letter", text: name))
+    across = box.x - at.x + (box.width - at.width) / 2.0
+    across.hypot(box.y - at.y + (box.height - at.height) / 2.0).to_int_clamped()
+  })
+}
+
+// Where each of the rival's streets is drawn, and all the words on the sheet.
+fn shown(tab: BrowserTab) -> List<Text> {
+  paths = List.filled_by(6, at => tab.attribute(css("#rival > :nth-child({3 * at + 1})"), "d"))
+  paths.map(path => path else panic("it has six streets"))
+    + [rival_in_words(tab)]
+    + tab.texts(css(".sheet"))
+}
+
+test "the pyramid's rival is the ring, and two towns give the very same pictures and drive" {
+  [second, third] = [2, 3].map(town => {
+    tab = with_round(:buttercup, Seed(town), pyramid, "")
+    expect tab.count(css("#rival")) == 0 and checked(tab) == "In doubt."
+    expect Shape.of(3, rival_streets(tab)) == Shape.of(3, drawn(ring))
+    expect tab.texts(css("#rival .letter")) == ["A", "B", "C", "D"]
+    all = shown(tab)
+    tab.close()
+    all
+  }) else panic("there are two towns")
+
+  expect second == third
+}
+
+test "the picture that's ruled out is marked, and both go with the answer" {
+  (town, map, rival) =
+    each((2, "Your map", "The rival Ruled out"), (5, "Your map Ruled out", "The rival"))
+
+  tab = with_round(:buttercup, town, pyramid, "")
+  tab.click("Check my map")
+  expect tab.texts(css(".caption")) == ["Your map", "The rival"]
+  tab.click("Drive it")
+  expect tab.texts(css(".caption")) == [map, rival]
+  drive(tab, "0")
+  expect tab.count(css(".caption, #rival")) == 0
+}
+
+test "each picture has the cart and the bottles, which follow the test drive" {
+  set_time_limit(2m)
+  tab = with_round(:buttercup, 2, pyramid, "")
+  tab.click("Tidy")
+  tab.click("Check my map")
+  drive(tab, "G 2 2")
+  wait(1s)
+  expect rival_in_words(tab)
+    == "The rival's streets are A1-B1 A2-C1 A3-B2 B3-D1 C2-D3 C3-D2. The cart came in by road 1 of A."
+      + " The gold top is at A. The blue top is on the cart."
+  expect corner_by(tab, "#rival", ".token") == "A" and corner_by(tab, "#rival", ".top-gold") == "A"
+  expect corner_by(tab, "#map", ".token") == "B" and corner_by(tab, "#map", ".top-gold") == "A"
+}
+
+test "a map that fits from another start has the cart where that start puts it" {
+  set_time_limit(2m)
+  map = "A1-B1 A2-C1 A3-D1 B2-E2 B3-E1 C2-F2 C3-F1 D2-F3 D3-E3"
+  tab = with_round(:churn, 5, map, "G 1 B 1")
+  tab.click("Tidy")
+  expect headline(tab) == "Your map fits your notebook" and checked(tab) == "In doubt."
+  wait(1s)
+  expect tab.texts(css(".caption"))[0] == "Your map, setting out from road 2 of B"
+  expect corner_by(tab, "#map", ".top-gold") == "B" and corner_by(tab, "#map", ".top-blue") == "E"
+  expect corner_by(tab, "#map", ".token") == "B"
+}
+
+test "dragging a corner keeps the rival and the drive" {
+  set_time_limit(2m)
+  tab = with_round(:buttercup, 2, pyramid, "")
+  tab.click("Check my map")
+  wait(1s)
+  tab.hover("Corner C")
+  tab.pointer_down()
+  tab.point_at(css(".paper:first-child"), 60.0, 90.0)
+  tab.pointer_up()
+  expect tab.is_enabled("Undo") and tab.is_visible("Drive it") and tab.count(css("#rival")) == 1
+}
