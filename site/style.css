@@ -2,6 +2,10 @@
 
 @palette { color: #b5392a; gray: warm }
 
+/* These are declared so that the browser works them out in pixels before views/ink.css divides by them. */
+@property --sheet-width { syntax: "<length>"; inherits: true; initial-value: 1000px; }
+@property --sheet-height { syntax: "<length>"; inherits: true; initial-value: 1000px; }
+
 :root {
   --night: #1f2c39;
   --mist: #c9d3dc;

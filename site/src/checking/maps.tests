@@ -4,6 +4,7 @@ import ../planning/district { District }
 import ../rules/game { Game, Seed }
 import ../rules/round { Bottle, Move, take_notes }
 import ../rules/samples { game_with_map, moves_of, streets_of }
+import ../rules/sketch { letter }
 import ../rules/streets { Exit, Streets, Ways, exits_of }
 import ./evidence { Evidence }
 
@@ -77,3 +78,9 @@ pub const souper_1 = "A1-B1 A2-C1 A3-D1 B2-E1 B3-C2 C3-D2 D3-F1 E2-G1 E3-G3 F2-H
 
 pub const souper_1_moves = "G 0 0 1 2 1 0 1 1 2 0 2 1 B 1 1 1 1 1 1 1 1 1 1 1 1 1 2 1 1 1 1 1"
   + " 2 1 2 1 1 2 1 2 1 0 1 2 1 2 2 2 1 2 2 0 2 1 1"
+
+// A town's streets, as `drawn` reads them.
+pub fn true_map(district: District, seed: Seed) -> Text {
+  streets = Game(district, seed).address().plan().town.streets.pairs()
+  streets.map(((a, b)) => "{letter(a.corner)}{a.slot + 1}-{letter(b.corner)}{b.slot + 1}").join(" ")
+}

@@ -8,7 +8,13 @@ pub data Picture { ways: Ways, streets: Streets, start: Exit, stop: Stop }
 // Sets out from the first exit that would have given this notebook, if any would.
 pub fn Picture.fitting(ways: Ways, streets: Streets, notes: [Note]) -> Picture? {
   for start in streets.ends.keys().sorted() {
-    picture = Picture { ways, streets: copy streets, start, stop: Stop { arrival: start, bottles: Bottles {} } }
+    picture = Picture {
+      ways,
+      streets: copy streets,
+      start,
+      stop: Stop { arrival: start, bottles: Bottles {} },
+    }
+
     if picture.after(notes) is some(stop) { return Picture { ..picture, stop } }
   }
 

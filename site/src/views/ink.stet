@@ -3,6 +3,7 @@ import ../rules/round { Bottle, Bottles, start }
 import ../rules/sketch { letter }
 import ../rules/streets { Exit }
 import ../shapes/diagram { Curve, Diagram, corner_radius, loose_length }
+import ../shapes/frame { Frame }
 import ../shapes/point { Point }
 import ./art { BottleArt, CartArt }
 
@@ -48,35 +49,44 @@ pub view Thumbnail(diagram: Diagram, stressed: Exit? = none) {
   </svg>
 }
 
+// However small a sketch is drawn, this keeps its corners, cart and bottles large enough to read.
+// `frame` has to be the one that fills the nearest size container, before any zoom.
+pub view Legible(frame: Frame, zoom: F64, children: view()) {
+  <g
+    class="legible"
+    style.--across="{frame.size.x / zoom}px"
+    style.--down="{frame.size.y / zoom}px"
+  >
+    children()
+  </g>
+}
+
 // The cart and the bottles, where the sketch has them. The exits at the cart's corner are numbered
 // as they are in the street.
 pub view TrailInk(diagram: Diagram, cart: Exit?, bottles: Bottles) {
   <g class="trail">
-    if cart is some(arrival) {
-      heading = diagram.angle(arrival).to_degrees() - 90.0
-      <g
-        class="token"
-        transform="translate({diagram.along(arrival, 36.0).svg()}) rotate({heading}) scale(0.5)"
-      >
-        <CartArt/>
-      </g>
-      for turn in 1..diagram.sketch.ways {
-        place = diagram.along(arrival.turned(turn, diagram.sketch.ways), 31.0)
-        <g class="exit-number" transform="translate({place.svg()})">
-          <circle r="8"/>
-          <text>"{turn}"</text>
-        </g>
-      }
-    }
     for bottle in Bottle.all {
       :at(corner) = bottles.place(bottle) else continue
       middle = diagram.sketch.corners.get(corner) else continue
       gap = diagram.gap_angle(Exit { corner, slot: Int(bottle) })
-      <g
-        class="marker"
-        transform="translate({(middle + Point.toward(gap) * 37.0).svg()}) scale(0.62)"
-      >
-        <BottleArt bottle={bottle}/>
+      <g transform="translate({middle.svg()})">
+        <g class="beside marker" style.--angle="{gap}rad"><BottleArt bottle={bottle}/></g>
+      </g>
+    }
+    if cart is some(arrival) {
+      <g transform="translate({diagram.sketch.corners[arrival.corner].svg()})">
+        <g class="beside token" style.--angle="{diagram.angle(arrival)}rad"><CartArt/></g>
+        for turn in 1..diagram.sketch.ways {
+          exit = arrival.turned(turn, diagram.sketch.ways)
+          <g
+            class="beside exit-number"
+            class.loose={diagram.sketch.is_loose(exit)}
+            style.--angle="{diagram.angle(exit)}rad"
+          >
+            <circle r="8"/>
+            <text>"{turn}"</text>
+          </g>
+        }
       </g>
     }
   </g>

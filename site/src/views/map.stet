@@ -1,5 +1,5 @@
 // The player's map, with marks to pick and drag.
-import extra/zoomable { Zoomable }
+import extra/zoomable { Zoom, Zoomable }
 import ../rules/sketch { letter }
 import ../rules/streets { Exit }
 import ../shapes/diagram { corner_radius, loose_length }
@@ -8,16 +8,20 @@ import ../state/checker
 import ../state/desk { Mark }
 import ../state/easel
 import ../state/play
-import ./ink { CornerInk, LooseInk, StreetInk, TrailInk }
+import ./ink { CornerInk, Legible, LooseInk, StreetInk, TrailInk }
 
 // For a screen reader, a corner's roads are numbered clockwise.
 pub fn road_name(exit: Exit) -> Text { "road {exit.slot + 1} of {letter(exit.corner)}" }
 
 pub view MapView() {
-  <Zoomable label="Map sheet" fills most={4.0}><Marks/></Zoomable>
+  var zoom = Zoom()
+
+  <Zoomable label="Map sheet" fills most={4.0} zoom={edit @zoom}>
+    <Marks zoom={@zoom.scale}/>
+  </Zoomable>
 }
 
-view Marks() {
+view Marks(zoom: F64) {
   <svg
     id="map"
     class.joining={desk.picked is some(:loose_end(_)) or easel.dragged is some((:loose_end(_), _))}
@@ -42,17 +46,19 @@ view Marks() {
         <LooseInk diagram={easel.diagram} exit={exit}/>
       </Pickable>
     }
-    for corner, at in easel.diagram.sketch.corners {
-      <Pickable mark={:corner(corner)} label="Corner {letter(corner)}">
-        <CornerInk corner={corner} at={at}/>
-      </Pickable>
-    }
-    // A map that's in doubt may only fit from another start than the trail's.
-    if checker.pictures is some((map, _)) {
-      <TrailInk diagram={easel.diagram} cart={map.stop.arrival} bottles={map.stop.bottles}/>
-    } else {
-      <TrailInk diagram={easel.diagram} cart={play.trail.cart()} bottles={play.trail.bottles}/>
-    }
+    <Legible frame={easel.frame} zoom={zoom}>
+      for corner, at in easel.diagram.sketch.corners {
+        <Pickable mark={:corner(corner)} label="Corner {letter(corner)}">
+          <CornerInk corner={corner} at={at}/>
+        </Pickable>
+      }
+      // A map that's in doubt may only fit from another start than the trail's.
+      if checker.pictures is some((map, _)) {
+        <TrailInk diagram={easel.diagram} cart={map.stop.arrival} bottles={map.stop.bottles}/>
+      } else {
+        <TrailInk diagram={easel.diagram} cart={play.trail.cart()} bottles={play.trail.bottles}/>
+      }
+    </Legible>
     if easel.dragged is some((:loose_end(exit), at)) and play.sketch.has(exit) {
       <Stroke from={easel.diagram.along(exit, loose_length)} to={at}/>
     }

@@ -1,5 +1,5 @@
 // The player's map, and beside it the rival, while the map is in doubt.
-import extra/zoomable { Zoomable }
+import extra/zoomable { Zoom, Zoomable }
 import ../checking/picture { Picture }
 import ../checking/shape { count_corners }
 import ../checking/test_drive { RuledOut }
@@ -11,11 +11,11 @@ import ../shapes/point { Point }
 import ../shapes/tidy { tidied }
 import ../state/checker
 import ../state/play
-import ./ink { CornerInk, StreetInk, TrailInk }
+import ./ink { CornerInk, Legible, StreetInk, TrailInk }
 import ./map { MapView, road_name }
 
 pub view Pictures() {
-  <div class="pictures">
+  <div class="pictures" class.large={play.sketch.corners.size > 6}>
     <div class="paper">
       <MapView key={play.game.seed}/>
       if checker.pictures is some((map, _)) {
@@ -27,7 +27,7 @@ pub view Pictures() {
     </div>
     if checker.pictures is some((_, rival)) {
       <div class="paper rival">
-        <Zoomable label="The rival's sheet" fills most={4.0}><Rival picture={rival}/></Zoomable>
+        <Rival picture={rival}/>
         <Caption side={:rival}><b>"The rival"</b></Caption>
       </div>
     }
@@ -44,15 +44,24 @@ view Caption(side: RuledOut, children: view()) {
 }
 
 view Rival(picture: Picture) {
+  var zoom = Zoom()
+
   // Tidying is slow, and this keeps it from being done again as the cart moves.
   live streets = picture.streets
   live diagram = Diagram(laid_out(play.district.ways, @streets))
+  live frame = @diagram.frame()
 
-  <svg id="rival" viewBox={@diagram.frame().view_box()} role="img" aria-label={in_words(picture)}>
-    for (near, far) in @streets.pairs() key near { <StreetInk curve={@diagram.curve(near, far)}/> }
-    for corner, at in @diagram.sketch.corners { <CornerInk corner={corner} at={at}/> }
-    <TrailInk diagram={@diagram} cart={picture.stop.arrival} bottles={picture.stop.bottles}/>
-  </svg>
+  <Zoomable label="The rival's sheet" fills most={4.0} zoom={edit @zoom}>
+    <svg id="rival" viewBox={@frame.view_box()} role="img" aria-label={in_words(picture)}>
+      for (near, far) in @streets.pairs() key near {
+        <StreetInk curve={@diagram.curve(near, far)}/>
+      }
+      <Legible frame={@frame} zoom={@zoom.scale}>
+        for corner, at in @diagram.sketch.corners { <CornerInk corner={corner} at={at}/> }
+        <TrailInk diagram={@diagram} cart={picture.stop.arrival} bottles={picture.stop.bottles}/>
+      </Legible>
+    </svg>
+  </Zoomable>
 }
 
 // A rival's corners are lettered from A, with none skipped.

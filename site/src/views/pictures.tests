@@ -1,8 +1,8 @@
-import test_tabs { BrowserTab, css, wait }
-import ../checking/maps { drawn, pyramid, ring }
+import test_tabs { BrowserTab, css, open_tab, wait }
+import ../checking/maps { drawn, pyramid, ring, true_map }
 import ../checking/shape { Shape }
 import ../rules/game { Seed }
-import ../helpers { checked, drive, headline, with_round }
+import ../helpers { checked, corners, drive, headline, loose_end, with_round }
 
 with test_tabs
 
@@ -93,4 +93,54 @@ test "dragging a corner keeps the rival and the drive" {
   tab.point_at(css(".paper:first-child"), 60.0, 90.0)
   tab.pointer_up()
   expect tab.is_enabled("Undo") and tab.is_visible("Drive it") and tab.count(css("#rival")) == 1
+}
+
+// The cart, its exits' numbers and both bottles have to be large, and inside their sheet.
+fn expect_readable(tab: BrowserTab, paper: Str) {
+  sheet = tab.bounding_box(css(paper))
+  for (part, text, least) in [
+    (".exit-number text", "1", 12.0),
+    (".exit-number text", "2", 12.0),
+    (".cart", "", 22.0),
+    (".top-gold", "", 24.0),
+    (".top-blue", "", 24.0),
+  ] {
+    target = "{paper} {part}"
+    box = tab.bounding_box(if text == "" { css(target) } else { css(target, text: text) })
+    expect least <= max(box.width, box.height) <= 40.0
+    expect sheet.x <= box.x and box.x + box.width <= sheet.x + sheet.width
+    expect sheet.y <= box.y and box.y + box.height <= sheet.y + sheet.height
+  }
+}
+
+test "on a phone, the marks can be read on a map of ten corners and on its rival" {
+  set_time_limit(2m)
+  tab = with_round(:souper, 6, true_map(:souper, 6), "G 1 B 2")
+  expect corners(tab).size == 10
+  tab.resize(390, 844)
+  tab.click("Tidy")
+  wait(1s)
+  expect_readable(tab, ".paper")
+  tab.click("Check my map")
+  expect_readable(tab, ".paper:first-child")
+  expect_readable(tab, ".rival")
+  expect not tab.overflows_horizontally(css("html"))
+
+  // The drive can be taken by hand, since its steps show along with the street.
+  steps = tab.bounding_box(css(".advice"))
+  expect tab.bounding_box("Exit 1").y > 0.0 and steps.y + steps.height <= 844.5
+}
+
+test "on a phone, the marks can be read at the end of a long trail, and don't hide its loose ends" {
+  set_time_limit(2m)
+  tab = open_tab("/?district=souper&town=1")
+  tab.resize(390, 844)
+  drive(tab, "G 1 2 1 B 1 2 2 1 1 2")
+  wait(1s)
+  expect corners(tab).size == 10
+  expect_readable(tab, ".paper")
+  knob = tab.bounding_box(css("[aria-label='{loose_end("J2")}'] .knob"))
+  number = tab.bounding_box(css(".exit-number", text: "1"))
+  across = knob.x - number.x + (knob.width - number.width) / 2.0
+  expect across.hypot(knob.y - number.y + (knob.height - number.height) / 2.0) > number.width / 2.0
 }

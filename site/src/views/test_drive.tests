@@ -1,8 +1,6 @@
 import test_tabs { BrowserTab, css, open_tab }
-import ../checking/maps { pyramid }
+import ../checking/maps { pyramid, true_map }
 import ../planning/district { District }
-import ../planning/plan { plan_town }
-import ../rules/sketch { letter }
 import ../helpers { advice, checked, draw_map, drive, headline, places, with_round }
 
 with test_tabs
@@ -119,11 +117,7 @@ test "a drive isn't made once another tab has moved, whether or not this one has
 test "test drives prove the true map of each district's town 1" {
   set_time_limit(3m)
   district = each(District.all)
-  streets = plan_town(district, 1).town.streets.pairs().map(((a, b)) => {
-    "{letter(a.corner)}{a.slot + 1}-{letter(b.corner)}{b.slot + 1}"
-  })
-
-  tab = with_round(district, 1, streets.join(" "), "")
+  tab = with_round(district, 1, true_map(district, 1), "")
   while checked(tab) == "In doubt." {
     tab.click("Drive it")
     expect headline(tab) == "The rival's picture is ruled out." and driven(tab).size <= 150
