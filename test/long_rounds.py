@@ -1,0 +1,82 @@
+#!/usr/bin/env python3
+"""Times Check my map in the built page, on notebooks of 10,000 moves. It has two seconds."""
+import json
+import random
+import sys
+
+sys.dont_write_bytecode = True
+import chromium
+
+SOUPER_1 = ("A1-B1 A2-C1 A3-D1 B2-E1 B3-C2 C3-D2 D3-F1 E2-G1 E3-G3 F2-H1 F3-I1 G2-J1 H2-J3 H3-K1"
+            " I2-L1 I3-L3 J2-K2 K3-M1 L2-N1 M2-N3 M3-N2")
+BOTTLES = {"G": {"set_down": "gold"}, "B": {"set_down": "blue"}, "g": {"collect": "gold"}}
+
+
+def wander(streets):
+    rng = random.Random(streets)
+    return "".join(str(1 + int(2 * rng.random())) for _ in range(streets))
+
+
+def streets_of(text):
+    ends = [[{"corner": ord(end[0]) - ord("A"), "slot": int(end[1]) - 1} for end in street.split("-")]
+            for street in text.split()]
+    return {"ends": ends + [pair[::-1] for pair in ends]}
+
+
+def set_up(browser, moves):
+    """Opens The Pea-Souper 1 after these moves, with its true map lettered from the far end."""
+    backward = SOUPER_1.translate(str.maketrans("ABCDEFGHIJKLMN", "NMLKJIHGFEDCBA"))
+    corners = [[at, {"x": 150 * (at % 4), "y": 150 * (at // 4)}] for at in range(14)]
+    saved = {"district": "souper", "seed": 1, "has_pencil": False,
+             "moves": [BOTTLES.get(move) or {"drive": int(move)} for move in moves],
+             "sheet": {"sketch": {"ways": 3, "corners": corners, "streets": streets_of(backward)}}}
+    browser.visit("bottle.svg")
+    browser.expect("document.contentType", "image/svg+xml")
+    browser.run(f"localStorage.setItem('round', {json.dumps(json.dumps(saved))})")
+    browser.visit()
+    browser.expect_text(".sheet h2", "The Pea-Souper")
+    browser.call("Performance.enable", timeDomain="threadTicks")
+
+
+def busy_seconds(browser):
+    """The page's own time on a processor, which other work on this machine hardly changes."""
+    metrics = browser.call("Performance.getMetrics")["metrics"]
+    return next(metric["value"] for metric in metrics if metric["name"] == "TaskDuration")
+
+
+def press(browser, label, selector, text):
+    before = busy_seconds(browser)
+    browser.click(label)
+    browser.expect_text(selector, text)
+    seconds = busy_seconds(browser) - before
+    print(f"{label}: {text} in {seconds:.2f} s")
+    assert seconds < 2, f"{label} took {seconds:.2f} s"
+
+
+def a_long_drive_proves_the_map(browser):
+    set_up(browser, "G12B" + wander(9996))
+    press(browser, "Check my map", ".advice b", "Proved.")
+
+
+def every_start_fits_until_the_end(browser):
+    set_up(browser, wander(9992) + "G1111B11")
+    press(browser, "Check my map", ".advice b", "In doubt.")
+    press(browser, "Drive it", ".advice button", "Check again")
+
+
+def the_search_gives_up_among_short_drafts(browser):
+    set_up(browser, "G10g" + wander(40) + "G" + wander(9955))
+    press(browser, "Check my map", ".advice b", "Too tangled to tell.")
+
+
+def the_search_gives_up_among_long_drafts(browser):
+    set_up(browser, "G10g" + wander(9795) + "G" + wander(200))
+    press(browser, "Check my map", ".advice b", "Too tangled to tell.")
+
+
+sys.exit(chromium.run([
+    a_long_drive_proves_the_map,
+    every_start_fits_until_the_end,
+    the_search_gives_up_among_short_drafts,
+    the_search_gives_up_among_long_drafts,
+], at_once=1))
