@@ -3,6 +3,7 @@
 import ../rules/streets { Streets }
 import ./evidence { Evidence, Flaw }
 import ./picture { Picture }
+import ./replay { fits_some_start }
 import ./search { Briefing, find_town }
 import ./shape { Shape, count_corners }
 import ./test_drive { TestDrive, plan_test_drive }
@@ -12,6 +13,17 @@ pub data Doubt { map: Picture, rival: Picture, drive: TestDrive }
 pub type Answer = cannot_be_right(Flaw) | proved | in_doubt(Doubt) | too_tangled
 
 pub fn check_map(evidence: Evidence, streets: Streets) -> Answer {
+  spec fits = fits_some_start(evidence.district.ways, streets, evidence.notes)
+  claim if result is :cannot_be_right(:notebook) { not fits }
+  claim if result is :in_doubt(Doubt { map, rival, drive }) {
+    identical(map.streets, streets)
+      and map.ways == evidence.district.ways
+      and rival.ways == evidence.district.ways
+      and map.follows_from(evidence.notes)
+      and rival.follows_from(evidence.notes)
+      and drive.tells_apart(map, rival)
+  }
+
   map = evidence.examine(streets) catch flaw { return :cannot_be_right(flaw) }
 
   // Only one town is the mirror image of a given map.

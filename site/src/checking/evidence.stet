@@ -5,6 +5,7 @@ import ../rules/judge { Fault }
 import ../rules/round { Note }
 import ../rules/streets { Streets }
 import ./picture { Picture }
+import ./replay { fits_some_start }
 import ./shape { Shape, count_corners }
 
 // It has nothing that says which of the district's towns this is.
@@ -24,6 +25,13 @@ pub type Flaw =
 pub data PossibleTown { shape: Shape, picture: Picture }
 
 pub fn Evidence.examine(self, streets: Streets) -> PossibleTown fails Flaw {
+  claim if fails Flaw.notebook { not fits_some_start(@district.ways, streets, @notes) }
+  claim if succeeds {
+    result.picture.ways == @district.ways
+      and identical(result.picture.streets, streets)
+      and result.picture.follows_from(@notes)
+  }
+
   size = count_corners(streets)
   if size < @district.fewest { fail Flaw.too_few_corners }
   if size > @district.most { fail Flaw.too_many_corners }

@@ -1,20 +1,35 @@
 // A finished map with the cart and the bottles on it, and what it expects the driver to see.
 import ../rules/round { Bottles, Move, Note, Place, Seen, Sight, Stop }
+import ../rules/rulebook { in_sight }
 import ../rules/streets { Exit, Streets, Ways }
+import ./replay { a_miss_is_final, at_start, fits_some_start, replayed, stepped }
 
 // `start` is the exit that the cart stood at when it set out, and `stop` is how things stand now.
 pub data Picture { ways: Ways, streets: Streets, start: Exit, stop: Stop }
 
+// Whether the notebook leads from the picture's start to where it has the cart and the bottles.
+pub spec fn Picture.follows_from(self, notes: [Note]) -> Bool {
+  replayed(@ways, @streets, at_start(@start), notes) == @stop
+}
+
+// Whether these moves could be made from here, and would show what's noted.
+pub spec fn Picture.expects(self, notes: [Note]) -> Bool {
+  replayed(@ways, @streets, @stop, notes) is not none
+}
+
 // Sets out from the first exit that would have given this notebook, if any would.
 pub fn Picture.fitting(ways: Ways, streets: Streets, notes: [Note]) -> Picture? {
-  for start in streets.ends.keys().sorted() {
-    picture = Picture {
-      ways,
-      streets: copy streets,
-      start,
-      stop: Stop { arrival: start, bottles: Bottles {} },
-    }
+  claim (result is none) == not fits_some_start(ways, streets, notes)
+  claim if result is some(picture) {
+    picture.ways == ways and identical(picture.streets, streets) and picture.follows_from(notes)
+  }
 
+  starts = streets.ends.keys().sorted()
+  for at, start in starts {
+    invariant every i in 0..at { replayed(ways, streets, at_start(starts[i]), notes) is none }
+
+    first = Stop { arrival: start, bottles: Bottles {} }
+    picture = Picture { ways, streets: copy streets, start, stop: first }
     if picture.after(notes) is some(stop) { return Picture { ..picture, stop } }
   }
 
@@ -24,8 +39,13 @@ pub fn Picture.fitting(ways: Ways, streets: Streets, notes: [Note]) -> Picture? 
 // How things stand after these notes. Returns none if one of their moves can't be made here, or
 // wouldn't show what was noted.
 pub fn Picture.after(self, notes: [Note]) -> Stop? {
+  claim result == replayed(@ways, @streets, @stop, notes)
+
   var stop = @stop
-  for note in notes {
+  for at, note in notes {
+    invariant replayed(@ways, @streets, @stop, notes[..at]) == stop
+
+    proof a_miss_is_final(@ways, @streets, @stop, notes, at + 1)
     stop = try @moved(stop, note.move)
     if sight_at(stop) != note.sight { return none }
   }
@@ -42,6 +62,8 @@ pub fn Picture.having_made(self, notes: [Note]) -> Picture? {
 
 // Returns none if the move can't be made.
 pub fn Picture.moved(self, from: Stop, move: Move) -> Stop? {
+  claim result == stepped(@ways, @streets, from, move)
+
   var stop = from
   here = Place.at(from.arrival.corner)
   match move {
@@ -56,6 +78,8 @@ pub fn Picture.moved(self, from: Stop, move: Move) -> Stop? {
 }
 
 pub fn sight_at(stop: Stop) -> Sight {
+  claim result == in_sight(stop)
+
   corner = stop.arrival.corner
   Sight { gold: seen_from(corner, stop.bottles.gold), blue: seen_from(corner, stop.bottles.blue) }
 }

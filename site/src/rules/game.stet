@@ -3,11 +3,13 @@
 import json { Json }
 import ../checking/check { Answer, check_map }
 import ../checking/evidence { Evidence }
+import ../checking/replay { true_maps_fit }
 import ../planning/district { District }
 import ../planning/plan { Plan, plan_town }
 import ./judge { Fault, find_fault, is_true_map, streets_decide, true_maps_are_finished }
 import ./redrawing { can_be_matched, is_redrawing }
 import ./round { Move, take_notes, turns_of }
+import ./rulebook { notebook }
 import ./scores { Score, Standing }
 import ./sheet { Edit, Sheet }
 import ./sketch { Sketch, has_moved, keeps_streets, says_the_same }
@@ -176,8 +178,25 @@ pub fn Game.can_check(self) -> Bool { not @is_over() and @sheet.sketch.loose_end
 pub fn Game.check(self) -> Answer {
   proved require @can_check()
 
-  notes = take_notes(@address().plan().town, @moves)
+  // A true map is never blamed for the notebook.
+  claim if @has_true_map() { result is not :cannot_be_right(:notebook) }
+
+  town = @address().plan().town
+  notes = take_notes(town, @moves)
+  proof true_maps_fit(@sheet.sketch, town, @moves)
   check_map(Evidence { district: @district, notes, refusals: @refusals }, @sheet.sketch.streets)
+}
+
+// Two rounds that the player can't tell apart get the same answer, rival and test drive.
+pub proof fn the_check_gives_nothing_away(a: Game, b: Game) {
+  require a.can_check() and b.can_check() and a.district == b.district
+  require identical(a.sheet.sketch.streets, b.sheet.sketch.streets)
+  require identical(a.refusals, b.refusals)
+  claim if a.check() returns first and b.check() returns second {
+    if notebook(a.address().plan().town, a.moves) == notebook(b.address().plan().town, b.moves) {
+      identical(first, second)
+    }
+  }
 }
 
 // A map has to be finished, and a wrong one is only counted once.

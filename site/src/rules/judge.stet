@@ -14,7 +14,7 @@ pub spec fn is_true_map(sketch: Sketch, town: Town) -> Bool {
   any pairing: List<Exit> { shows_town(sketch, town, pairing) }
 }
 
-spec fn shows_town(sketch: Sketch, town: Town, pairing: [Exit]) -> Bool {
+pub spec fn shows_town(sketch: Sketch, town: Town, pairing: [Exit]) -> Bool {
   sketch.ways == town.ways
     and sketch.corners.size == town.size
     and pairing.size == town.size
@@ -27,7 +27,7 @@ spec fn shows_town(sketch: Sketch, town: Town, pairing: [Exit]) -> Bool {
     }
 }
 
-spec fn shows_street(sketch: Sketch, town: Town, pairing: [Exit], near: Exit) -> Bool {
+pub spec fn shows_street(sketch: Sketch, town: Town, pairing: [Exit], near: Exit) -> Bool {
   town.streets.ends.get(near) is some(far)
     and pairing.get(near.corner) is some(near_first)
     and pairing.get(far.corner) is some(far_first)
@@ -35,7 +35,7 @@ spec fn shows_street(sketch: Sketch, town: Town, pairing: [Exit], near: Exit) ->
       == clockwise(far_first, far.slot, town.ways)
 }
 
-spec fn clockwise(first: Exit, places: Size, ways: Ways) -> Exit {
+pub spec fn clockwise(first: Exit, places: Size, ways: Ways) -> Exit {
   Exit { corner: first.corner, slot: (first.slot + places) % ways }
 }
 

@@ -176,7 +176,8 @@ pub fn set_pencil(is_on: Bool) { @saved.change(game => game.set_pencil(is_on)) }
 
 // Returns none if there's nothing to check.
 pub fn check_map() -> Answer? {
-  if is_still(@game) and @game.can_check() { @game.check() } else { none }
+  seen = copy @game
+  if is_still(seen) and seen.can_check() { seen.check() } else { none }
 }
 
 pub fn hand_in() {
