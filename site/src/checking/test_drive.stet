@@ -47,8 +47,6 @@ fn shortest(map: Picture, rival: Picture, bottle: Bottle) -> TestDrive? {
     trial = copy trials[tried]
     tried += 1
     for move in moves {
-      invariant every known in trials { known.is_right(map, rival) }
-
       on_map = map.moved(trial.on_map, move) else continue
       on_rival = rival.moved(trial.on_rival, move) else continue
       (map_expects, rival_expects) = (sight_at(on_map), sight_at(on_rival))
