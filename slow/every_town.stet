@@ -3,6 +3,7 @@
 //
 //     stet build slow/every_town.stet && tmp/every_town
 import parallel
+import ../site/src/checking/evidence { Evidence }
 import ../site/src/planning/district { District }
 import ../site/src/planning/plan { Plan }
 import ../site/src/rules/game { Game, Seed, seed_count }
@@ -18,6 +19,13 @@ fn fits(district: District, plan: Plan) -> Bool {
     and plan.roads.all(road => town.across(road.from) == road.to)
     // Streets that crossed would share a spot.
     and Set.of(spots).size == spots.size
+    and is_possible(district, plan)
+}
+
+// Check my map only thinks of possible towns, so it would be wrong about one that wasn't.
+fn is_possible(district: District, plan: Plan) -> Bool {
+  _ = Evidence { district, notes: [] }.examine(plan.town.streets) catch _ { return false }
+  true
 }
 
 fn main() -> u8 {

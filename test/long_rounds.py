@@ -23,12 +23,20 @@ def streets_of(text):
     return {"ends": ends + [pair[::-1] for pair in ends]}
 
 
-def set_up(browser, moves):
+def wrong_map(number):
+    ends = [corner + road for corner in "ABCDEFGHIJKLMN" for road in "123"]
+    random.Random(number).shuffle(ends)
+    streets = " ".join(f"{near}-{far}" for near, far in zip(ends[::2], ends[1::2]))
+    return {"streets": streets_of(streets), "fault": "wrong_streets"}
+
+
+def set_up(browser, moves, wrong_maps=0):
     """Opens The Pea-Souper 1 after these moves, with its true map lettered from the far end."""
     backward = SOUPER_1.translate(str.maketrans("ABCDEFGHIJKLMN", "NMLKJIHGFEDCBA"))
     corners = [[at, {"x": 150 * (at % 4), "y": 150 * (at // 4)}] for at in range(14)]
     saved = {"district": "souper", "seed": 1, "has_pencil": False,
              "moves": [BOTTLES.get(move) or {"drive": int(move)} for move in moves],
+             "refusals": [wrong_map(number) for number in range(wrong_maps)],
              "sheet": {"sketch": {"ways": 3, "corners": corners, "streets": streets_of(backward)}}}
     browser.visit("bottle.svg")
     browser.expect("document.contentType", "image/svg+xml")
@@ -64,6 +72,11 @@ def every_start_fits_until_the_end(browser):
     press(browser, "Drive it", ".advice button", "Check again")
 
 
+def many_wrong_maps_are_gone_through(browser):
+    set_up(browser, wander(9992) + "G1111B11", wrong_maps=200)
+    press(browser, "Check my map", ".advice b", "In doubt.")
+
+
 def the_search_gives_up_among_short_drafts(browser):
     set_up(browser, "G10g" + wander(40) + "G" + wander(9955))
     press(browser, "Check my map", ".advice b", "Too tangled to tell.")
@@ -72,11 +85,13 @@ def the_search_gives_up_among_short_drafts(browser):
 def the_search_gives_up_among_long_drafts(browser):
     set_up(browser, "G10g" + wander(9795) + "G" + wander(200))
     press(browser, "Check my map", ".advice b", "Too tangled to tell.")
+    press(browser, "Hand in map", ".standing b", "Not proved")
 
 
 sys.exit(chromium.run([
     a_long_drive_proves_the_map,
     every_start_fits_until_the_end,
+    many_wrong_maps_are_gone_through,
     the_search_gives_up_among_short_drafts,
     the_search_gives_up_among_long_drafts,
 ], at_once=1))
