@@ -5,7 +5,7 @@ A mapmaking puzzle. You drive a milk cart through a neighborhood where every cor
 It's a web page of HTML and SVG, written in Stet. Stet's pages are experimental, and this one has only been tried in Chromium.
 
     stet run --watch    # serves it at http://127.0.0.1:8080 (needs Node 22.15 or later)
-    stet test           # runs the tests (--scripts adds one that needs Python 3, and kills Chromium)
+    stet test           # runs the tests (--scripts adds two that need Python 3 and Chromium)
     stet prove          # proves the claims
     stet release        # writes the site to site/dist
 
@@ -15,7 +15,7 @@ It's a web page of HTML and SVG, written in Stet. Stet's pages are experimental,
 - **Set down a bottle** (G or B), and you'll know that corner when you come to it again.
 - **Merge.** Down an unmapped street, the pencil always draws a new corner. When a bottle shows that two corners are one, merge them and choose which way round. Whatever follows from that is merged too.
 - **Draw.** Drag a loose end onto another to join them, or a corner onto another to merge them. Picking one and then the other does the same, and works from the keyboard. Drag a corner to move it, or pick it and press Shift and an arrow. Switch off Auto-pencil to draw everything yourself.
-- **Check the map** once it has no loose ends, to learn whether it's proved. If it isn't, a test drive helps to settle it.
+- **Check the map** once it has no loose ends, to learn whether it's proved (C). If it's in doubt, take the test drive (D).
 - **Hand in the map** once it has no loose ends.
 
 There are six districts, of 4 to 14 corners. The very first town is the same for everyone, and each later one is made up afresh. At the end of a round you can copy a link that sends a friend to the same town.
@@ -43,9 +43,12 @@ The answer comes within two seconds, even with 10,000 moves:
 | In doubt | Another is possible. One such *rival* is drawn beside your map, with a test drive. |
 | Too tangled to tell | The search gave up, which counts as not proved. It never does in the first four districts with up to 1,000 moves. |
 
+- **The search's limit is 20 million steps.** A step is one drive followed on one candidate town, or one exit looked at, so the limit is the same on every machine. It takes about a third of a second on ours. The first four districts need under 10 million for 1,000 moves. The search reads the notebook from the first bottle that was left behind, so what tangles it is a long stretch soon after that with no bottle to go by. Driving on may not cure that.
+- **Your map's picture** sets out by A's first road if that fits the notebook, and otherwise from the first start that does, which its caption names.
+- **The rival** is laid out as Tidy would, so its drawing may have a crossing that the town doesn't need. On a phone it's below your map.
 - **A test drive** can be made in both pictures, which agree on what you'd see until its last stop. Its moves are ordinary ones, whether you make them or press Drive it. It stops early if you see what neither picture expects, and then both are ruled out.
 - **The answer is dropped** by any other move, by a change to the map's corners or streets, by a wrong map and by a reload. Moving a corner and Tidy keep it.
-- **A winning map is proved** if the check would have said so as it was handed in, whether or not you pressed it. A round or a best that an older page saved is not proved.
+- **A winning map is proved** if the check would have said so as it was handed in, whether or not you pressed it. A round that's given up is called neither. A round or a best that an older page saved is not proved, and a win in a tab that still has that page saves all the bests as not proved.
 
 ## Your work and your scores
 
@@ -81,13 +84,18 @@ These hold for every town, every map and every list of moves:
 - **The reason that's recorded for a wrong map is the right one:** too few corners, too many, a mirror image, or else the wrong streets.
 - **A round stays in its town.** No move or wrong map is taken back, and a round that's over keeps its map and its result.
 - **Moving a corner** puts it in its new place, and moves no other. Neither that nor tidying changes what the map says, and the pencil never changes a street that's there.
-- **A score is earned only by a true map,** and counts that round's wrong maps and streets driven. A district's best is the better of that score and the old best, and no other district's changes.
+- **A score is earned only by a true map,** and counts that round's wrong maps and streets driven. It's marked proved just if the check would have said so as the map was handed in. A district's best is the better of that score and the old best, and no other district's changes.
 - **A town that's on the list of those seen gives no score, and stays on it.** Recording a round's end adds that town and no other, and gives the round's score if the town is new. The round counts as practice, before and after its end, just if the town was on the list already. That the page records each end, once, is only tested.
 - **A round's sheet and drives fit its district's number of roads.**
+- **The check gives away nothing.** Two rounds in a district with the same notebook, streets and wrong maps get the same answer, rival and drive.
+- **A true map is never told that it doesn't fit the notebook,** however it's lettered and turned. That it passes the other three conditions is only tested.
+- **Both pictures fit the notebook,** and have the cart and the bottles where it leaves them as the check is made. The test drive can be made in both, and they agree until its last move and differ there.
+- **A picture is ruled out if and only if the test drive showed something that it didn't expect,** and no other move counts as part of the drive.
 
 Where the proofs stop:
 
-- They're about the functions in rules/, and tidying. That the page calls them with the right values, and draws what they return, is only tested.
+- **That a map which is called proved lifts the fog is only tested,** as described below.
+- They're about the functions in rules/ and checking/, and tidying. That the page calls them with the right values, and draws what they return, is only tested.
 - They're about calls that return. No claim says that the code never panics, or that making up a town ends.
 - That a true map can always be handed in is proved of a round that was begun and played by these rules. Someone who edits the saved round by hand can add a false refusal, or award themselves a win.
 
@@ -97,15 +105,21 @@ package.stet has these limits:
 
 - Only rules/game.stet may call the generator. The town that's driven, the one that's judged and the one that's revealed all come from `Game.address`.
 - Only state/play.stet may add a score.
-- The street's views can't read the page's state. Only state/play.stet may read what's saved. The street's views are handed the number of roads, the notes and what's in sight.
+- The street's views can't read the page's state. Only state/play.stet may read what's saved. The street's views are handed the number of roads, the notes, what's in sight and the test drive's next step.
 
 ### Checked at run time
 
 - A town that's been made up is checked against the rules for a town, and for its size and its loops. If it fails, another is tried.
 - A saved map is checked as it's read: its streets have to lead back, and to end at corners that are on the sheet. So is a saved round, whose sheet and drives have to fit its district.
+- A rival is put through the same four conditions as your map before it's shown.
 
 ### Only tested
 
+- **That the search misses no town,** which is what "Proved" rests on. With no notebook, it finds as many towns as mathematicians have counted: the gate tries up to eight corners, and slow/every_shape.stet all 12.9 million of the two largest districts. With notebooks and wrong maps, the check is compared with a model that tries every town of the first three districts. In all six, a rival that's drawn as the map is never called proved.
+- **That a true map is never told that it can't be right** for its corners, its loops, its pieces, lying flat or a wrong map. slow/every_town.stet checks all six million towns as they're first lettered, with no wrong maps. Other letterings and wrong maps are tried on a sample.
+- That a map which isn't possible is told so, with the first condition that fails, and that there's always a test drive.
+- The two seconds. test/long_rounds.py times the built page on notebooks of 10,000 moves.
+- That the cart, the bottles and the exit numbers can be read on a phone.
 - **That every corner looks the same.** The street's markup is compared on arriving by every exit of four towns, with both bottles on the cart. The test reads a fixed list of attributes, and not the pixels.
 - That the page drives, judges and reveals the same town. One town of each district is driven all over and handed in, and two `tested claim`s in state/play.stet compare the towns after each event of every page test.
 - Making up a town: that it ends, fits its briefing and has no crossings. The gate tries a sample, and slow/every_town.stet tries all six million in a few minutes. That the streets you see at the end keep their clockwise order is only tried on a sample.
@@ -135,10 +149,11 @@ All of the page is in site/src.
 | Folder | What's there |
 |-|-|
 | rules | Streets, towns, the round, the sketch, the judge and the scores, with their claims |
+| checking | Check my map: the conditions, the search for a rival and the test drive |
 | planning | Making up a town from a seed, and its scenery |
 | shapes | The curves and the layout of a sketch |
-| state | The page's vars: the saved round, and what's being picked or dragged |
+| state | The page's vars: the saved round, the check's answer, and what's being picked or dragged |
 | street | The foggy corner and the bottles' buttons, which know only what the driver does |
 | views | The rest of what's drawn, each with its style sheet |
 
-The page uses Stet's look, icons, dialogs, toasts, shortcuts, extra/undo and extra/zoomable. It leaves extra/data_table, because the notebook is a log that only makes sense in its own order, with nothing to sort or filter. It leaves extra/panes, because the street is a square that takes its size from the window.
+The page uses Stet's look, icons, dialogs, toasts, shortcuts, extra/undo and extra/zoomable. It leaves extra/data_table, because the notebook is a log that only makes sense in its own order, with nothing to sort or filter. It leaves extra/panes, because the street is a square that takes its size from the window, and a map and its rival just share the sheet.

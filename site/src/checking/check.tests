@@ -22,6 +22,11 @@ test "with no moves, the pyramid's rival is the ring, in either town" {
   expect answer(:buttercup, 2, "", pyramid) == answer(:buttercup, 3, "", pyramid)
 }
 
+test "the order in which the streets were drawn makes no difference" {
+  backward = souper_1.words().list().reversed().join(" ")
+  expect answer(:souper, 1, "G 1 B 2", backward) == answer(:souper, 1, "G 1 B 2", souper_1)
+}
+
 test "going round one block settles Buttercup Close" {
   expect has_rival(answer(:buttercup, 4, "G 1 1", pyramid), ring)
   expect answer(:buttercup, 4, "G 1 1 1", pyramid) == :proved

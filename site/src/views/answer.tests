@@ -27,6 +27,13 @@ test "only a finished map can be checked, and that changes nothing in the round"
   expect not tab.is_visible("Check my map")
 }
 
+test "the advice for a finished map and How to play explain the check" {
+  tab = with_round(:buttercup, 2, pyramid, "")
+  expect advice(tab).starts_with("No loose ends! Check my map says whether it's proved")
+  tab.click("How to play")
+  expect tab.has_text(css(".help ol"), "Check my map says whether yours is the only town that fits")
+}
+
 test "a practice round can be checked, and from the keyboard" {
   tab = open_tab("/")
   give_up(tab)
