@@ -17,6 +17,7 @@ p { flex: 1 1 16rem; margin: 0; line-height: 1.4; }
 .refusal { flex: none; padding: 0.6rem 1.1rem; background: var(--red); color: #fff; }
 
 @media (max-width: 50rem) {
-  .advice { position: sticky; bottom: 0; z-index: 1; padding: 0.5rem 0.8rem; font-size: 0.875rem; }
+  .strip { position: sticky; bottom: 0; z-index: 1; }
+  .advice { padding: 0.5rem 0.8rem; font-size: 0.875rem; }
   .advice p { flex-basis: 9rem; }
 }

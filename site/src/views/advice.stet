@@ -24,32 +24,34 @@ pub view Advice() {
     none
   }
 
-  if play.game.known_fault() is some(fault) {
-    <p class="refusal" role="alert"><b>"The fog stays. "</b>{explain(fault)}</p>
-  }
-  <div id="advice" class="advice" aria-live="polite" tabindex="-1">
-    if desk.picked is some(mark) {
-      <Picked mark={mark}/>
-    } else if checker.answer is some(given) {
-      <AnswerNote answer={given}/>
-    } else if @fits_from is some(exit) and exit != start {
-      <OtherStart exit={exit}/>
-    } else if play.trail.clash is some(clash) {
-      <Contradiction clash={clash}/>
-    } else if play.trail.lead is some(lead) {
-      <Discovery lead={lead}/>
-    } else if play.trail.cart() is none {
-      <OffTheMap/>
-    } else if play.game.known_fault() is not none {
-      <p>"Undo a merge, or drive on with the bottles until one of them shows you the mistake."</p>
-    } else if play.game.can_hand_in() {
-      <p>
-        <b>"No loose ends!"</b>
-        " Check my map says whether it's proved, or gives you a test drive to settle it. That costs nothing, and a proved map scores better than a guess."
-      </p>
-    } else {
-      <Tip/>
+  <div class="strip">
+    if play.game.known_fault() is some(fault) {
+      <p class="refusal" role="alert"><b>"The fog stays. "</b>{explain(fault)}</p>
     }
+    <div id="advice" class="advice" aria-live="polite" tabindex="-1">
+      if desk.picked is some(mark) {
+        <Picked mark={mark}/>
+      } else if checker.answer is some(given) {
+        <AnswerNote answer={given}/>
+      } else if @fits_from is some(exit) and exit != start {
+        <OtherStart exit={exit}/>
+      } else if play.trail.clash is some(clash) {
+        <Contradiction clash={clash}/>
+      } else if play.trail.lead is some(lead) {
+        <Discovery lead={lead}/>
+      } else if play.trail.cart() is none {
+        <OffTheMap/>
+      } else if play.game.known_fault() is not none {
+        <p>"Undo a merge, or drive on with the bottles until one of them shows you the mistake."</p>
+      } else if play.game.can_hand_in() {
+        <p>
+          <b>"No loose ends!"</b>
+          " Check my map says whether it's proved, or gives you a test drive to settle it. That costs nothing, and a proved map scores better than a guess."
+        </p>
+      } else {
+        <Tip/>
+      }
+    </div>
   </div>
 }
 

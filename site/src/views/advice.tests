@@ -6,7 +6,7 @@ import ../rules/game { Seed }
 import ../rules/round { Move }
 import ../rules/samples { game_with_map, moves_of, streets_of, tour }
 import ../rules/streets { Exit, Ways, exits_of }
-import ../helpers { advice }
+import ../helpers { advice, with_round }
 
 with test_tabs
 
@@ -92,4 +92,13 @@ test "a finished map that fits from no start is still called wrong" {
   tab = open_tab("/")
   tab.store(:unsent, "round", json.encode(game))
   expect advice(tab).starts_with("Something on your map is wrong.")
+}
+
+test "on a phone, the advice doesn't cover the reason for a wrong map" {
+  set_time_limit(2m)
+  tab = with_round(:buttercup, 2, "A1-B1 A2-B3 A3-B2", "")
+  tab.resize(390, 844)
+  tab.click("Hand in map")
+  (reason, below) = (tab.bounding_box(css(".refusal")), tab.bounding_box(css(".advice")))
+  expect reason.y + reason.height <= below.y + 0.5 and below.y + below.height <= 844.5
 }

@@ -5,7 +5,7 @@ p { margin: 0; color: #5b646d; font-size: 0.875rem; }
 .briefing { color: var(--ink); font-weight: 600; }
 .note { padding: 0.35rem 1.1rem 0; }
 
-@container (max-width: 30rem) {
+@container (max-width: 37rem) {
   header { gap: 0 0.25rem; padding: 0.5rem 0.6rem 0 0.8rem; }
   hgroup { display: contents; }
   h2 { flex: 1; font-size: 1.15rem; }
