@@ -13,12 +13,27 @@ It's a web page of HTML and SVG, written in Stet. Stet's pages are experimental,
 
 - **Drive** by the numbered signs, which count clockwise from the road you came in by. The keys are 1, 2, 3, and R to go back.
 - **Set down a bottle** (G or B), and you'll know that corner when you come to it again.
+- **Fetch a bottle** that's out in the fog by pressing its button (Shift+G or Shift+B). The cart drives there and collects it. G and B alone never drive.
 - **Merge.** Down an unmapped street, the pencil always draws a new corner. When a bottle shows that two corners are one, merge them and choose which way round. Whatever follows from that is merged too.
 - **Draw.** Drag a loose end onto another to join them, or a corner onto another to merge them. Picking one and then the other does the same, and works from the keyboard. Drag a corner to move it, or pick it and press Shift and an arrow. Switch off Auto-pencil to draw everything yourself.
 - **Check the map** once it has no loose ends, to learn whether it's proved (C). If it's in doubt, take the test drive (D).
 - **Hand in the map** once it has no loose ends.
 
 There are six districts, of 4 to 14 corners. The very first town is the same for everyone, and each later one is made up afresh. At the end of a round you can copy a link that sends a friend to the same town.
+
+## Fetching a bottle
+
+Two things always hold:
+
+- **A fetch leaves the round just as the same moves would if you made them by hand.** They're noted and counted, Auto-pencil follows them, and Undo doesn't take them back. They keep or drop the check's answer as any moves do.
+- **A fetch gives away nothing.** The cart knows only your map and your notebook. The town's own shortest way would show you streets that you haven't found, and then more than the bottles would tell corners apart.
+
+So "as short a way as it can" is the shortest that you could have traced yourself:
+
+- **It goes by your map's streets and those that you've driven,** to the nearest corner where the bottle has been seen since you set it down. It merges nothing for you. Where ways tie, it takes the lowest exit at the first corner where they part, and going back counts as 0.
+- **It believes your map, proved or not, until the notebook contradicts it.** An unfinished map sets out from A, and is contradicted if a bottle that stayed put was both seen and missed at one of its corners. A finished map sets out from the first start that fits the notebook, as in Check my map, and is contradicted if that start stops fitting or there's none.
+- **If the map is contradicted, before the fetch or on the way, the cart retraces your trail,** leaving out each there-and-back. That always finds the bottle, but it may be a long way, and every street counts.
+- **It ends as soon as the cart comes upon the bottle,** and leaves the other where it is. A notice says how many streets it took. If the round has changed in another tab, it makes no move, and says that it couldn't.
 
 ## Checking a map
 
