@@ -11,6 +11,7 @@ import ./play
 pub type Order =
   | drive(Turn)
   | handle(Bottle)
+  | fetch(Bottle)
   | merge
   | check
   | test_drive
@@ -28,6 +29,8 @@ const every_command: List<Command<Order>> = [
   Command { id: :drive(0), label: "Go back", keys: "r" },
   Command { id: :handle(:gold), label: "Set down or collect gold", keys: "g" },
   Command { id: :handle(:blue), label: "Set down or collect blue", keys: "b" },
+  Command { id: :fetch(:gold), label: "Fetch gold", keys: "shift+g" },
+  Command { id: :fetch(:blue), label: "Fetch blue", keys: "shift+b" },
   Command { id: :merge, label: "Merge after a find", keys: "m" },
   Command { id: :check, label: "Check my map", keys: "c" },
   Command { id: :test_drive, label: "Drive the test drive", keys: "d" },
@@ -55,6 +58,7 @@ pub fn press(event: KeyEvent) {
   match order {
     :drive(turn) => play.make(:drive(turn))
     :handle(bottle) => play.handle(bottle)
+    :fetch(bottle) => play.fetch_bottle(bottle)
     :merge => if play.trail.lead is some(lead) {
       desk.begin_merge(lead.arrival.corner, lead.left_at)
     }

@@ -4,6 +4,7 @@ import extra/undo
 import widgets/toasts
 import ../checking/check { Answer }
 import ../planning/district { District }
+import ../rules/fetch { fetch }
 import ../rules/game { Game, Seed }
 import ../rules/round { Bottle, Move, Note, last_sight, streets_driven, take_notes }
 import ../rules/scores { Scores }
@@ -142,6 +143,17 @@ pub fn handle(bottle: Bottle) {
     :on_cart => make(:set_down(bottle))
     :here => make(:collect(bottle))
     :out_of_sight => {}
+  }
+}
+
+// Drives to a bottle that's out in the fog and collects it, and says how that went.
+pub fn fetch_bottle(bottle: Bottle) {
+  if @sight.of(bottle) != :out_of_sight { return }
+  if is_still(@game) and @saved.change(game => fetch(edit game, bottle)) is some(streets) {
+    length = streets.with_noun("street", "streets")
+    toasts.show("Fetched the {bottle.name} top. That took {length}.", kind: :success)
+  } else {
+    toasts.show("Couldn't fetch the {bottle.name} top.", kind: :warning)
   }
 }
 

@@ -13,7 +13,7 @@ test "a bottle that's set down is left behind, found again and collected" {
   tab.click("Set down gold top")
   expect tab.count(css(".ahead .top-gold")) == 1 and tab.count(css(".driver .top-gold")) == 0
   tab.click("Exit 1")
-  expect tab.is_disabled("The gold top is out in the fog") and tab.count(css(".ahead .bottle")) == 0
+  expect tab.texts(css(".away")) == ["Fetch gold top"] and tab.count(css(".ahead .bottle")) == 0
   tab.click("Exit 1")
   tab.click("Exit 1")
   expect tab.count(css(".ahead .top-gold")) == 1
@@ -26,7 +26,7 @@ test "going back returns to the bottle, even after a reload" {
   tab.click("Set down blue top")
   tab.click("Exit 2")
   tab.reload()
-  expect tab.is_disabled("The blue top is out in the fog")
+  expect tab.texts(css(".away")) == ["Fetch blue top"]
   tab.click("Go back")
   expect tab.is_visible("Collect blue top")
 }

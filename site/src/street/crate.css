@@ -22,15 +22,15 @@ button:hover { background: #fff; }
 button.here { background: #ffe9b0; }
 button.next { box-shadow: 0 0 0 4px var(--gold); }
 
-button:disabled {
-  border: 1px dashed #6f8294;
+button.away {
+  border: 1px dashed #8fa2b4;
   background: none;
-  color: #b4c2cf;
+  color: var(--mist);
   font-weight: 400;
-  opacity: 1;
 }
 
-button:disabled :global(svg) { opacity: 0.4; }
+button.away:hover { background: rgb(255 255 255 / 0.14); }
+button.away :global(svg) { opacity: 0.4; }
 
 @media (max-width: 50rem) {
   .crate { grid-template: 1fr 1fr / 1fr; }

@@ -17,6 +17,11 @@ pub view HelpDialog(on.close) {
         "A bottle stays where you put it until you collect it. Find it again, and you know that you've been here before."
       </li>
       <li>
+        <b>"Fetch. "</b>
+        "While a bottle is out in the fog, its button fetches it (Shift+G or Shift+B). The cart takes the shortest way that your map and notebook show, and every street counts. "
+        "If your map turns out to be wrong, it retraces your trail instead."
+      </li>
+      <li>
         <b>"Merge. "</b>
         "Down an unmapped street, the pencil always draws a new corner. When two are really one, drag one onto the other and say which way round it goes. "
         "A bottle won't tell you that, but the other bottle, left next door, can."

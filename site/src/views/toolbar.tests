@@ -26,7 +26,7 @@ test "saying yes takes only the map, and Undo brings it back" {
   clear(tab)
   expect tab.is_visible("You've drawn 1 corner, with 3 loose ends.")
   expect tab.texts(css(".notebook .stop")) == ["0", "1", "2", "3"]
-  expect tab.is_visible("The gold top is out in the fog")
+  expect tab.is_visible("Fetch gold top")
   tab.click("Undo")
   expect tab.is_visible("You've drawn 4 corners, with 6 loose ends.")
 }
