@@ -1,5 +1,5 @@
 #!/usr/bin/env python3
-"""Times Check my map in the built page, on notebooks of 10,000 moves. It has two seconds."""
+"""Times Check my map and Fetch in the built page, on notebooks of 10,000 moves."""
 import json
 import random
 import sys
@@ -30,14 +30,15 @@ def wrong_map(number):
     return {"streets": streets_of(streets), "fault": "wrong_streets"}
 
 
-def set_up(browser, moves, wrong_maps=0):
+def set_up(browser, moves, wrong_maps=0, **changes):
     """Opens The Pea-Souper 1 after these moves, with its true map lettered from the far end."""
     backward = SOUPER_1.translate(str.maketrans("ABCDEFGHIJKLMN", "NMLKJIHGFEDCBA"))
     corners = [[at, {"x": 150 * (at % 4), "y": 150 * (at // 4)}] for at in range(14)]
     saved = {"district": "souper", "seed": 1, "has_pencil": False,
              "moves": [BOTTLES.get(move) or {"drive": int(move)} for move in moves],
              "refusals": [wrong_map(number) for number in range(wrong_maps)],
-             "sheet": {"sketch": {"ways": 3, "corners": corners, "streets": streets_of(backward)}}}
+             "sheet": {"sketch": {"ways": 3, "corners": corners, "streets": streets_of(backward)}},
+             **changes}
     browser.visit("bottle.svg")
     browser.expect("document.contentType", "image/svg+xml")
     browser.run(f"localStorage.setItem('round', {json.dumps(json.dumps(saved))})")
@@ -52,13 +53,13 @@ def busy_seconds(browser):
     return next(metric["value"] for metric in metrics if metric["name"] == "TaskDuration")
 
 
-def press(browser, label, selector, text):
+def press(browser, label, selector, text, limit=2):
     before = busy_seconds(browser)
     browser.click(label)
     browser.expect_text(selector, text)
     seconds = busy_seconds(browser) - before
     print(f"{label}: {text} in {seconds:.2f} s")
-    assert seconds < 2, f"{label} took {seconds:.2f} s"
+    assert seconds < limit, f"{label} took {seconds:.2f} s"
 
 
 def a_long_drive_proves_the_map(browser):
@@ -88,10 +89,25 @@ def the_search_gives_up_among_long_drafts(browser):
     press(browser, "Hand in map", ".standing b", "Not proved")
 
 
+def a_fetch_goes_by_the_map(browser):
+    set_up(browser, "G12B" + wander(9993) + "121")
+    press(browser, "Fetch gold top", ".crate button", "Set down gold top")
+
+
+def a_fetch_retraces_the_whole_notebook(browser):
+    """The pencil fills the sheet, as the cart goes round and round a block without the bottle."""
+    sketch = {"ways": 3, "corners": [[0, {"x": 0, "y": 0}]], "streets": streets_of("")}
+    set_up(browser, "G12" + "1" * 9996, has_pencil=True, sheet={"sketch": sketch})
+    browser.click("Exit 1")
+    press(browser, "Fetch gold top", ".notebook li:last-child .stop", "19998", limit=10)
+
+
 sys.exit(chromium.run([
     a_long_drive_proves_the_map,
     every_start_fits_until_the_end,
     many_wrong_maps_are_gone_through,
     the_search_gives_up_among_short_drafts,
     the_search_gives_up_among_long_drafts,
+    a_fetch_goes_by_the_map,
+    a_fetch_retraces_the_whole_notebook,
 ], at_once=1))

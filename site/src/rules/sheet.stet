@@ -21,6 +21,9 @@ pub fn Sheet.catch_up(edit self, turns: [Turn]) {
 
   done = min(@drives, turns.size)
   @drives = turns.size
+
+  // Following the whole trail at each street would make a long fetch slow.
+  if @sketch.is_full() or @sketch.loose_ends().is_empty() { return }
   var cart = follow(@sketch, turns[..done])[done]
   if not is_on_sheet(cart.corner) { return }
   for turn in turns[done..] {
