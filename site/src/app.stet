@@ -56,7 +56,12 @@ view InTheFog() {
       next={checker.next_move}
       on.drive={play.make(:drive(value))}
     />
-    <Crate sight={play.sight} next={checker.next_move} on.handle={play.handle(value)} on.fetch={play.fetch_bottle(value)}/>
+    <Crate
+      sight={play.sight}
+      next={checker.next_move}
+      on.handle={play.handle(value)}
+      on.fetch={play.fetch_bottle(value)}
+    />
   </section>
   <section class="sheet" aria-label="Your map">
     <Heading/>

@@ -12,6 +12,8 @@ pub data Plan { town: Town, sites: List<Spot>, roads: List<Road> }
 
 // A seed always gives the same town, which saved games and shared links rely on.
 pub fn plan_town(district: District, seed: Int) -> Plan {
+  claim result.town.ways == district.ways
+
   var rng = random.stream(seed, Int(district))
   size = choose_size(district, edit rng)
   loop {

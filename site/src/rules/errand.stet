@@ -6,7 +6,13 @@ import ./sketch { Sketch }
 import ./streets { Turn }
 
 // `map` is none once it has been contradicted. `turns` is the rest of the way, with the next last.
-pub type Errand { bottle: Bottle, seen: Seen, map: Chart?, trail: Chart, turns: List<Turn> = [] }
+pub type Errand {
+  pub readonly bottle: Bottle,
+  pub readonly seen: Seen,
+  map: Chart?,
+  trail: Chart,
+  turns: List<Turn> = [],
+}
 
 pub fn Errand.new(bottle: Bottle, sketch: Sketch, notes: [Note]) -> Errand {
   var errand = Errand {

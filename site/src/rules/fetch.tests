@@ -3,9 +3,8 @@ import ../checking/maps { drawn, pyramid, random_moves, random_streets, ring, sc
 import ../planning/district { District }
 import ../planning/plan { plan_town }
 import ./game { Seed }
-import ./round { Move, last_sight }
+import ./round { last_sight }
 import ./samples { game_with_map, moves_of }
-import ./sketch { Sketch }
 import ./streets { Exit, Turn }
 import ./trail { fitting_start, follow }
 
@@ -111,7 +110,7 @@ fn first_turn(sketch: Sketch, from: Exit, notes: [Note], goals: [Size]) -> Turn 
 }
 
 // The round once the player has done the same by hand, thinking again at each corner.
-fn by_hand(before: Game, bottle: Bottle) -> Game {
+fn modeled(before: Game, bottle: Bottle) -> Game {
   (town, map) = (before.address().plan().town, before.sheet.sketch)
   (blank, first) = (Sketch(town.ways), Exit { corner: 0, slot: 0 })
   setting_out = if map.loose_ends().is_empty() {
@@ -150,7 +149,7 @@ test "whatever the map, a fetch gets the bottle, and leaves the round as the mod
       before = copy game
       if last_sight(notes_of(before)).of(bottle) != :out_of_sight { continue }
       streets = fetch(edit game, bottle)
-      expect game == by_hand(before, bottle) and streets == game.moves.size - before.moves.size - 1
+      expect game == modeled(before, bottle) and streets == game.moves.size - before.moves.size - 1
       expect last_sight(notes_of(game)).of(bottle) == :on_cart
     }
   }

@@ -67,6 +67,24 @@ pub fn Round.new(town: Town) -> Round {
   Round { town, cart: start, bottles: Bottles {} }
 }
 
+// The round once these moves have been made from the start, leaving out any that can't be.
+pub fn Round.after(town: Town, moves: [Move]) -> Round {
+  claim result.is_after(town, moves)
+
+  var round = Round(town)
+  for at, move in moves {
+    invariant round.is_after(town, moves[..at])
+
+    _ = round.make(move)
+  }
+
+  round
+}
+
+pub spec fn Round.is_after(self, town: Town, moves: [Move]) -> Bool {
+  identical(@town, town) and @stop() == whereabouts(town, moves)
+}
+
 fn Round.stop(self) -> Stop { Stop { arrival: @cart, bottles: @bottles } }
 
 pub fn Round.sight(self) -> Sight {
