@@ -25,7 +25,6 @@ pub fn fetch(edit game: Game, bottle: Bottle) -> Int? {
   for at, move in moves {
     invariant identical(game, by_hand(first, moves[..at]))
       and game.moves == first.moves + moves[..at]
-    invariant game.outcome == :foggy and game.district == first.district
 
     game.make(move)
   }

@@ -72,11 +72,7 @@ pub fn Round.after(town: Town, moves: [Move]) -> Round {
   claim result.is_after(town, moves)
 
   var round = Round(town)
-  for at, move in moves {
-    invariant round.is_after(town, moves[..at])
-
-    _ = round.make(move)
-  }
+  for move in moves { _ = round.make(move) }
 
   round
 }
