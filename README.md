@@ -106,6 +106,8 @@ These hold for every town, every map and every list of moves:
 - **A true map is never told that it doesn't fit the notebook,** however it's lettered and turned. That it passes the other three conditions is only tested.
 - **Both pictures fit the notebook,** and have the cart and the bottles where it leaves them as the check is made. The test drive can be made in both, and they agree until its last move and differ there.
 - **A picture is ruled out if and only if the test drive showed something that it didn't expect,** and no other move counts as part of the drive.
+- **A fetch leaves the saved round just as its moves would, made one at a time by hand.** It drives only while its bottle is out of sight, and handles nothing but that bottle, as its last move. If it reports success, the bottle is on the cart, and the count is the streets that it drove. The other bottle stays where it was. That it gets there, and by the shortest way, is only tested.
+- **A fetch gives away nothing.** Each of its moves is worked out from your map, your notebook and what its earlier moves showed, and from nothing else about the town.
 
 Where the proofs stop:
 
@@ -133,6 +135,9 @@ package.stet has these limits:
 - **That the search misses no town,** which is what "Proved" rests on. With no notebook, it finds as many towns as mathematicians have counted: the gate tries up to eight corners, and slow/every_shape.stet all 12.9 million of the two largest districts. With notebooks and wrong maps, the check is compared with a model that tries every town of the first three districts. In all six, a rival that's drawn as the map is never called proved.
 - **That a true map is never told that it can't be right** for its corners, its loops, its pieces, lying flat or a wrong map. slow/every_town.stet checks all six million towns as they're first lettered, with no wrong maps. Other letterings and wrong maps are tried on a sample.
 - That a map which isn't possible is told so, with the first condition that fails, and that there's always a test drive.
+- **That a fetch always gets its bottle, by the shortest way that you know and with ties broken as described.** It's compared with a slow model in generated rounds of every district, with maps that are blank, partial, true, relettered and wrong.
+- What a fetch does to the check's answer and to Undo, and its notices.
+- A fetch's speed. In test/long_rounds.py, one takes 0.2 s on a notebook of 10,000 moves, and 1.6 s to retrace all 10,000. If Auto-pencil is on and the sheet has both room and loose ends, retracing is slower: by hand we timed 0.3 s for 1,000 streets, and 40 s for 10,000.
 - The two seconds. test/long_rounds.py times the built page on notebooks of 10,000 moves.
 - That the cart, the bottles and the exit numbers can be read on a phone.
 - **That every corner looks the same.** The street's markup is compared on arriving by every exit of four towns, with both bottles on the cart. The test reads a fixed list of attributes, and not the pixels.
@@ -163,7 +168,7 @@ All of the page is in site/src.
 
 | Folder | What's there |
 |-|-|
-| rules | Streets, towns, the round, the sketch, the judge and the scores, with their claims |
+| rules | Streets, towns, the round, the sketch, the fetch, the judge and the scores, with their claims |
 | checking | Check my map: the conditions, the search for a rival and the test drive |
 | planning | Making up a town from a seed, and its scenery |
 | shapes | The curves and the layout of a sketch |
