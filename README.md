@@ -93,26 +93,27 @@ These hold for every town, every map and every list of moves:
 - **A town is in one piece, and every exit has a street.**
 - **Exit N is N places clockwise** from the road just used.
 - **There are exactly two bottles,** each on the cart or at one corner. A bottle moves only when you set it down from the cart, or collect it at its own corner. Until you collect it, you see it if and only if you're back at the corner where you left it.
-- **The notes of your drive, what's in sight now and the stops of the replay** all follow those rules, from the first move to the last. rules/rulebook.stet has the plain version that they're proved to equal.
+- **The notes of your drive, what's in sight now and the stops of the replay** all follow the rules above, from the first move to the last. rules/rulebook.stet writes those rules out plainly.
 - **Only the bottles tell corners apart.** Until you set one down, the same drive gives the same notes in any two towns whose corners have as many roads.
 - **A map is accepted if and only if it has the town's connections and clockwise orders.** Where its corners are drawn, what their letters are and which way they face make no difference. A true map can always be handed in while the fog lasts, even after wrong ones, and nothing else wins a round.
 - **The reason that's recorded for a wrong map is the right one:** too few corners, too many, a mirror image, or else the wrong streets.
 - **A round stays in its town.** No move or wrong map is taken back, and a round that's over keeps its map and its result.
 - **Moving a corner** puts it in its new place, and moves no other. Neither that nor tidying changes what the map says, and the pencil never changes a street that's there.
-- **A score is earned only by a true map,** and counts that round's wrong maps and streets driven. It's marked proved just if the check would have said so as the map was handed in. A district's best is the better of that score and the old best, and no other district's changes.
-- **A town that's on the list of those seen gives no score, and stays on it.** Recording a round's end adds that town and no other, and gives the round's score if the town is new. The round counts as practice, before and after its end, just if the town was on the list already. That the page records each end, once, is only tested.
-- **A round's sheet and drives fit its district's number of roads.**
+- **A score is earned only by a true map,** and counts that round's wrong maps and streets driven. It's marked proved if and only if the check would have said so as the map was handed in. A district's best is the better of that score and the old best, and no other district's changes.
+- **A town that has been seen earns no score, and stays seen.** The end of a round marks its own town as seen, and no other. If that town was new, the round's score counts, and otherwise it's a practice round. That the page records each end, once, is only tested.
+- **Your map's corners have as many roads as the district's,** and no drive takes an exit that isn't there.
 - **The check gives away nothing.** Two rounds in a district with the same notebook, streets and wrong maps get the same answer, rival and drive.
-- **A true map is never told that it doesn't fit the notebook,** however it's lettered and turned. That it passes the other three conditions is only tested.
-- **Both pictures fit the notebook,** and have the cart and the bottles where it leaves them as the check is made. The test drive can be made in both, and they agree until its last move and differ there.
-- **A picture is ruled out if and only if the test drive showed something that it didn't expect,** and no other move counts as part of the drive.
-- **A fetch leaves the saved round just as its moves would, made one at a time by hand.** It drives only while its bottle is out of sight, and handles nothing but that bottle, as its last move. If it reports success, the bottle is on the cart, and the count is the streets that it drove. The other bottle stays where it was. That it gets there, and by the shortest way, is only tested.
-- **A fetch gives away nothing.** Each of its moves is worked out from your map, your notebook and what its earlier moves showed, and from nothing else about the town.
+- **The check never says that a true map doesn't fit the notebook,** however it's lettered and turned. That it passes the other three conditions is only tested.
+- **When your map is in doubt, it and the rival both fit the notebook,** and each has the cart and the bottles where the notebook leaves them. The test drive can be made in both, and they agree until its last move and differ there. That the check is handed your round's whole notebook is only tested.
+- **A test drive's verdict is right.** It rules out your map's picture, the rival's or both: whichever didn't expect what you saw. No other move counts as part of the drive. That the drive always ends in a verdict is only tested.
+- **A fetch leaves the saved round just as its moves would, made one at a time by hand.** It drives only while its bottle is out of sight, and handles nothing but that bottle, as its last move. If it reports success, the bottle is on the cart, and the count is the streets that it drove. The other bottle stays where it was.
+- **A fetch's moves give away nothing.** Each is worked out from your map, your notebook and what its earlier moves showed, and from nothing else about the town.
 
 Where the proofs stop:
 
 - **That a map which is called proved lifts the fog is only tested,** as described below.
-- They're about the functions in rules/ and checking/, and tidying. That the page calls them with the right values, and draws what they return, is only tested.
+- **That a fetch gets its bottle, by the shortest way that you know, is only tested.** No proof says that it can't stop short, and where it stopped could give something away.
+- The proofs are about the functions in rules/ and checking/, and tidying. That the page calls them with the right values, and draws what they return, is only tested.
 - They're about calls that return. No claim says that the code never panics, or that making up a town ends.
 - That a true map can always be handed in is proved of a round that was begun and played by these rules. Someone who edits the saved round by hand can add a false refusal, or award themselves a win.
 
