@@ -32,3 +32,28 @@ Three slips were planted in a scratch copy, and all 165 claims were still proved
 - A fetch stops short, depending on the real town's size.
 - A test drive that rules out the rival ends with no verdict.
 - `Game.check` hands the check an empty notebook.
+
+## 2027-01-09, at b3c97ed: no bug found
+
+This second review looked where the first didn't. Moves are written as above.
+
+### What was tried
+
+All of it was in the built page, in Chromium.
+
+- **Drawing with a mouse and a finger:** 6,800 random steps in 59 rounds, with 881 drags, 99 merges and 64 reloads. Drags were also zoomed, let go off the sheet, and cut short by a key or a second finger. The map that was shown was always the one that was saved, Redo always reversed Undo, and nothing panicked.
+- **The merge question,** in 135 rounds in all six districts, against a separate model. It never ruled out a way round that could be right.
+- **Double clicks and taps whose second half lands on something new,** such as Set out, Go back or Drive it. None drove or threw a round away.
+- **Saved work:** storage that's blocked or full (a notice says so), the Back button, Auto-pencil and Undo in a tab that missed a new round, and three tabs opening at once after a killed browser.
+- **Hosting, screens and keys:** a subfolder, plain HTTP, seven windows from 320 to 2,560 pixels wide in dark mode, the number pad, digits that need Shift, and Ctrl or Alt with a shortcut.
+- **Speed in every district,** with 1,000 and 10,000 moves. A check, a drive and handing in each took under a second.
+
+### For the owner to decide
+
+README.md rules out none of these, and each can be worked round. The worst is first.
+
+1. **The merge question can ask for a guess when the notebook has settled it.** In Buttercup Close 1, make G 1 2 B 2 2 1 2 and press Merge C and A. It says "More than one way fits so far. Take the likeliest, or drive on", but only one way can be right. Take the other, "Fits, if E is A too", and merging E and A then says "No way fits". A player who drives on instead spends streets for nothing. Should it follow such an "if" through before it counts that way as fitting?
+2. **On a phone, the zoom buttons can cover a loose end.** At 390 by 844, in Buttercup Close 1, make G 1 2 2 2 2 1 2. H's road 2 is under Zoom out, and tapping it picks nothing. Zooming in and panning frees it, but Tidy doesn't. A loose end was covered in 8 of 50 short drives. Should the map keep clear of the buttons?
+3. **"Pencil in my trail" is only offered while the cart is off the map.** In Buttercup Close 2, make G 1 1, fetch the gold top, Clear and reload. The notebook has "?" at stops 1 to 3, but the cart is at A, so there's no button. Driving on with Auto-pencil doesn't bring it. Should it be there whenever part of the trail is missing?
+4. **With Auto-pencil off, Undo also takes all that the pencil drew since the last edit.** In Churn Lane 5, make G 1, Tidy, make 2 1 2 1 2 and switch off Auto-pencil. One Undo takes five streets along with the Tidy, where with Auto-pencil on they'd stay. Redo brings them back. Should they stay?
+5. **Backspace doesn't rub out,** and it's the key that a Mac laptop marks "delete". Only Delete and the button do. Should it work too?
