@@ -20,6 +20,20 @@ test "the keys drive, handle the bottles, merge and undo" {
   expect places(tab) == "ABCD?D"
 }
 
+test "Backspace rubs out the picked corner, and Undo brings it back" {
+  tab = open_tab("/?district=buttercup&town=1")
+  tab.click("Add corner")
+  pick(tab, "Corner B")
+  tab.press("backspace")
+  expect corners(tab) == "A"
+  tab.click("Undo")
+  tab.press("backspace")
+  expect corners(tab) == "AB"
+  pick(tab, "Corner A")
+  tab.press("backspace")
+  expect corners(tab) == "AB"
+}
+
 test "a key that's held down drives one street" {
   tab = open_tab("/")
   tab.key_down("1")
