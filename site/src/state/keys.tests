@@ -1,5 +1,5 @@
 import test_tabs { css, open_tab, wait }
-import ../helpers { choose, corners, has_streets, join, loose_end, pick, places }
+import ../helpers { choose, corners, drive, has_streets, join, loose_end, pick, places, street }
 
 with test_tabs
 
@@ -32,6 +32,29 @@ test "Backspace rubs out the picked corner, and Undo brings it back" {
   pick(tab, "Corner A")
   tab.press("backspace")
   expect corners(tab) == "AB"
+}
+
+test "either key that may be marked delete does what Rub out does, whatever is picked" {
+  key = each("delete", "backspace")
+  (mark, left, streets) = each(
+    ("Corner A", "ABC", "A2-B1 B2-C1"),
+    ("Corner B", "AC", ""),
+    (street("A2-B1"), "ABC", "B2-C1"),
+    (loose_end("C2"), "ABC", "A2-B1 B2-C1"),
+  )
+
+  tab = open_tab("/")
+  drive(tab, "1 1")
+  tab.press_in(mark, "enter")
+  tab.press(key)
+  expect corners(tab) == left and has_streets(tab, streets)
+}
+
+test "both of those keys are in the list of keys" {
+  tab = open_tab("/")
+  tab.click("How to play")
+  tab.click("Keyboard")
+  expect tab.texts(css("dialog kbd")).has(each("Delete", "Backspace"))
 }
 
 test "a key that's held down drives one street" {
