@@ -15,7 +15,7 @@ It's a web page of HTML and SVG, written in Stet. Stet's pages are experimental,
 - **Set down a bottle** (G or B), and you'll know that corner when you come to it again.
 - **Fetch a bottle** that's out in the fog by pressing its button (Shift+G or Shift+B). The cart drives there and collects it. G and B alone never drive.
 - **Merge.** Down an unmapped street, the pencil always draws a new corner. When a bottle shows that two corners are one, merge them and choose which way round. Whatever follows from that is merged too.
-- **Draw.** Drag a loose end onto another to join them, or a corner onto another to merge them. Picking one and then the other does the same, and works from the keyboard. Drag a corner to move it, or pick it and press Shift and an arrow. Switch off Auto-pencil to draw everything yourself.
+- **Draw.** Drag a loose end onto another to join them, or a corner onto another to merge them. Picking one and then the other does the same, and works from the keyboard. Drag a corner to move it, or pick it and press Shift and an arrow. Delete or Backspace rubs out what's picked. Switch off Auto-pencil to draw everything yourself.
 - **Check the map** once it has no loose ends, to learn whether it's proved (C). If it's in doubt, take the test drive (D).
 - **Hand in the map** once it has no loose ends.
 

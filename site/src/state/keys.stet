@@ -39,6 +39,7 @@ const every_command: List<Command<Order>> = [
   Command { id: :nudge(0, -1), label: "Move it up", keys: "shift+up" },
   Command { id: :nudge(0, 1), label: "Move it down", keys: "shift+down" },
   Command { id: :rub_out, label: "Rub out what's picked", keys: "delete" },
+  Command { id: :rub_out, label: "Rub out what's picked", keys: "backspace" },
   Command { id: :put_down, label: "Cancel a pick or a drag", keys: "escape" },
   Command { id: :tidy, label: "Tidy the map", keys: "t" },
   Command { id: :undo, label: "Undo", keys: "mod+z" },
