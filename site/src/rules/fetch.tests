@@ -42,6 +42,19 @@ test "if the map leads to an empty corner, the cart retraces its trail" {
   expect fetching_gold(played(:buttercup, 5, pyramid, "G 1 1")) == moves_of("1 0 2 2 g")
 }
 
+test "a map that has been refused is believed until no start fits" {
+  var game = played(:buttercup, 5, pyramid, "G 1 1")
+  game.hand_in()
+  expect game.refusals.size == 1 and fetching_gold(game) == moves_of("1 0 2 2 g")
+}
+
+test "when the first start stops fitting, the cart goes on by the next that fits" {
+  settled = played(:buttercup, 9, "A1-B1 A2-C1 A3-C3 B2-D2 B3-D1 C2-D3", "G 0 2 2")
+  expect settled.check() == :proved and fetching_gold(settled) == moves_of("1 0 1 g")
+  map = "A1-D1 A2-B1 A3-C1 B2-E1 B3-C2 C3-D2 D3-F1 E2-F3 E3-F2"
+  expect fetching_gold(played(:churn, 2, map, "G 2 2 1 1 1 2 2 1")) == moves_of("2 1 1 g")
+}
+
 test "nothing is fetched from here, from the cart, or once the fog has lifted" {
   var game = played(:buttercup, 2, "", each("", "G", "G 1 0", "B 1", "G 1"))
   if game.moves == moves_of("G 1") { game.give_up() }
