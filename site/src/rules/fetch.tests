@@ -126,16 +126,11 @@ fn first_turn(sketch: Sketch, from: Exit, notes: [Note], goals: [Size]) -> Turn 
 fn modeled(before: Game, bottle: Bottle) -> Game {
   (town, map) = (before.address().plan().town, before.sheet.sketch)
   (blank, first) = (Sketch(town.ways), Exit { corner: 0, slot: 0 })
-  setting_out = if map.loose_ends().is_empty() {
-    fitting_start(map, notes_of(before))
-  } else {
-    first
-  }
-
   var game = before
   loop {
     notes = take_notes(town, game.moves)
     if last_sight(notes).of(bottle) == :here { break }
+    setting_out = if map.loose_ends().is_empty() { fitting_start(map, notes) } else { first }
     turn = if setting_out is some(from) and seen_at(map, from, notes, bottle) is some(goals) {
       first_turn(map, from, notes, goals)
     } else {
@@ -165,6 +160,25 @@ test "whatever the map, a fetch gets the bottle, and leaves the round as the mod
       expect game == modeled(before, bottle) and streets == game.moves.size - before.moves.size - 1
       expect last_sight(notes_of(game)).of(bottle) == :on_cart
     }
+  }
+}
+
+test "on a true map, a fetch goes on from each stop just as a new fetch would" (
+  district: District,
+  town_seed: Seed,
+  seed: Int,
+) {
+  set_time_limit(2m)
+  var rng = random.new(seed)
+  town = plan_town(district, town_seed).town
+  map = scrambled(town.streets, town.ways, edit rng)
+  var game = game_with_map(district, town_seed, map.pairs())
+  game.make(:set_down(:gold))
+  for _ in 0..rng.below(12) { game.make(:drive(rng.below(town.ways))) }
+  whole = fetching_gold(game)
+  for at, move in whole[..max(0, whole.size - 1)] {
+    expect fetching_gold(game) == whole[at..]
+    game.make(move)
   }
 }
 
