@@ -31,7 +31,8 @@ Two things always hold:
 So "as short a way as it can" is the shortest that you could have traced yourself:
 
 - **It goes by your map's streets and those that you've driven,** to the nearest corner where the bottle has been seen since you set it down. It merges nothing for you. Where ways tie, it takes the lowest exit at the first corner where they part, and going back counts as 0.
-- **It believes your map, proved or not, until the notebook contradicts it.** An unfinished map sets out from A, and is contradicted if a bottle that stayed put was both seen and missed at one of its corners. A finished map sets out from the first start that fits the notebook, as in Check my map, and is contradicted if that start stops fitting or there's none.
+- **It believes your map, proved or not, until the notebook contradicts it.** An unfinished map sets out from A, and is contradicted if a bottle that stayed put was both seen and missed at one of its corners. A finished map sets out from the first start that fits the notebook, as in Check my map, and is contradicted only if there's none.
+- **If that start stops fitting on the way, the cart goes on by the first that still fits,** just as a new fetch from that stop would. The right start can't be known, so even a true map, or one that's proved, can send the cart a longer way.
 - **If the map is contradicted, before the fetch or on the way, the cart retraces your trail,** leaving out each there-and-back. That always finds the bottle, but it may be a long way, and every street counts.
 - **It ends as soon as the cart comes upon the bottle,** and leaves the other where it is. A notice says how many streets it took. If the round has changed in another tab, it makes no move, and says that it couldn't.
 
@@ -136,7 +137,7 @@ package.stet has these limits:
 - **That the search misses no town,** which is what "Proved" rests on. With no notebook, it finds as many towns as mathematicians have counted: the gate tries up to eight corners, and slow/every_shape.stet all 12.9 million of the two largest districts. With notebooks and wrong maps, the check is compared with a model that tries every town of the first three districts. In all six, a rival that's drawn as the map is never called proved.
 - **That a true map is never told that it can't be right** for its corners, its loops, its pieces, lying flat or a wrong map. slow/every_town.stet checks all six million towns as they're first lettered, with no wrong maps. Other letterings and wrong maps are tried on a sample.
 - That a map which isn't possible is told so, with the first condition that fails, and that there's always a test drive.
-- **That a fetch always gets its bottle, by the shortest way that you know and with ties broken as described.** It's compared with a slow model in generated rounds of every district, with maps that are blank, partial, true, relettered and wrong.
+- **That a fetch always gets its bottle, by the shortest way that you know and with ties broken as described.** It's compared with a slow model in generated rounds of every district, with maps that are blank, partial, true, relettered and wrong. On true maps, it's also compared with a new fetch from each of its stops.
 - What a fetch does to the check's answer and to Undo, and its notices.
 - A fetch's speed. In test/long_rounds.py, one takes 0.2 s on a notebook of 10,000 moves, and 1.6 s to retrace all 10,000. If Auto-pencil is on and the sheet has both room and loose ends, retracing is slower: by hand we timed 0.3 s for 1,000 streets, and 40 s for 10,000.
 - The two seconds. test/long_rounds.py times the built page on notebooks of 10,000 moves.

@@ -94,6 +94,12 @@ def a_fetch_goes_by_the_map(browser):
     press(browser, "Fetch gold top", ".crate button", "Set down gold top")
 
 
+def a_fetch_goes_from_start_to_start(browser):
+    """Most starts fit until the fetch is under way, and each is tried on the whole notebook."""
+    set_up(browser, wander(9990) + "G" + wander(9))
+    press(browser, "Fetch gold top", ".crate button", "Set down gold top")
+
+
 def a_fetch_retraces_the_whole_notebook(browser):
     """The pencil fills the sheet, as the cart goes round and round a block without the bottle."""
     sketch = {"ways": 3, "corners": [[0, {"x": 0, "y": 0}]], "streets": streets_of("")}
@@ -109,5 +115,6 @@ sys.exit(chromium.run([
     the_search_gives_up_among_short_drafts,
     the_search_gives_up_among_long_drafts,
     a_fetch_goes_by_the_map,
+    a_fetch_goes_from_start_to_start,
     a_fetch_retraces_the_whole_notebook,
 ], at_once=1))

@@ -37,6 +37,7 @@ test "the tips follow the round" {
   expect advice(tab).starts_with("You've drawn more corners than there are.")
   tab.click("How to play")
   expect tab.is_visible("How to map a fog")
+  expect tab.has_text(css("dialog"), "even a true map can send it a longer way")
   tab.click("Back to the cart")
   expect tab.count(css("dialog")) == 0
 }

@@ -4,22 +4,33 @@ import ./round { Bottle, Note, start }
 import ./sketch { Sketch, max_corners }
 import ./streets { Exit, Streets, Turn, Ways }
 
-// `cart` is the exit that the cart came in by. `sightings` says whether a bottle was at a corner,
-// for each corner where the cart has been since that bottle was set down.
+// `first` is the exit that the cart stood at when it set out, and `cart` is the one that it came in
+// by. `sightings` says whether a bottle was at a corner, for each corner where the cart has been
+// since that bottle was set down.
 pub type Chart {
   ways: Ways,
   streets: Streets,
   is_finished: Bool,
+  pub readonly first: Exit,
   cart: Exit,
   sightings: Map<(Bottle, Size), Bool> = Map(),
 }
 
-// Returns none if the notebook contradicts the map. Only a finished map may start away from A.
-pub fn Chart.of_map(sketch: Sketch, notes: [Note]) -> Chart? {
+// Sets out from the first start that fits the notebook, or the first after `ruled_out`. Returns
+// none if there's none. Only a finished map may start away from A.
+pub fn Chart.of_map(sketch: Sketch, notes: [Note], ruled_out: Exit? = none) -> Chart? {
   is_finished = sketch.loose_ends().is_empty()
   starts: List<Exit> = if is_finished { sketch.streets.ends.keys().sorted() } else { [start] }
-  for cart in starts {
-    var chart = Chart { ways: sketch.ways, streets: copy sketch.streets, is_finished, cart }
+  for first in starts {
+    if ruled_out is some(last) and first <= last { continue }
+    var chart = Chart {
+      ways: sketch.ways,
+      streets: copy sketch.streets,
+      is_finished,
+      first,
+      cart: first,
+    }
+
     if chart.follow_all(notes) { return chart }
   }
 

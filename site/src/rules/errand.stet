@@ -5,10 +5,12 @@ import ./round { Bottle, Move, Note, Seen, last_sight }
 import ./sketch { Sketch }
 import ./streets { Turn }
 
-// `map` is none once it has been contradicted. `turns` is the rest of the way, with the next last.
+// `map` is none once no start fits the notes. `turns` is the rest of the way, with the next last.
 pub type Errand {
   pub readonly bottle: Bottle,
   pub readonly seen: Seen,
+  sketch: Sketch,
+  notes: List<Note>,
   map: Chart?,
   trail: Chart,
   turns: List<Turn> = [],
@@ -18,6 +20,8 @@ pub fn Errand.new(bottle: Bottle, sketch: Sketch, notes: [Note]) -> Errand {
   var errand = Errand {
     bottle,
     seen: last_sight(notes).of(bottle),
+    sketch,
+    notes,
     map: Chart.of_map(sketch, notes),
     trail: Chart.of_trail(sketch.ways, notes),
   }
@@ -44,9 +48,11 @@ pub fn Errand.next_move(self) -> Move? {
 pub fn Errand.after(take self, note: Note) -> Errand {
   @seen = note.sight.of(@bottle)
   _ = @turns.pop()
+  @notes.push(note)
   _ = @trail.follow(note)
   if edit @map is some(map) and not map.follow(note) {
-    @map = none
+    // A start that has stopped fitting never fits again, so none is replayed twice.
+    @map = Chart.of_map(@sketch, @notes, ruled_out: copy map.first)
     @plan()
   }
 

@@ -19,6 +19,7 @@ pub view HelpDialog(on.close) {
       <li>
         <b>"Fetch. "</b>
         "While a bottle is out in the fog, its button fetches it (Shift+G or Shift+B). The cart takes the shortest way that your map and notebook show, and every street counts. "
+        "A finished map may fit your notebook from several starts. The cart goes by the first that still fits, so even a true map can send it a longer way. "
         "If your map turns out to be wrong, it retraces your trail instead."
       </li>
       <li>
