@@ -93,6 +93,16 @@ test "the largest district is proved by the drive that settles it" {
   expect checked(tab) == "Proved."
 }
 
+test "a long stretch with both bottles on the cart doesn't cost the proof that comes after it" {
+  set_time_limit(3m)
+  moves = "G 1 0 g " + "1 2 ".repeat(15) + "G 1 B " + "1 1 2 2 2 1 1 ".repeat(12)
+  tab = with_round(:souper, 1, souper_1, moves)
+  expect checked(tab) == "Proved."
+  tab.click("Hand in map")
+  expect tab.texts(css(".standing b")) == ["Proved"]
+  expect tab.texts(css(".verdict dd")) == ["117", "0"]
+}
+
 test "a long wander with no bottle to go by can be too tangled, and wins as not proved" {
   set_time_limit(3m)
   var rng = random.new(1)
