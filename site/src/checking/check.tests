@@ -1,8 +1,8 @@
-import random
+import random { Rng }
 import ../planning/district { District }
 import ../planning/plan { plan_town }
 import ../rules/game { Seed }
-import ../rules/round { Move, streets_driven, take_notes }
+import ../rules/round { Move, Note, Sight, streets_driven, take_notes }
 import ../rules/town { Town }
 import ./maps {
   drawn, evidence_in, pyramid, reflected, ring, scrambled, souper_1, souper_1_moves, twisted,
@@ -104,4 +104,59 @@ test "in any town, test drives prove the true map and no other" (district: Distr
   set_time_limit(3m)
   town = plan_town(district, seed).town
   expect streets_to_prove(district, town, town.streets) <= 150
+}
+
+fn wander(streets: Size, edit rng: Rng) -> Text {
+  List.filled_by(streets, _ => "{1 + rng.below(2)} ").join("")
+}
+
+// What the player knows after these moves in The Pea-Souper, and what the last of them would have
+// shown in a round of their own.
+fn whole_and_end(seed: Seed, opening: Str, end: Str) -> (Evidence, Evidence) {
+  whole = evidence_in(:souper, seed, opening + end)
+  skipped = evidence_in(:souper, seed, opening).notes.size
+  (whole, Evidence { ..whole, notes: whole.notes[skipped..] })
+}
+
+// Each stretch is long enough to tangle the search. They come in every order, and some tie.
+fn careless_opening(edit rng: Rng) -> Text {
+  stretches = List.filled_by(1 + rng.below(3), _ => wander(30 + 5 * rng.below(3), edit rng))
+  wander(rng.below(60), edit rng) + stretches.map(streets => "G 1 0 g {streets}").join("")
+}
+
+test "no careless opening costs a proof that the moves after it would have earned" {
+  set_time_limit(5m)
+  seed = Seed(each(1..=8))
+  var rng = random.new(seed)
+  map = plan_town(:souper, seed).town.streets
+  (whole, end) = whole_and_end(seed, careless_opening(edit rng), "G 1 B " + wander(400, edit rng))
+  expect check_map(end, map) == :proved
+  expect check_map(whole, map) == :proved
+}
+
+test "after a careless opening, neither of two possible towns is proved" {
+  set_time_limit(5m)
+  seed = Seed(each(1..=3))
+  var rng = random.new(seed)
+  map = plan_town(:souper, seed).town.streets
+  (whole, end) = whole_and_end(seed, careless_opening(edit rng), "G 1 B " + wander(30, edit rng))
+  :in_doubt(Doubt { rival, .. }) = check_map(end, map) else panic("30 streets prove nothing")
+  expect whole.examine(rival.streets) succeeds
+  expect check_map(whole, map) != :proved and check_map(whole, rival.streets) != :proved
+}
+
+test "a map that only the opening rules out isn't proved by the moves after it" {
+  var rng = random.new(1)
+  (whole, end) = whole_and_end(1, careless_opening(edit rng), "G 1 B " + wander(400, edit rng))
+
+  // This map has no loop.
+  round_a_loop = [
+    Note { move: :set_down(:gold), sight: Sight { gold: :here } },
+    Note { move: :drive(1), sight: Sight { gold: :here } },
+    Note { move: :collect(:gold), sight: Sight {} },
+  ]
+
+  expect check_map(end, drawn(souper_1)) == :proved
+  expect check_map(Evidence { ..whole, notes: round_a_loop + whole.notes }, drawn(souper_1))
+    == :cannot_be_right(:notebook)
 }
