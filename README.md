@@ -59,7 +59,9 @@ The answer comes within two seconds, even with 10,000 moves:
 | In doubt | Another is possible. One such *rival* is drawn beside your map, with a test drive. |
 | Too tangled to tell | The search gave up, which counts as not proved. It never does in the first four districts with up to 1,000 moves. |
 
-- **The search's limit is 20 million steps.** A step is one drive followed on one candidate town, or one exit looked at, so the limit is the same on every machine. It takes about a third of a second on ours. The first four districts need under 10 million for 1,000 moves. The search reads the notebook from the first bottle that was left behind, so what tangles it is a long stretch soon after that with no bottle to go by. Driving on may not cure that.
+- **The search's limit is 20 million steps.** A step is one drive followed on one candidate town, or one exit looked at, so the limit is the same on every machine. It takes about a third of a second on ours. The first four districts need under 10 million for 1,000 moves. The search reads the notebook from the first bottle that was left behind, so what tangles it is a long stretch soon after that with no bottle to go by.
+- **If it gives up, it searches again by the later moves alone:** those after the longest stretch of streets with both bottles on the cart, and the latest if they tie. If they would have proved your map in a round of their own, and it's a possible town by the whole notebook, it's proved. A stretch that the notebook begins with is always skipped, so it's the longest of the others that counts.
+- **The limit that's left.** That second search has 20 million steps of its own. If it gives up too, the check skips the longest stretch that's left in the same way, and so on, with half as many steps each time. That's under 60 million in all. So a map can still be too tangled if the later moves don't prove it by themselves, or if they tangle every search, as a long way past no bottle may do while one is out. If driving on doesn't cure that, collect both bottles, drive a longer stretch than any before, and prove the map from there.
 - **Your map's picture** sets out by A's first road if that fits the notebook, and otherwise from the first start that does, which its caption names.
 - **The rival** is laid out as Tidy would, so its drawing may have a crossing that the town doesn't need. On a phone it's below your map.
 - **A test drive** can be made in both pictures, which agree on what you'd see until its last stop. Its moves are ordinary ones, whether you make them or press Drive it. It stops early if you see what neither picture expects, and then both are ruled out.
@@ -135,6 +137,7 @@ package.stet has these limits:
 ### Only tested
 
 - **That the search misses no town,** which is what "Proved" rests on. With no notebook, it finds as many towns as mathematicians have counted: the gate tries up to eight corners, and slow/every_shape.stet all 12.9 million of the two largest districts. With notebooks and wrong maps, the check is compared with a model that tries every town of the first three districts. In all six, a rival that's drawn as the map is never called proved.
+- That the moves after a long stretch with both bottles on the cart still prove a map, and never prove one that has a rival. That's tried in a few towns of The Pea-Souper, with up to three such stretches.
 - **That a true map is never told that it can't be right** for its corners, its loops, its pieces, lying flat or a wrong map. slow/every_town.stet checks all six million towns as they're first lettered, with no wrong maps. Other letterings and wrong maps are tried on a sample.
 - That a map which isn't possible is told so, with the first condition that fails, and that there's always a test drive.
 - **That a fetch always gets its bottle, by the shortest way that you know and with ties broken as described.** It's compared with a slow model in generated rounds of every district, with maps that are blank, partial, true, relettered and wrong. On true maps, it's also compared with a new fetch from each of its stops.

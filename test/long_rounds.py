@@ -78,13 +78,20 @@ def many_wrong_maps_are_gone_through(browser):
     press(browser, "Check my map", ".advice b", "In doubt.")
 
 
-def the_search_gives_up_among_short_drafts(browser):
+def later_moves_prove_the_map_after_short_drafts(browser):
     set_up(browser, "G10g" + wander(40) + "G" + wander(9955))
-    press(browser, "Check my map", ".advice b", "Too tangled to tell.")
+    press(browser, "Check my map", ".advice b", "Proved.")
 
 
-def the_search_gives_up_among_long_drafts(browser):
+def later_moves_prove_the_map_after_long_drafts(browser):
     set_up(browser, "G10g" + wander(9795) + "G" + wander(200))
+    press(browser, "Check my map", ".advice b", "Proved.")
+    press(browser, "Hand in map", ".standing b", "Proved")
+
+
+def every_search_gives_up(browser):
+    """Each stretch is shorter than the last, so the check tries the moves after every one."""
+    set_up(browser, "".join("G10g" + wander(streets) for streets in range(139, 29, -1)) + "G" + wander(264))
     press(browser, "Check my map", ".advice b", "Too tangled to tell.")
     press(browser, "Hand in map", ".standing b", "Not proved")
 
@@ -112,8 +119,9 @@ sys.exit(chromium.run([
     a_long_drive_proves_the_map,
     every_start_fits_until_the_end,
     many_wrong_maps_are_gone_through,
-    the_search_gives_up_among_short_drafts,
-    the_search_gives_up_among_long_drafts,
+    later_moves_prove_the_map_after_short_drafts,
+    later_moves_prove_the_map_after_long_drafts,
+    every_search_gives_up,
     a_fetch_goes_by_the_map,
     a_fetch_goes_from_start_to_start,
     a_fetch_retraces_the_whole_notebook,

@@ -2,7 +2,8 @@ import random { Rng }
 import ../planning/district { District }
 import ../planning/plan { plan_town }
 import ../rules/game { Seed }
-import ../rules/round { Move, Note, Sight, streets_driven, take_notes }
+import ../rules/samples { moves_of }
+import ../rules/round { Move, streets_driven, take_notes }
 import ../rules/town { Town }
 import ./maps {
   drawn, evidence_in, pyramid, reflected, ring, scrambled, souper_1, souper_1_moves, twisted,
@@ -104,6 +105,23 @@ test "in any town, test drives prove the true map and no other" (district: Distr
   set_time_limit(3m)
   town = plan_town(district, seed).town
   expect streets_to_prove(district, town, town.streets) <= 150
+}
+
+test "the later moves are those after the longest stretch, and the latest if they tie" {
+  (moves, later) = each(
+    ("G 1 0 g 1 1 G 2 0 g 2 B 1", some("G 2 0 g 2 B 1")),
+    ("G 1 0 g 1 G 2 0 g 2 2 B 1", some("B 1")),
+    ("G 1 0 g 1 1 G 2 0 g 2 2 B 1", some("B 1")),
+    ("G 1 0 g 1 1 1 G 2 0 g 2 2 G g 2 2 B 1", some("B 1")),
+    ("G 1 0 g 1 B 1 1 1 1", some("B 1 1 1 1")),
+    ("1 1 1 G 1 0 g 2 B 1", some("B 1")),
+    ("G 1 0 g 1", some("")),
+    ("1 1 G 1 0 g B 1", none),
+    ("", none),
+  )
+
+  notes = evidence_in(:souper, 1, moves).notes
+  expect after_longest_stretch(notes)?.map(note => note.move) == later.map(text => moves_of(text))
 }
 
 fn wander(streets: Size, edit rng: Rng) -> Text {

@@ -107,7 +107,12 @@ test "a long wander with no bottle to go by can be too tangled, and wins as not 
   set_time_limit(3m)
   var rng = random.new(1)
   wander = List.filled_by(100, _ => "{1 + rng.below(2)}").join(" ")
-  tab = with_round(:souper, 1, souper_1, "G 1 0 g {wander} G {wander} B {wander}")
+  driven_on = with_round(:souper, 1, souper_1, "G 1 0 g {wander} G {wander} B {wander}")
+  expect checked(driven_on) == "Proved."
+  driven_on.close()
+
+  // Here the longest stretch is the last, so there are no moves after it to go by.
+  tab = with_round(:souper, 1, souper_1, "G 1 0 g {wander} G {wander} {wander} g {wander} 1")
   expect checked(tab) == "Too tangled to tell."
   tab.click("Hand in map")
   expect tab.texts(css(".standing b")) == ["Not proved"]
