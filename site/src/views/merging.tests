@@ -1,4 +1,4 @@
-import test_tabs { css, open_tab }
+import test_tabs { BrowserTab, css, open_tab }
 import ../rules/samples { sketch_of }
 import ../helpers { advice, choose, clear, corners, drive, has_streets, join, pick, places }
 
@@ -36,6 +36,51 @@ test "a way round that leaves a find unexplained says what else it would take" {
   expect tab.texts(css(".choice:nth-child(1) .letter")).sorted() == ["A", "B", "C"]
   expect tab.texts(css(".choice:nth-child(3) .letter")).sorted() == ["A", "B", "C", "E"]
   expect verdicts[0] == "Fits your notebook" and verdicts[2] == "Fits, if E is B too"
+}
+
+// The ways round that can be taken.
+fn fitting(tab: BrowserTab) -> List<Text> { tab.texts(css(".choice:enabled b")) }
+
+fn verdict(tab: BrowserTab, way: Str) -> Text {
+  at = tab.texts(css(".choice b")).find(way) else panic("there's no such way round")
+  tab.texts(css(".choice small"))[at]
+}
+
+test "a way round is ruled out if another find then can't be merged" {
+  tab = open_tab("/?district=buttercup&town=1")
+  drive(tab, "G 1 2 B 2 2 1 2")
+  tab.click("Merge C and A")
+  expect fitting(tab) == ["A's exit 1, coming from B"]
+  expect verdict(tab, "A's exit 2, coming from B") == "Ruled out: E must be A too, but can't be"
+  expect tab.is_visible("Only one way fits what you've seen.")
+}
+
+test "driving on settles the question" {
+  tab = open_tab("/?district=churn&town=5")
+  drive(tab, "G 1 B 1")
+  tab.click("Merge C and A")
+  expect fitting(tab).size == 2
+  tab.click("Keep exploring")
+  drive(tab, "1 2 1 1")
+  tab.click("Merge C and A")
+  expect fitting(tab) == ["A's exit 2, coming from B"]
+}
+
+test "a way round is ruled out if the next find can be merged, but a later one then can't" {
+  tab = open_tab("/?district=dairy&town=14")
+  drive(tab, "G 1 B 1 2 2 2 2 1 1 1")
+  tab.click("Merge G and B")
+  expect fitting(tab) == ["B's exit 1, coming from C"]
+  expect verdict(tab, "B's street to C") == "Ruled out: H must be A too, but can't be"
+}
+
+test "where two ways are left, the page still says so" {
+  tab = open_tab("/?district=clover&town=1")
+  drive(tab, "G 1 B 2 2 2 1 1 3 2 1 3")
+  tab.click("Merge D and A")
+  expect fitting(tab).sorted() == ["A's exit 1, coming from B", "A's exit 2, coming from B"]
+  expect verdict(tab, "A's exit 3, coming from B").starts_with("Ruled out")
+  expect tab.has_text(css("dialog"), "More than one way fits")
 }
 
 test "a wrong guess is caught by a bottle that isn't there, and can be undone" {
