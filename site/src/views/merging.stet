@@ -1,27 +1,14 @@
 // Asks which way round two corners should be merged. A bottle says which corner it's at, but not
 // which of that corner's roads is which.
 import widgets/dialog
-import ../rules/merge { Fold, merged }
+import ../rules/choice { Choice }
 import ../rules/sketch { Sketch, letter }
 import ../rules/streets { Exit, exits_of }
-import ../rules/trail { Clash, Lead, trace }
 import ../shapes/diagram { Diagram }
 import ../shapes/tidy { tidied }
 import ../state/desk { Merging }
 import ../state/play
 import ./ink { Thumbnail }
-
-// One way round, and what comes of it. `result` is none if the streets can't be laid that way.
-data Choice { key kept: Exit, result: Fold? = none, clash: Clash? = none, lead: Lead? = none }
-
-fn Choice.fits(self) -> Bool { @result is not none and @clash is none }
-
-fn choice_of(road: Exit, kept: Exit) -> Choice {
-  fold = merged(play.sketch, road, kept) else return Choice { kept }
-  trail = trace(fold.sketch, play.notes)
-  result = Fold { ..fold, sketch: tidied(fold.sketch) }
-  Choice { kept, result, clash: trail.clash, lead: trail.lead }
-}
 
 // Two of a corner's streets may lead to one place. Then the road's number tells them apart.
 fn describe(sketch: Sketch, road: Exit) -> Text {
@@ -44,7 +31,8 @@ fn plain_name(sketch: Sketch, road: Exit) -> Text {
 pub view MergeDialog(merging: Merging) {
   live gone = letter(merging.road.corner)
   live kept = letter(merging.kept)
-  live choices = exits_of(merging.kept, play.sketch.ways).map(exit => choice_of(merging.road, exit))
+  live choices = exits_of(merging.kept, play.sketch.ways)
+    .map(exit => { Choice.of(play.sketch, play.notes, merging.road, exit) })
 
   <dialog.Dialog class="merging" aria-labelledby="merge-title" on.close={desk.put_down()}>
     <h2 id="merge-title">"If {@gone} is {@kept}, which way round is it?"</h2>
@@ -76,7 +64,7 @@ view ChoiceCard(road: Exit, choice: Choice) {
   >
     <span class="picture">
       if choice.result is some(result) {
-        <Thumbnail diagram={Diagram(result.sketch)} stressed={result.road}/>
+        <Thumbnail diagram={Diagram(tidied(result.sketch))} stressed={result.road}/>
       } else {
         <span class="cross" aria-hidden="true">"×"</span>
       }
