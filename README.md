@@ -21,6 +21,25 @@ It's a web page of HTML and SVG, written in Stet. Stet's pages are experimental,
 
 There are six districts, of 4 to 14 corners. The very first town is the same for everyone, and each later one is made up afresh. At the end of a round you can copy a link that sends a friend to the same town.
 
+## The merge question
+
+Two things always hold:
+
+- **On a map with no mistake, the true way round is never ruled out.** As with the warnings, that takes A to be where you set out.
+- **The question goes only by your map and your notebook.**
+
+A way round fits only if all the other finds on your map can then be merged too, one after another and some way round, with no contradiction. The closing sentence counts just those ways.
+
+| A way says | What it means |
+|-|-|
+| Fits your notebook | It leaves no find to merge. |
+| Fits, if E is A too | That's the next find, and taking this way leaves it for you to merge. |
+| Ruled out: E must be A too, but can't be | That find can't be merged any way round, or a later one then can't. |
+| Ruled out: no blue top at stop 2 | Your map would lead to a bottle that wasn't there. |
+| The streets can't lie that way | A corner would face two ways, or a street would begin and end at one exit. |
+
+**The question opens within a second, so it has a limit.** For each way round, it tries at most 300,000 ÷ (150 + the notebook's moves) merges, on any machine. That's 1,500 for 50 moves, 260 for 1,000 and 29 for 10,000. A way that's still unsettled stays as "Fits, if", counts as fitting, and may yet lead to "No way fits". In random drives of under 40 streets, 99 ways in 100 needed no more than 130 tries, and none needed 900.
+
 ## Fetching a bottle
 
 Two things always hold:
@@ -140,6 +159,7 @@ package.stet has these limits:
 - That the moves after a long stretch with both bottles on the cart still prove a map, and never prove one that has a rival. That's tried in a few towns of The Pea-Souper, with up to three such stretches.
 - **That a true map is never told that it can't be right** for its corners, its loops, its pieces, lying flat or a wrong map. slow/every_town.stet checks all six million towns as they're first lettered, with no wrong maps. Other letterings and wrong maps are tried on a sample.
 - That a map which isn't possible is told so, with the first condition that fails, and that there's always a test drive.
+- **That the merge question rules out just the ways round that it should, and never the true one.** It's compared with a slow model, and with the real town, on generated drives in every district. That it isn't handed the town can be seen in rules/choice.stet. test/long_rounds.py times it on a knotty drive, with up to 10,000 moves.
 - **That a fetch always gets its bottle, by the shortest way that you know and with ties broken as described.** It's compared with a slow model in generated rounds of every district, with maps that are blank, partial, true, relettered and wrong. On true maps, it's also compared with a new fetch from each of its stops.
 - What a fetch does to the check's answer and to Undo, and its notices.
 - A fetch's speed. In test/long_rounds.py, one takes 0.2 s on a notebook of 10,000 moves, and 1.6 s to retrace all 10,000. If Auto-pencil is on and the sheet has both room and loose ends, retracing is slower: by hand we timed 0.3 s for 1,000 streets, and 40 s for 10,000.
@@ -173,7 +193,7 @@ All of the page is in site/src.
 
 | Folder | What's there |
 |-|-|
-| rules | Streets, towns, the round, the sketch, the fetch, the judge and the scores, with their claims |
+| rules | Streets, towns, the round, the sketch, the merge question, the fetch, the judge and the scores, with their claims |
 | checking | Check my map: the conditions, the search for a rival and the test drive |
 | planning | Making up a town from a seed, and its scenery |
 | shapes | The curves and the layout of a sketch |

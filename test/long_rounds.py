@@ -1,15 +1,17 @@
 #!/usr/bin/env python3
-"""Times Check my map and Fetch in the built page, on notebooks of 10,000 moves."""
+"""Times Check my map, Fetch and the merge question in the built page, on notebooks of 10,000 moves."""
 import json
 import random
 import sys
+import time
 
 sys.dont_write_bytecode = True
 import chromium
 
 SOUPER_1 = ("A1-B1 A2-C1 A3-D1 B2-E1 B3-C2 C3-D2 D3-F1 E2-G1 E3-G3 F2-H1 F3-I1 G2-J1 H2-J3 H3-K1"
             " I2-L1 I3-L3 J2-K2 K3-M1 L2-N1 M2-N3 M3-N2")
-BOTTLES = {"G": {"set_down": "gold"}, "B": {"set_down": "blue"}, "g": {"collect": "gold"}}
+BOTTLES = {"G": {"set_down": "gold"}, "B": {"set_down": "blue"},
+           "g": {"collect": "gold"}, "b": {"collect": "blue"}}
 
 
 def wander(streets):
@@ -30,7 +32,7 @@ def wrong_map(number):
     return {"streets": streets_of(streets), "fault": "wrong_streets"}
 
 
-def set_up(browser, moves, wrong_maps=0, **changes):
+def set_up(browser, moves, wrong_maps=0, title="The Pea-Souper", **changes):
     """Opens The Pea-Souper 1 after these moves, with its true map lettered from the far end."""
     backward = SOUPER_1.translate(str.maketrans("ABCDEFGHIJKLMN", "NMLKJIHGFEDCBA"))
     corners = [[at, {"x": 150 * (at % 4), "y": 150 * (at // 4)}] for at in range(14)]
@@ -43,7 +45,7 @@ def set_up(browser, moves, wrong_maps=0, **changes):
     browser.expect("document.contentType", "image/svg+xml")
     browser.run(f"localStorage.setItem('round', {json.dumps(json.dumps(saved))})")
     browser.visit()
-    browser.expect_text(".sheet h2", "The Pea-Souper")
+    browser.expect_text(".sheet h2", title)
     browser.call("Performance.enable", timeDomain="threadTicks")
 
 
@@ -115,6 +117,24 @@ def a_fetch_retraces_the_whole_notebook(browser):
     press(browser, "Fetch gold top", ".notebook li:last-child .stop", "19998", limit=10)
 
 
+def open_a_knotty_question(browser, more_moves, answer):
+    """This drive in Curdle Common 3 was searched for, as one whose finds take many tries to settle."""
+    sketch = {"ways": 4, "corners": [[0, {"x": 0, "y": 0}]], "streets": streets_of("")}
+    set_up(browser, "G12B13g31G21233332bB2212g1Gg22G121g3" + more_moves, title="Curdle Common",
+           district="curdle", seed=3, has_pencil=True, sheet={"sketch": sketch})
+    browser.click("Go back")
+    time.sleep(1)  # The new corners glide to their places.
+    press(browser, "Merge E and A", ".choice small", answer, limit=1)
+
+
+def the_merge_question_is_settled(browser):
+    open_a_knotty_question(browser, "", "Ruled out: I must be C too, but can't be")
+
+
+def the_merge_question_runs_out_of_tries(browser):
+    open_a_knotty_question(browser, "G" + wander(9962), "Fits, if I is C too")
+
+
 sys.exit(chromium.run([
     a_long_drive_proves_the_map,
     every_start_fits_until_the_end,
@@ -125,4 +145,6 @@ sys.exit(chromium.run([
     a_fetch_goes_by_the_map,
     a_fetch_goes_from_start_to_start,
     a_fetch_retraces_the_whole_notebook,
+    the_merge_question_is_settled,
+    the_merge_question_runs_out_of_tries,
 ], at_once=1))

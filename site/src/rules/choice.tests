@@ -3,15 +3,21 @@ import ../checking/maps { random_moves }
 import ../planning/district { District }
 import ../planning/plan { plan_town }
 import ./game { Seed }
-import ./round { Bottle, real_stops, take_notes, turns_of }
+import ./round { Bottle, Move, real_stops, take_notes, turns_of }
+import ./samples { moves_of }
 import ./sheet { Sheet }
 import ./streets { Turn, exits_of }
 import ./town { Town }
 import ./trail { follow, is_on_sheet }
 
-// A drive, and what the pencil drew of it. Some run off the edge of a full sheet.
+// Some run off the edge of a full sheet.
 fn random_drive(town: Town, edit rng: Rng) -> (Sketch, List<Note>) {
-  notes = take_notes(town, [:set_down(:gold)] + random_moves(town.ways, rng.below(60), edit rng))
+  penciled(town, [:set_down(:gold)] + random_moves(town.ways, rng.below(60), edit rng))
+}
+
+// What the pencil draws of these moves, and their notes.
+fn penciled(town: Town, moves: [Move]) -> (Sketch, List<Note>) {
+  notes = take_notes(town, moves)
   var sheet = Sheet { sketch: Sketch(town.ways) }
   sheet.catch_up(turns_of(notes.map(note => note.move)))
   (sheet.sketch, notes)
@@ -109,4 +115,15 @@ test "on a map with no mistake, the true way round is never ruled out" (
     expect choice.fits()
     sketch = choice.result?.sketch else panic("it fits")
   }
+}
+
+// This drive was searched for, as one whose finds take many tries to settle.
+test "a way round that the limit leaves unsettled still fits, with its if" {
+  knot = "G 1 2 B 1 3 g 3 1 G 2 1 2 3 3 3 3 2 b B 2 2 1 2 g 1 G g 2 2 G 1 2 1 g 3 "
+  (padding, fitting) = each((0, 1), (10_000, 4))
+  moves = moves_of(knot + "G g ".repeat(padding / 2))
+  (sketch, notes) = penciled(plan_town(:curdle, 3).town, moves)
+  lead = trace(sketch, notes).lead else panic("there's a find")
+  ways = ways_round(sketch, notes, lead.arrival, lead.left_at)
+  expect ways.count(way => way.fits()) == fitting and ways.all(way => way.lead is not none)
 }

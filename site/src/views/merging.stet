@@ -76,7 +76,12 @@ view ChoiceCard(road: Exit, choice: Choice) {
       } else if choice.clash is some(clash) {
         "Ruled out: no {clash.bottle.name} top at stop {clash.stop}"
       } else if choice.lead is some(lead) {
-        "Fits, if {letter(lead.arrival.corner)} is {letter(lead.left_at)} too"
+        (found, left) = (letter(lead.arrival.corner), letter(lead.left_at))
+        if choice.is_dead_end {
+          "Ruled out: {found} must be {left} too, but can't be"
+        } else {
+          "Fits, if {found} is {left} too"
+        }
       } else {
         "Fits your notebook"
       }

@@ -81,6 +81,11 @@ test "where two ways are left, the page still says so" {
   expect fitting(tab).sorted() == ["A's exit 1, coming from B", "A's exit 2, coming from B"]
   expect verdict(tab, "A's exit 3, coming from B").starts_with("Ruled out")
   expect tab.has_text(css("dialog"), "More than one way fits")
+
+  // Taking a way leaves its "if" for the player to merge.
+  expect verdict(tab, "A's exit 1, coming from B").starts_with("Fits, if")
+  choose(tab, "A's exit 1, coming from B")
+  expect advice(tab).starts_with("A loop has closed!")
 }
 
 test "a wrong guess is caught by a bottle that isn't there, and can be undone" {

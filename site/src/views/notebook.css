@@ -33,6 +33,9 @@ ol { margin: 0 0 auto; padding: 0; list-style: none; }
 li { border-top: 1px solid rgb(255 255 255 / 0.07); }
 li.clash { background: rgb(181 57 42 / 0.45); }
 
+/* Opening a dialog restyles the page behind it, which would take most of a second with 10,000 lines. */
+li:nth-child(n + 1000) { content-visibility: auto; contain-intrinsic-block-size: auto 1.5rem; }
+
 .stop { color: #a3b3c2; font-variant-numeric: tabular-nums; }
 .entry { display: flex; flex-wrap: wrap; gap: 0 0.75rem; }
 .how { min-width: 3rem; }
