@@ -1,4 +1,4 @@
-import test_tabs { BrowserTab, css, open_tab, wait }
+import test_tabs { BrowserTab, css, open_blank_tab, open_tab, wait }
 import ../checking/maps { drawn, pyramid, ring, true_map }
 import ../checking/shape { Shape }
 import ../rules/game { Seed }
@@ -143,4 +143,38 @@ test "on a phone, the marks can be read at the end of a long trail, and don't hi
   number = tab.bounding_box(css(".exit-number", text: "1"))
   across = knob.x - number.x + (knob.width - number.width) / 2.0
   expect across.hypot(knob.y - number.y + (knob.height - number.height) / 2.0) > number.width / 2.0
+}
+
+fn overlap(tab: BrowserTab, first: Str, second: Str) -> Bool {
+  (a, b) = (tab.bounding_box(first), tab.bounding_box(second))
+  a.x < b.x + b.width and b.x < a.x + a.width and a.y < b.y + b.height and b.y < a.y + a.height
+}
+
+const zoom_buttons = ["Zoom in", "Zoom out", "Show all"]
+
+test "on a phone, a loose end at the foot of the map can be tapped" {
+  set_time_limit(2m)
+  tab = open_blank_tab()
+  tab.add_touch_screen()
+  tab.visit("/?district=buttercup&town=1")
+  tab.resize(390, 844)
+  drive(tab, "G 1 2 2 2 2 1 2")
+  wait(1s)
+  end = loose_end(each("H2", "H3"))
+  knob = css("[aria-label='{end}'] .knob")
+  expect not zoom_buttons.any(button => overlap(tab, knob, button))
+  tab.tap(knob)
+  expect tab.attribute(end, "aria-pressed") == "true"
+}
+
+test "on a phone, both exit numbers are in full view after a fetch" {
+  set_time_limit(2m)
+  tab = open_tab("/?district=dairy&town=5")
+  tab.resize(390, 780)
+  drive(tab, "G 1 B 2 1")
+  tab.click("Fetch gold top")
+  wait(1s)
+  number = css(".exit-number", text: each("1", "2"))
+  expect not zoom_buttons.any(button => overlap(tab, number, button))
+  expect not overlap(tab, number, css(".advice"))
 }
