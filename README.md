@@ -5,7 +5,7 @@ A mapmaking puzzle. You drive a milk cart through a neighborhood where every cor
 It's a web page of HTML and SVG, written in Stet. Stet's pages are experimental, and this one has only been tried in Chromium.
 
     stet run --watch    # serves it at http://127.0.0.1:8080 (needs Node 22.15 or later)
-    stet test           # runs the tests (--scripts adds two that need Python 3 and Chromium)
+    stet test           # runs the tests (--scripts adds three that need Python 3 and Chromium)
     stet prove          # proves the claims
     stet release        # writes the site to site/dist
 
@@ -16,6 +16,7 @@ It's a web page of HTML and SVG, written in Stet. Stet's pages are experimental,
 - **Fetch a bottle** that's out in the fog by pressing its button (Shift+G or Shift+B). The cart drives there and collects it. G and B alone never drive.
 - **Merge.** Down an unmapped street, the pencil always draws a new corner. When a bottle shows that two corners are one, merge them and choose which way round. Whatever follows from that is merged too.
 - **Draw.** Drag a loose end onto another to join them, or a corner onto another to merge them. Picking one and then the other does the same, and works from the keyboard. Drag a corner to move it, or pick it and press Shift and an arrow. Delete or Backspace rubs out what's picked. Switch off Auto-pencil to draw everything yourself.
+- **Zoom** with the buttons, which have a strip of their own beside or below each picture, so they cover nothing.
 - **Check the map** once it has no loose ends, to learn whether it's proved (C). If it's in doubt, take the test drive (D).
 - **Hand in the map** once it has no loose ends.
 
@@ -164,7 +165,7 @@ package.stet has these limits:
 - What a fetch does to the check's answer and to Undo, and its notices.
 - A fetch's speed. In test/long_rounds.py, one takes 0.2 s on a notebook of 10,000 moves, and 1.6 s to retrace all 10,000. If Auto-pencil is on and the sheet has both room and loose ends, retracing is slower: by hand we timed 0.3 s for 1,000 streets, and 40 s for 10,000.
 - The two seconds. test/long_rounds.py times the built page on notebooks of 10,000 moves.
-- That the cart, the bottles and the exit numbers can be read on a phone.
+- That the cart, the bottles and the exit numbers can be read on a phone, and that no mark is under the zoom buttons or cut off while the whole map is shown. test/marks_in_view.py measures the map and the check's pictures in ten windows, from 320 pixels wide.
 - **That every corner looks the same.** The street's markup is compared on arriving by every exit of four towns, with both bottles on the cart. The test reads a fixed list of attributes, and not the pixels.
 - That the page drives, judges and reveals the same town. One town of each district is driven all over and handed in, and two `tested claim`s in state/play.stet compare the towns after each event of every page test.
 - Making up a town: that it ends, fits its briefing and has no crossings. The gate tries a sample, and slow/every_town.stet tries all six million in a few minutes. That the streets you see at the end keep their clockwise order is only tried on a sample.

@@ -13,10 +13,10 @@ text { text-anchor: middle; dominant-baseline: central; user-select: none; }
 
 /* --pixel is how many of the sketch's units one pixel covers. tan(atan2(a, b)) divides two lengths. */
 .legible {
-  --sheet-width: calc(100cqw * var(--fill-part, 1));
-  --sheet-height: calc(100cqh * var(--fill-part, 1));
+  --sheet-width: calc(100cqw - 2 * var(--sheet-margin));
+  --sheet-height: calc(100cqh - 2 * var(--sheet-margin));
   --pixel: max(tan(atan2(var(--across), var(--sheet-width))), tan(atan2(var(--down), var(--sheet-height))));
-  --corner-scale: clamp(1, 0.6 * var(--pixel), 1.6);
+  --corner-scale: clamp(1, 0.6 * var(--pixel), 1.8);
 }
 
 .ring, .letter { scale: var(--corner-scale, 1); }

@@ -50,7 +50,7 @@ pub view Thumbnail(diagram: Diagram, stressed: Exit? = none) {
 }
 
 // However small a sketch is drawn, this keeps its corners, cart and bottles large enough to read.
-// `frame` has to be the one that fills the nearest size container, before any zoom.
+// `frame` has to fill the nearest size container, inside its `--sheet-margin` and before any zoom.
 pub view Legible(frame: Frame, zoom: F64, children: view()) {
   <g
     class="legible"

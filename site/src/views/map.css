@@ -1,4 +1,4 @@
-svg { display: block; width: 100%; height: 100%; outline: none; user-select: none; }
+svg { display: block; width: 100%; outline: none; user-select: none; }
 
 .backdrop, .reach { fill: transparent; }
 .mark { cursor: pointer; outline: none; -webkit-tap-highlight-color: transparent; }

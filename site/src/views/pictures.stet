@@ -15,7 +15,7 @@ import ./ink { CornerInk, Legible, StreetInk, TrailInk }
 import ./map { MapView, road_name }
 
 pub view Pictures() {
-  <div class="pictures" class.large={play.sketch.corners.size > 6}>
+  <div class="pictures">
     <div class="paper">
       <MapView key={play.game.seed}/>
       if checker.pictures is some((map, _)) {
