@@ -81,7 +81,7 @@ The answer comes within two seconds, even with 10,000 moves:
 
 - **The search's limit is 20 million steps.** A step is one drive followed on one candidate town, or one exit looked at, so the limit is the same on every machine. It takes about a third of a second on ours. The first four districts need under 10 million for 1,000 moves. The search reads the notebook from the first bottle that was left behind, so what tangles it is a long stretch soon after that with no bottle to go by.
 - **If it gives up, it searches again by the later moves alone:** those after the longest stretch of streets with both bottles on the cart, and the latest if they tie. If they would have proved your map in a round of their own, and it's a possible town by the whole notebook, it's proved. A stretch that the notebook begins with is always skipped, so it's the longest of the others that counts.
-- **The limit that's left.** That second search has 20 million steps of its own. If it gives up too, the check skips the longest stretch that's left in the same way, and so on, with half as many steps each time. That's under 60 million in all. So a map can still be too tangled if the later moves don't prove it by themselves, or if they tangle every search, as a long way past no bottle may do while one is out. If driving on doesn't cure that, collect both bottles, drive a longer stretch than any before, and prove the map from there.
+- **The limit that's left.** That second search has 20 million steps of its own. If it gives up too, the check skips the longest stretch that's left in the same way, and so on, with half as many steps each time. That's under 60 million in all. So a map can still be too tangled if the later moves don't prove it by themselves, or if they tangle every search. A long way with a bottle out but never seen can do that, and so can several long stretches, each shorter than the last. If driving on doesn't cure that, collect both bottles, drive a longer stretch than any before, and prove the map from there.
 - **Your map's picture** sets out by A's first road if that fits the notebook, and otherwise from the first start that does, which its caption names.
 - **The rival** is laid out as Tidy would, so its drawing may have a crossing that the town doesn't need. On a phone it's below your map.
 - **A test drive** can be made in both pictures, which agree on what you'd see until its last stop. Its moves are ordinary ones, whether you make them or press Drive it. It stops early if you see what neither picture expects, and then both are ruled out.
@@ -163,7 +163,7 @@ package.stet has these limits:
 - **That the merge question rules out just the ways round that it should, and never the true one.** It's compared with a slow model, and with the real town, on generated drives in every district. That it isn't handed the town can be seen in rules/choice.stet. test/long_rounds.py times it on a knotty drive, with up to 10,000 moves.
 - **That a fetch always gets its bottle, by the shortest way that you know and with ties broken as described.** It's compared with a slow model in generated rounds of every district, with maps that are blank, partial, true, relettered and wrong. On true maps, it's also compared with a new fetch from each of its stops.
 - What a fetch does to the check's answer and to Undo, and its notices.
-- A fetch's speed. In test/long_rounds.py, one takes 0.2 s on a notebook of 10,000 moves, and 1.6 s to retrace all 10,000. If Auto-pencil is on and the sheet has both room and loose ends, retracing is slower: by hand we timed 0.3 s for 1,000 streets, and 40 s for 10,000.
+- A fetch's speed. In test/long_rounds.py, one takes 0.2 s on a notebook of 10,000 moves, and 1 s to retrace all 10,000. If Auto-pencil is on and the sheet has both room and loose ends, retracing is slower: by hand we timed 0.3 s for 1,000 streets, and 40 s for 10,000.
 - The two seconds. test/long_rounds.py times the built page on notebooks of 10,000 moves.
 - That the cart, the bottles and the exit numbers can be read on a phone, and that no mark is under the zoom buttons or cut off while the whole map is shown. test/marks_in_view.py measures the map and the check's pictures in ten windows, from 320 pixels wide.
 - **That every corner looks the same.** The street's markup is compared on arriving by every exit of four towns, with both bottles on the cart. The test reads a fixed list of attributes, and not the pixels.

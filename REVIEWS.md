@@ -1,5 +1,7 @@
 # Reviews
 
+The owner has settled the questions below. The first review's 2 and 5, and the second's 1, 2 and 5, have been fixed. The page stays as it is for the rest.
+
 ## 2027-01-09, at ff4f28b: no bug found
 
 Moves and streets are written as in the tickets. G and B set down the bottles, g collects the gold top, a number takes that exit and 0 goes back. A2-C1 is a street from A's road 2 to C's road 1.

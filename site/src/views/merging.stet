@@ -32,7 +32,7 @@ pub view MergeDialog(merging: Merging) {
   live gone = letter(merging.road.corner)
   live kept = letter(merging.kept)
   live choices = exits_of(merging.kept, play.sketch.ways)
-    .map(exit => { Choice.of(play.sketch, play.notes, merging.road, exit) })
+    .map(exit => Choice.of(play.sketch, play.notes, merging.road, exit))
 
   <dialog.Dialog class="merging" aria-labelledby="merge-title" on.close={desk.put_down()}>
     <h2 id="merge-title">"If {@gone} is {@kept}, which way round is it?"</h2>
