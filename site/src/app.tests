@@ -2,9 +2,29 @@ import json
 import test_tabs { BrowserTab, css, open_tab }
 import ./planning/district { District }
 import ./rules/samples { game_with_map, moves_of, streets_of }
-import ./helpers { advice, corners, drive, has_streets, map_first_town, places }
+import ./helpers {
+  advice, checked, choose, corners, drive, has_streets, headline, join, map_first_town, places,
+}
 
 with test_tabs
+
+test "the first round goes as README.md shows it" {
+  tab = open_tab("/")
+  drive(tab, "G 1 B 1 1 2")
+  tab.click("Merge D and A")
+  expect tab.texts(css(".choice:enabled b")) == ["A's exit 2, coming from B"]
+  choose(tab, "A's exit 2, coming from B")
+  expect headline(tab) == "Where do the loose ends lead?"
+  drive(tab, "1")
+  tab.click("Merge D and B")
+  expect tab.count(css(".choice:enabled")) == 2
+  choose(tab, "B's exit 1, coming from C")
+  expect tab.is_visible("You've drawn 4 corners, with 2 loose ends.")
+  join(tab, "C3-E3")
+  expect checked(tab) == "Proved."
+  tab.click("Hand in map")
+  expect tab.is_visible("The fog lifts!") and tab.is_visible("Your best here: 5 streets · Proved")
+}
 
 test "the pencil and the notebook follow the cart" {
   tab = open_tab("/")

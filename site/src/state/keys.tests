@@ -85,6 +85,18 @@ test "a picked corner is moved from the keyboard, and Undo moves it back" {
   expect tab.attribute(corner, "transform") == "translate({place})"
 }
 
+test "Undo goes back 200 steps, and no further" {
+  set_time_limit(2m)
+  tab = open_tab("/?district=buttercup&town=1")
+  tab.press_in("Corner A", "enter")
+  for _ in 0..201 { tab.press("shift+right") }
+  for _ in 0..199 { tab.press("ctrl+z") }
+  tab.click("Undo")
+  wait(1s)
+  expect tab.is_disabled("Undo")
+  expect tab.attribute(css("[aria-label='Corner A'] > g"), "transform") == "translate(40.0 0.0)"
+}
+
 // All that a drag can do on the sheet.
 type Drag = join | extend | merge | move
 

@@ -1,4 +1,6 @@
+import json
 import test_tabs { css, open_tab, role }
+import ../rules/game { Game }
 import ../helpers { corners, drive, map_first_town, places }
 
 with test_tabs
@@ -59,6 +61,20 @@ test "a link asks before it replaces a round, and a broken one does nothing" {
   tab.click("Cancel")
   tab.visit("/?district=dairy&town=-4")
   expect tab.is_visible("That link doesn't lead to a town.") and corners(tab) == "AB"
+}
+
+test "a link opens a district's first town, or its last" {
+  town = each(0, 999_999)
+  tab = open_tab("/?district=dairy&town={town}")
+  expect tab.texts(css(".sheet h2")) == ["Dairy Hill"]
+  expect tab.stored(:unsent, "round") == json.encode(Game(:dairy, town))
+}
+
+test "a link past the last town, or to no town or district, leaves the page where it was" {
+  query = each("district=dairy&town=1000000", "district=dairy", "district=moon&town=1")
+  tab = open_tab("/?{query}")
+  expect tab.is_visible("That link doesn't lead to a town.")
+  expect tab.texts(css(".sheet h2")) == ["Buttercup Close"]
 }
 
 test "someone who draws by hand goes on doing so in the next round" {

@@ -1,6 +1,6 @@
 import test_tabs { BrowserTab, css, open_tab }
 import ../checking/maps { pyramid, souper_1, true_map }
-import ../helpers { checked, clear, corners, drive, give_up, headline, with_round }
+import ../helpers { advice, checked, clear, corners, drive, give_up, headline, places, with_round }
 
 with test_tabs
 
@@ -98,6 +98,28 @@ test "in a big town, each bottle is fetched by the map's shortest way" {
   tab.click("Fetch blue top")
   expect lines_from(tab, 10) == ["10 Back", "11 Exit 2 Found blue Took blue"]
   expect tab.is_visible("Fetched the blue top. That took 2 streets.")
+}
+
+test "the advice, the check and a fetch all set out from the first start that fits" {
+  map = "A1-B1 A2-C1 A3-D1 B2-E2 B3-E1 C2-F2 C3-F1 D2-F3 D3-E3"
+  tab = with_round(:churn, 5, map, "G 1 B 1 2 2")
+  expect advice(tab).contains("if you set out from B, and not from A")
+  expect checked(tab) == "In doubt."
+  expect tab.texts(css(".caption"))[0] == "Your map, setting out from road 2 of B"
+  tab.click("Fetch gold top")
+  expect tab.texts(css(".notebook .how"))[5..] == ["Back", "Exit 1"]
+}
+
+test "from past the edge of a full sheet, a fetch goes back along the trail" {
+  set_time_limit(2m)
+  tab = open_tab("/?district=souper&town=1")
+  drive(tab, "G 1 2" + " 1".repeat(28))
+  expect headline(tab) == "The sheet is full." and places(tab).ends_with("Z?????")
+  tab.click("Fetch gold top")
+  expect tab.texts(css(".notebook .how"))[31..].join(", ")
+    == "Back, " + "Exit 2, ".repeat(28) + "Exit 1"
+  expect tab.is_visible("Fetched the gold top. That took 30 streets.")
+  expect tab.is_visible("You've drawn 26 corners, with 28 loose ends.")
 }
 
 test "a tab that missed another's move says so, and doesn't fetch" {

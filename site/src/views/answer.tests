@@ -85,6 +85,15 @@ test "a wrong map drops the answer, and then can't be right" {
     == "Can't be right. A town like your map wouldn't have refused wrong map 1 for how its streets join up."
 }
 
+test "a map that was refused for too few corners can't be right, though the briefing allows it" {
+  map = "A1-B1 A2-C1 A3-D1 B2-E1 B3-C2 C3-D2 D3-F1 E2-G1 E3-G3 F2-H1 F3-I1 G2-J1 H2-J3 H3-I2 I3-J2"
+  tab = with_round(:souper, 1, map, "")
+  tab.click("Hand in map")
+  tab.click("Check my map")
+  expect advice(tab)
+    == "Can't be right. A town like your map wouldn't have refused wrong map 1 for having too few corners."
+}
+
 test "the largest district is proved by the drive that settles it" {
   set_time_limit(2m)
   tab = with_round(:souper, 1, souper_1, souper_1_moves[..souper_1_moves.size - 2])

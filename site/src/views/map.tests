@@ -60,6 +60,16 @@ test "a cleared sheet can be penciled in again" {
   expect has_streets(tab, "A3-B1 B2-C1") and places(tab) == "ABC"
 }
 
+test "a trail that's penciled in again gets new corners, past the one that was rubbed out" {
+  tab = open_tab("/?district=buttercup&town=1")
+  drive(tab, "1 1 1")
+  pick(tab, "Corner B")
+  tab.click("Rub out")
+  expect places(tab) == "A???"
+  tab.click("Pencil in my trail")
+  expect places(tab) == "ABEF" and tab.is_visible("You've drawn 6 corners, with 10 loose ends.")
+}
+
 test "Undo takes back an edit, and keeps what was driven since" {
   tab = open_tab("/")
   join(tab, "A2-A3")

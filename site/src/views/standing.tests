@@ -36,6 +36,20 @@ test "bests go by wrong maps, then by proof, and then by streets" {
   expect bests(tab) == ["Buttercup Close", "Best: 2 streets · Proved"]
 }
 
+test "a guess that wins after two wrong maps isn't proved" {
+  set_time_limit(2m)
+  tab = open_tab("/")
+  for wrong in ["A1-D1 A2-B1 A3-C1 B2-E1 B3-C2 C3-D2 D3-F1 E2-F3 E3-F2", "A1-B1 A2-B3 A3-B2"] {
+    draw_map(tab, wrong)
+    tab.click("Hand in map")
+    clear(tab)
+  }
+
+  draw_map(tab, pyramid)
+  tab.click("Hand in map")
+  expect tab.is_visible("Your best here: 0 streets, 2 wrong maps · Not proved")
+}
+
 test "a practice round can be proved, and changes no best" {
   tab = open_tab("/")
   win(tab, 2, "", pyramid)
