@@ -1,11 +1,10 @@
 // Steps and questions that the page tests share. Most of them play in the first town, which is
-// a wheel of four corners: any three turns the same way go round a block.
+// the pyramid: any three turns the same way go round a block.
 import json
 import test_tabs { BrowserTab, css, open_tab, wait }
-import ./checking/maps { drawn }
 import ./planning/district { District }
 import ./rules/game { Seed }
-import ./rules/samples { game_with_map, moves_of }
+import ./rules/samples { game_with_map, moves_of, streets_of }
 
 // Makes moves such as "G 1 1 0 g", where a capital sets a bottle down and a small letter collects
 // it.
@@ -106,7 +105,7 @@ pub fn bests(tab: BrowserTab) -> List<Text> {
 
 // A round that's as if this map had been drawn, and these moves made.
 pub fn with_round(district: District, town: Seed, map: Str, moves: Str) -> BrowserTab {
-  var game = game_with_map(district, town, drawn(map).pairs())
+  var game = game_with_map(district, town, streets_of(map).pairs())
   game.set_pencil(false)
   for move in moves_of(moves) { game.make(move) }
   tab = open_tab("/")

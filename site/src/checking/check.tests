@@ -2,20 +2,20 @@ import random { Rng }
 import ../planning/district { District }
 import ../planning/plan { plan_town }
 import ../rules/game { Seed }
-import ../rules/samples { moves_of }
+import ../rules/samples {
+  clover_4, moves_of, pyramid, ring, souper_1, souper_1_moves, streets_of, twisted,
+}
 import ../rules/round { Move, streets_driven, take_notes }
 import ../rules/town { Town }
-import ./maps {
-  drawn, evidence_in, pyramid, reflected, ring, scrambled, souper_1, souper_1_moves, twisted,
-}
+import ./maps { evidence_in, reflected, scrambled }
 
 fn answer(district: District, seed: Seed, moves: Str, map: Str) -> Answer {
-  check_map(evidence_in(district, seed, moves), drawn(map))
+  check_map(evidence_in(district, seed, moves), streets_of(map))
 }
 
 fn has_rival(given: Answer, streets: Str) -> Bool {
   given is :in_doubt(Doubt { rival, .. })
-    and Shape.of(rival.ways, rival.streets) == Shape.of(rival.ways, drawn(streets))
+    and Shape.of(rival.ways, rival.streets) == Shape.of(rival.ways, streets_of(streets))
 }
 
 test "with no moves, the pyramid's rival is the ring, in either town" {
@@ -36,22 +36,22 @@ test "going round one block settles Buttercup Close" {
 }
 
 test "a rival may have more loops than any real town of its district" {
-  map = "A1-B1 A2-C1 A3-C4 A4-C3 B2-D1 B3-B4 C2-D2 D3-D4"
   rival = "A1-C1 A2-D2 A3-B1 A4-B4 B2-B3 C2-D1 C3-C4 D3-D4"
-  expect has_rival(answer(:clover, 4, "G 2 3 1 1 2 1 1 1 3", map), rival)
+  expect has_rival(answer(:clover, 4, "G 2 3 1 1 2 1 1 1 3", clover_4), rival)
 }
 
 test "a wrong map can be what proves the right one" {
-  expect check_map(evidence_in(:buttercup, 5, "", wrong: [drawn(pyramid)]), drawn(ring)) == :proved
+  expect check_map(evidence_in(:buttercup, 5, "", wrong: [streets_of(pyramid)]), streets_of(ring))
+    == :proved
   expect has_rival(
-    check_map(evidence_in(:buttercup, 5, "", wrong: [drawn(twisted)]), drawn(ring)),
+    check_map(evidence_in(:buttercup, 5, "", wrong: [streets_of(twisted)]), streets_of(ring)),
     pyramid,
   )
 }
 
 test "a refused mirror image proves the map, even in The Pea-Souper" {
-  evidence = evidence_in(:souper, 1, "", wrong: [reflected(drawn(souper_1), 3)])
-  expect check_map(evidence, drawn(souper_1)) == :proved
+  evidence = evidence_in(:souper, 1, "", wrong: [reflected(streets_of(souper_1), 3)])
+  expect check_map(evidence, streets_of(souper_1)) == :proved
 }
 
 test "The Pea-Souper 1 is proved by its 54th street" {
@@ -174,7 +174,7 @@ test "a map that only the opening rules out isn't proved by the moves after it" 
     Note { move: :collect(:gold), sight: Sight {} },
   ]
 
-  expect check_map(end, drawn(souper_1)) == :proved
-  expect check_map(Evidence { ..whole, notes: round_a_loop + whole.notes }, drawn(souper_1))
+  expect check_map(end, streets_of(souper_1)) == :proved
+  expect check_map(Evidence { ..whole, notes: round_a_loop + whole.notes }, streets_of(souper_1))
     == :cannot_be_right(:notebook)
 }

@@ -2,7 +2,8 @@ import random
 import ../planning/plan { plan_town }
 import ../rules/game { Seed }
 import ../rules/round { Move, take_notes }
-import ./maps { drawn, evidence_in, pyramid, random_streets, reflected, ring, scrambled, twisted }
+import ../rules/samples { pyramid, ring, streets_of, twisted, two_corners }
+import ./maps { evidence_in, random_streets, reflected, scrambled }
 
 fn flaw_of(evidence: Evidence, streets: Streets) -> Flaw? {
   _ = evidence.examine(streets) catch flaw { return flaw }
@@ -11,7 +12,7 @@ fn flaw_of(evidence: Evidence, streets: Streets) -> Flaw? {
 
 test "the first condition that fails is the one that's named" {
   (text, flaw) = each(
-    ("A1-B1 A2-B3 A3-B2", Flaw.too_few_corners),
+    (two_corners, Flaw.too_few_corners),
     ("A1-A2 A3-B1 B2-B3", Flaw.too_few_corners),
     ("{ring} E1-E2 E3-F1 F2-F3", Flaw.too_many_corners),
     ("A1-B1 A2-C1 A3-D1 B2-B3 C2-C3 D2-D3", Flaw.loops),
@@ -21,24 +22,25 @@ test "the first condition that fails is the one that's named" {
     (ring, Flaw.notebook),
   )
 
-  evidence = evidence_in(:buttercup, 4, "G 1 1 1", wrong: [drawn(twisted), drawn(ring)])
-  expect flaw_of(evidence, drawn(text)) == flaw and flaw_of(evidence, drawn(pyramid)) is none
+  evidence = evidence_in(:buttercup, 4, "G 1 1 1", wrong: [streets_of(twisted), streets_of(ring)])
+  expect flaw_of(evidence, streets_of(text)) == flaw
+    and flaw_of(evidence, streets_of(pyramid)) is none
 }
 
 test "a district that may have loops may have any number" {
   four_loops = "A1-B1 A2-D2 A3-A4 B2-C1 B3-B4 C2-D1 C3-C4 D3-D4"
-  expect flaw_of(evidence_in(:clover, 4, ""), drawn(four_loops)) is none
+  expect flaw_of(evidence_in(:clover, 4, ""), streets_of(four_loops)) is none
 }
 
 test "a map may fit from another start than A's first road" {
-  picture = evidence_in(:buttercup, 3, "G 1 1").examine(drawn(ring)).picture
+  picture = evidence_in(:buttercup, 3, "G 1 1").examine(streets_of(ring)).picture
   expect (picture.start.corner, picture.start.slot) == (0, 1)
   expect picture.stop.arrival.corner == 0 and picture.stop.bottles.gold == :at(0)
 }
 
 test "a map that has been refused can't be right" {
-  evidence = evidence_in(:buttercup, 5, "", wrong: [drawn(twisted), drawn(pyramid)])
-  expect flaw_of(evidence, drawn(pyramid)) == :refusal(2, :wrong_streets)
+  evidence = evidence_in(:buttercup, 5, "", wrong: [streets_of(twisted), streets_of(pyramid)])
+  expect flaw_of(evidence, streets_of(pyramid)) == :refusal(2, :wrong_streets)
 }
 
 test "a map can't be right if it would have given another reason" {

@@ -3,27 +3,27 @@ import ../planning/district { District }
 import ../planning/plan { plan_town }
 import ../rules/game { Seed }
 import ../rules/judge { find_fault }
-import ../rules/samples { sketch_of }
+import ../rules/samples { pyramid, ring, sketch_of, streets_of, twisted }
 import ../rules/town { Town }
-import ./maps { drawn, pyramid, random_streets, ring, scrambled, twisted }
+import ./maps { random_streets, scrambled }
 
 test "the pyramid and the ring are flat, and a twisted pyramid isn't" {
-  shapes = [pyramid, ring, twisted].filter_map(text => Shape.of(3, drawn(text)))
+  shapes = [pyramid, ring, twisted].filter_map(text => Shape.of(3, streets_of(text)))
   expect shapes.map(shape => shape.is_flat()) == [true, true, false] and Set.of(shapes).size == 3
 }
 
 test "a loop between opposite roads can't be laid flat" {
-  expect Shape.of(4, drawn("A1-A2 A3-A4"))?.is_flat() == true
-  expect Shape.of(4, drawn("A1-A3 A2-A4"))?.is_flat() == false
+  expect Shape.of(4, streets_of("A1-A2 A3-A4"))?.is_flat() == true
+  expect Shape.of(4, streets_of("A1-A3 A2-A4"))?.is_flat() == false
 }
 
 test "a map that's blank, unfinished or in pieces has no shape" {
   text = each("", "A1-B1 A2-B3", "A1-B1 A2-B3 A4-B2", "A1-B1 A2-B3 A3-B2 C1-D1 C2-D3 C3-D2")
-  expect Shape.of(3, drawn(text)) is none
+  expect Shape.of(3, streets_of(text)) is none
 }
 
 test "letters may be skipped" {
-  expect Shape.of(3, drawn(ring.replace("B", "Z"))) == Shape.of(3, drawn(ring))
+  expect Shape.of(3, streets_of(ring.replace("B", "Z"))) == Shape.of(3, streets_of(ring))
 }
 
 test "a town is flat, and keeps its shape however it's lettered and turned" (

@@ -3,13 +3,13 @@ import ../planning/district { District }
 import ../planning/plan { plan_town }
 import ../rules/game { Seed }
 import ../rules/round { take_notes }
-import ../rules/samples { moves_of }
-import ./maps { drawn, evidence_in, pyramid, random_moves, ring }
+import ../rules/samples { moves_of, pyramid, ring, streets_of }
+import ./maps { evidence_in, random_moves }
 import ./search { Briefing, find_town }
 import ./shape { Shape }
 
 fn picture_of(streets: Str, moves: Str) -> Picture {
-  evidence_in(:buttercup, 2, moves).examine(drawn(streets)).picture catch _ {
+  evidence_in(:buttercup, 2, moves).examine(streets_of(streets)).picture catch _ {
     panic("the map is possible")
   }
 }

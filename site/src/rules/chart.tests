@@ -5,11 +5,11 @@ import ../planning/district { District }
 import ../planning/plan { plan_town }
 import ./game { Seed }
 import ./round { take_notes }
-import ./samples { game_with_map, moves_of, sketch_of, town_of, wheel }
+import ./samples { game_with_map, moves_of, pyramid, sketch_of, town_of }
 
-// The way to the gold top by this map, after these moves in the wheel-shaped town.
+// The way to the gold top by this map, after these moves in the pyramid.
 fn way_on(size: Size, streets: Str, moves: Str) -> Text {
-  notes = take_notes(town_of(3, 4, wheel), moves_of(moves))
+  notes = take_notes(town_of(3, 4, pyramid), moves_of(moves))
   chart = Chart.of_map(sketch_of(3, size, streets), notes) else return "contradicted"
   turns = chart.way_to(:gold) else return "on the cart"
   turns.map(turn => "{turn}").join(" ")
@@ -30,24 +30,24 @@ test "the way leads to the nearest sighting, which needn't be the latest" {
 
 test "where a bottle used to be doesn't count" {
   expect way_on(1, "", "G 1 0 g 0 G 0") == "0"
-  expect way_on(4, wheel, "G 1 0 g 0 G 0") == "0"
+  expect way_on(4, pyramid, "G 1 0 g 0 G 0") == "0"
 }
 
 test "a street on the map is a short cut, even if it has never been driven" {
-  expect way_on(4, wheel, "G 1 1") == "1"
-  expect way_on(3, "A1-B0 B1-C0 C1-A0", "G 1 1") == "1"
+  expect way_on(4, pyramid, "G 1 1") == "1"
+  expect way_on(3, "A2-B1 B2-C1 C2-A1", "G 1 1") == "1"
 }
 
 test "from off the edge of the map, the way is back onto it and then by its streets" {
-  expect way_on(3, "A1-B0 B1-C0 C1-A0", "G 1 1 2") == "0 2"
+  expect way_on(3, "A2-B1 B2-C1 C2-A1", "G 1 1 2") == "0 2"
 }
 
 test "a bottle that was both seen and missed at one corner contradicts the map" {
-  expect way_on(2, "A1-B0 B1-A0", "G 1 1") == "contradicted"
-  expect way_on(2, "A1-B0 B1-A0", "B 1 1 1 b G 1") == "contradicted"
+  expect way_on(2, "A2-B1 B2-A1", "G 1 1") == "contradicted"
+  expect way_on(2, "A2-B1 B2-A1", "B 1 1 1 b G 1") == "contradicted"
 
   // Here it's missed at C and then seen there, and was left at neither.
-  expect way_on(3, "A1-B0 B1-C0 C1-C2", "G 1 1 1") == "contradicted"
+  expect way_on(3, "A2-B1 B2-C1 C2-C3", "G 1 1 1") == "contradicted"
 }
 
 test "a finished map is used just when the check finds a start for it, and from that start" (

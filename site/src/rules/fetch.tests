@@ -1,15 +1,15 @@
 import random { Rng }
-import ../checking/maps { drawn, pyramid, random_moves, random_streets, ring, scrambled }
+import ../checking/maps { random_moves, random_streets, scrambled }
 import ../planning/district { District }
 import ../planning/plan { plan_town }
 import ./game { Seed }
 import ./round { last_sight }
-import ./samples { game_with_map, moves_of }
+import ./samples { churn_2, game_with_map, moves_of, pyramid, ring, streets_of }
 import ./streets { Exit, Turn }
 import ./trail { fitting_start, follow }
 
 fn played(district: District, seed: Seed, map: Str, moves: Str) -> Game {
-  var game = game_with_map(district, seed, drawn(map).pairs())
+  var game = game_with_map(district, seed, streets_of(map).pairs())
   game.set_pencil(map.is_empty())
   for move in moves_of(moves) { game.make(move) }
   game
@@ -51,8 +51,7 @@ test "a map that has been refused is believed until no start fits" {
 test "when the first start stops fitting, the cart goes on by the next that fits" {
   settled = played(:buttercup, 9, "A1-B1 A2-C1 A3-C3 B2-D2 B3-D1 C2-D3", "G 0 2 2")
   expect settled.check() == :proved and fetching_gold(settled) == moves_of("1 0 1 g")
-  map = "A1-D1 A2-B1 A3-C1 B2-E1 B3-C2 C3-D2 D3-F1 E2-F3 E3-F2"
-  expect fetching_gold(played(:churn, 2, map, "G 2 2 1 1 1 2 2 1")) == moves_of("2 1 1 g")
+  expect fetching_gold(played(:churn, 2, churn_2, "G 2 2 1 1 1 2 2 1")) == moves_of("2 1 1 g")
 }
 
 test "nothing is fetched from here, from the cart, or once the fog has lifted" {

@@ -1,6 +1,6 @@
 import random { Rng }
 import ./round { Round, Sight }
-import ./samples { exit, game_with_map, moves_of, streets_of, wheel }
+import ./samples { exit, game_with_map, moves_of, pyramid, streets_of, twisted }
 import ./streets { Exit, Turn, Ways, exits_of }
 
 fn with_map(size: Size, streets: Str) -> Game {
@@ -11,17 +11,17 @@ fn with_map(size: Size, streets: Str) -> Game {
 }
 
 test "an unfinished map can't be handed in, and costs nothing" {
-  var game = with_map(4, "A0-B0")
+  var game = with_map(4, "A1-B1")
   game.hand_in()
   expect game.outcome == :foggy and game.refusals.is_empty()
 }
 
 test "a wrong map is counted once, even if it's drawn again" {
-  var game = with_map(4, "A0-B0 A2-C0 A1-D0 B1-D2 C1-B2 D1-C2")
+  var game = with_map(4, twisted)
   game.hand_in()
-  game.draw(:rub_out_street(exit("A0")))
+  game.draw(:rub_out_street(exit("A1")))
   expect game.known_fault() is none
-  game.draw(:join(exit("B0"), exit("A0")))
+  game.draw(:join(exit("B1"), exit("A1")))
   game.hand_in()
   expect game.known_fault() == :wrong_streets and game.refusals.size == 1
 }
@@ -81,18 +81,18 @@ test "two wrong maps count as one if and only if one is the other, lettered and 
 }
 
 test "a score counts each drive and each different wrong map, once the town is mapped" {
-  var game = with_map(4, "A0-B0 A2-C0 A1-D0 B1-D2 C1-B2 D1-C2")
+  var game = with_map(4, twisted)
   game.hand_in()
   game.hand_in()
   for move in moves_of("G 1 0 g 2") { game.make(move) }
   expect game.score() is none
-  game.restore(with_map(4, wheel).sheet)
+  game.restore(with_map(4, pyramid).sheet)
   game.hand_in()
   expect game.score() == Score { wrong_maps: 1, streets: 3 }
 }
 
 test "nothing changes once the fog has lifted" {
-  var game = with_map(4, wheel)
+  var game = with_map(4, pyramid)
   game.hand_in()
   expect game.outcome == :mapped
   finished = copy game

@@ -14,33 +14,33 @@ fn streets_after(size: Size, streets: Str, gone: Str, kept: Str) -> Streets? {
 }
 
 test "merging the ends of a trail closes a loop, whichever way round is chosen" {
-  trail = "A1-B0 B1-C0 C1-D0"
-  expect streets_after(4, trail, "D0", "A0") == streets_of("A1-B0 B1-C0 C1-A0")
-  expect streets_after(4, trail, "D0", "A2") == streets_of("A1-B0 B1-C0 C1-A2")
+  trail = "A2-B1 B2-C1 C2-D1"
+  expect streets_after(4, trail, "D1", "A1") == streets_of("A2-B1 B2-C1 C2-A1")
+  expect streets_after(4, trail, "D1", "A3") == streets_of("A2-B1 B2-C1 C2-A3")
 }
 
 test "a second lap is folded onto the first, and its side streets are kept" {
-  laps = sketch_of(3, 7, "A1-B0 B1-C0 C1-D0 D1-E0 E1-F0 E2-G0")
-  folded = merged(laps, exit("D0"), exit("A0"))?.sketch else panic("the laps fit")
-  expect folded.streets == streets_of("A1-B0 B1-C0 C1-A0 B2-G0")
+  laps = sketch_of(3, 7, "A2-B1 B2-C1 C2-D1 D2-E1 E2-F1 E3-G1")
+  folded = merged(laps, exit("D1"), exit("A1"))?.sketch else panic("the laps fit")
+  expect folded.streets == streets_of("A2-B1 B2-C1 C2-A1 B3-G1")
   expect folded.corners.keys().sorted() == [0, 1, 2, 6]
 }
 
 test "the corner that's named second is kept, unless the other is the start" {
-  expect streets_after(3, "A1-B0 B1-C0", "B2", "C0") == streets_of("A1-C1 C0-C2")
-  expect streets_after(2, "A1-B0", "A0", "B0") == streets_of("A0-A1")
+  expect streets_after(3, "A2-B1 B2-C1", "B3", "C1") == streets_of("A2-C2 C1-C3")
+  expect streets_after(2, "A2-B1", "A1", "B1") == streets_of("A1-A2")
 }
 
 test "a merge can spread until it swallows the corner that was to be kept" {
-  fold = merged(sketch_of(3, 3, "A1-B0 B1-C0"), exit("C0"), exit("B0")) else panic("it's a loop")
-  expect fold.sketch.streets == streets_of("A0-A1") and fold.road == exit("A0")
+  fold = merged(sketch_of(3, 3, "A2-B1 B2-C1"), exit("C1"), exit("B1")) else panic("it's a loop")
+  expect fold.sketch.streets == streets_of("A1-A2") and fold.road == exit("A1")
 }
 
 test "a street can't be folded back on itself, and a corner can't face two ways" {
-  expect streets_after(2, "A1-B0", "B0", "A1") is none
-  expect streets_after(3, "A1-B0 B1-C0", "C0", "A1") is none
-  expect streets_after(2, "A1-B0", "B0", "B1") is none
-  expect streets_after(2, "A1-B0", "C0", "B1") is none
+  expect streets_after(2, "A2-B1", "B1", "A2") is none
+  expect streets_after(3, "A2-B1 B2-C1", "C1", "A2") is none
+  expect streets_after(2, "A2-B1", "B1", "B2") is none
+  expect streets_after(2, "A2-B1", "C1", "B2") is none
 }
 
 // The real exit that a drawn one stands for, given that of each drawn corner's first exit.

@@ -3,20 +3,61 @@ import ../planning/district { District }
 import ../shapes/point { Point }
 import ./game { Game, Seed }
 import ./round { Move }
-import ./sketch { Sketch }
+import ./sketch { Sketch, letter }
 import ./streets { Exit, Streets, Turn, Ways, exits_of }
 import ./town { Town }
 
-// Reads an exit such as "B2", which is slot 2 of corner 1.
+// The only two shapes that Buttercup Close can have. The first town is the pyramid, in which A is
+// the tip, and B, C and D come clockwise round it.
+pub const pyramid = "A1-B1 A2-C1 A3-D1 B2-D3 B3-C2 C3-D2"
+pub const ring = "A1-B1 A2-C1 A3-C3 B2-D1 B3-D3 C2-D2"
+
+// The pyramid's connections, with A's roads in the other order.
+pub const twisted = "A1-B1 A2-D1 A3-C1 B2-D3 B3-C2 C3-D2"
+
+// Two streets join A and B, a third leads from each to C, and D is a loop on a stalk from C.
+pub const keyhole = "A1-B1 A2-B3 A3-C1 B2-C3 C2-D1 D2-D3"
+
+// A finished map that's too small for any district.
+pub const two_corners = "A1-B1 A2-B3 A3-B2"
+
+// True maps of Churn Lane 2 and Clover Cross 4.
+pub const churn_2 = "A1-D1 A2-B1 A3-C1 B2-E1 B3-C2 C3-D2 D3-F1 E2-F3 E3-F2"
+pub const clover_4 = "A1-B1 A2-C1 A3-C4 A4-C3 B2-D1 B3-B4 C2-D2 D3-D4"
+
+// A guess at Churn Lane 5, which some drives fit from B and not from A.
+pub const churn_guess = "A1-B1 A2-C1 A3-D1 B2-E2 B3-E1 C2-F2 C3-F1 D2-F3 D3-E3"
+
+// The true map of The Pea-Souper 1, and the 54 streets that prove it.
+pub const souper_1 = "A1-B1 A2-C1 A3-D1 B2-E1 B3-C2 C3-D2 D3-F1 E2-G1 E3-G3 F2-H1 F3-I1 G2-J1"
+  + " H2-J3 H3-K1 I2-L1 I3-L3 J2-K2 K3-M1 L2-N1 M2-N3 M3-N2"
+
+pub const souper_1_moves = "G 0 0 1 2 1 0 1 1 2 0 2 1 B 1 1 1 1 1 1 1 1 1 1 1 1 1 2 1 1 1 1 1"
+  + " 2 1 2 1 1 2 1 2 1 0 1 2 1 2 2 2 1 2 2 0 2 1 1"
+
+// Reads an exit such as "B2", which is B's road 2. Roads count from 1, as they do on the page.
 pub fn exit(name: Str) -> Exit {
-  Exit { corner: Int(name[0] - 'A'), slot: Int(name[1] - '0') }
+  Exit { corner: Int(name[0] - 'A'), slot: Int(name[1] - '1') }
 }
 
-// Reads streets such as "A0-B0 A1-A2".
+// Reads streets such as "A2-C1 B1-B3". The first is from A's road 2 to C's road 1.
 pub fn streets_of(text: Str) -> Streets {
   var streets = Streets()
   for word in text.words() { expect streets.join(exit(word[..2]), exit(word[3..])) }
   streets
+}
+
+// Streets as `streets_of` reads them.
+pub fn written(streets: Streets) -> Text {
+  names = streets.pairs().map(((a, b)) => {
+    "{letter(a.corner)}{a.slot + 1}-{letter(b.corner)}{b.slot + 1}"
+  })
+
+  names.join(" ")
+}
+
+pub fn true_map(district: District, seed: Seed) -> Text {
+  written(Game(district, seed).address().plan().town.streets)
 }
 
 pub fn town_of(ways: Ways, size: Size, text: Str) -> Town {
@@ -44,7 +85,7 @@ pub fn game_with_map(district: District, seed: Seed, streets: [(Exit, Exit)]) ->
 
 // A drive from the start that comes in by every exit of the town: each turn, and where it arrives.
 pub fn tour(town: Town) -> List<(Turn, Exit)> {
-  var drives = List<(Turn, Exit)>(), cart = exit("A0"), visited = Set<Size>()
+  var drives = List<(Turn, Exit)>(), cart = exit("A1"), visited = Set<Size>()
   for leaving in there_and_back(town, 0, edit visited) {
     turn = (leaving.slot - cart.slot).floor_mod(town.ways)
     cart = town.streets.ends[leaving]
@@ -68,12 +109,6 @@ fn there_and_back(town: Town, corner: Size, edit visited: Set<Size>) -> List<Exi
 
   exits
 }
-
-// A is in the middle of a ring road, on which B, C and D come in clockwise order.
-pub const wheel = "A0-B0 A1-C0 A2-D0 B1-D2 C1-B2 D1-C2"
-
-// Two streets join A and B, a third leads from each to C, and D is a loop on a stalk from C.
-pub const keyhole = "A0-B0 A1-B2 A2-C0 B1-C2 C1-D0 D1-D2"
 
 // Reads moves such as "G 1 1 0 g", where a capital sets a bottle down and a small letter collects
 // it.

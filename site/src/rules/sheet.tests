@@ -4,15 +4,15 @@ test "the pencil draws a corner for each new street, and none for going back" {
   var sheet = Sheet { sketch: Sketch(3) }
   sheet.catch_up([1, 2, 0])
   sheet.catch_up([1, 2, 0, 1, 2])
-  expect sheet.sketch.streets == streets_of("A1-B0 B2-C0 A0-D0")
+  expect sheet.sketch.streets == streets_of("A2-B1 B3-C1 A1-D1")
 }
 
 test "what was rubbed out stays out until the trail is retraced" {
   var sheet = Sheet { sketch: sketch_of(3, 1, ""), drives: 2 }
   sheet.catch_up([1, 0, 1])
-  expect sheet.sketch.streets == streets_of("A2-B0")
+  expect sheet.sketch.streets == streets_of("A3-B1")
   sheet.retrace([1, 0, 1])
-  expect sheet.sketch.streets == streets_of("A2-B0 A1-C0")
+  expect sheet.sketch.streets == streets_of("A3-B1 A2-C1")
 }
 
 test "the pencil waits while the cart is off the map" {

@@ -1,47 +1,47 @@
 import ../planning/district { District }
 import ./game { Game, Seed }
 import ./round { real_stops, take_notes }
-import ./samples { exit, game_with_map, keyhole, moves_of, sketch_of, town_of, wheel }
+import ./samples { exit, game_with_map, keyhole, moves_of, pyramid, sketch_of, town_of }
 
-// The trail on this sketch, after these moves in the wheel-shaped town.
+// The trail on this sketch, after these moves in the pyramid.
 fn trail_on(size: Size, streets: Str, moves: Str) -> Trail {
-  trace(sketch_of(3, size, streets), take_notes(town_of(3, 4, wheel), moves_of(moves)))
+  trace(sketch_of(3, size, streets), take_notes(town_of(3, 4, pyramid), moves_of(moves)))
 }
 
 test "the trail counts exits clockwise from the road just used" {
-  trail = trail_on(4, wheel, "1 B 2 0 1")
-  expect trail.stops == ["A0", "C0", "D1", "C2", "A1"].map(name => exit(name))
+  trail = trail_on(4, pyramid, "1 B 2 0 1")
+  expect trail.stops == ["A1", "C1", "D2", "C3", "A2"].map(name => exit(name))
   expect trail.bottles == Bottles { blue: :at(2) }
 }
 
 test "a bottle that turns up at another corner is a lead" {
-  trail = trail_on(4, "A1-B0 B1-C0 C1-D0", "G 1 1 1")
-  expect trail.lead == Lead { bottle: :gold, stop: 3, arrival: exit("D0"), left_at: 0 }
+  trail = trail_on(4, "A2-B1 B2-C1 C2-D1", "G 1 1 1")
+  expect trail.lead == Lead { bottle: :gold, stop: 3, arrival: exit("D1"), left_at: 0 }
   expect trail.clash is none
 }
 
 test "a lead stands after the bottle has been collected" {
-  trail = trail_on(4, "A1-B0 B1-C0 C1-D0", "G 1 1 1 g 0")
+  trail = trail_on(4, "A2-B1 B2-C1 C2-D1", "G 1 1 1 g 0")
   expect trail.lead?.stop == 3 and trail.bottles == Bottles {}
 }
 
 test "a bottle that isn't where the map says is a clash" {
-  trail = trail_on(2, "A1-B0 B1-A0", "G 1 1 1 1")
+  trail = trail_on(2, "A2-B1 B2-A1", "G 1 1 1 1")
   expect trail.clash == Clash { bottle: :gold, stop: 2 }
 }
 
 test "the cart leaves the map at a loose end, and comes back the same way" {
-  expect trail_on(2, "A1-B0", "1 2 1").cart() is none
-  expect trail_on(2, "A1-B0", "1 2 1 0 1").cart() is none
-  expect trail_on(2, "A1-B0", "1 2 1 0 2").cart() == exit("B2")
+  expect trail_on(2, "A2-B1", "1 2 1").cart() is none
+  expect trail_on(2, "A2-B1", "1 2 1 0 1").cart() is none
+  expect trail_on(2, "A2-B1", "1 2 1 0 2").cart() == exit("B3")
 }
 
 test "a bottle that's found off the map is no lead" {
-  expect trail_on(2, "A1-B0", "G 1 1 1").lead is none
+  expect trail_on(2, "A2-B1", "G 1 1 1").lead is none
 }
 
 test "a true map never disagrees with the notebook" (moves: List<Move>) {
-  for streets in [wheel, keyhole] {
+  for streets in [pyramid, keyhole] {
     trail = trace(sketch_of(3, 4, streets), take_notes(town_of(3, 4, streets), moves))
     expect trail.lead is none and trail.clash is none and trail.cart() is not none
   }

@@ -2,12 +2,12 @@ import ../rules/samples { exit, keyhole, sketch_of }
 
 test "a lone corner has the road just used at the bottom, and its next exit on the left" {
   diagram = Diagram(Sketch(4))
-  expect diagram.along(exit("A0"), 10.0).distance_to(Point { y: 10.0 }) < 0.001
-  expect diagram.along(exit("A1"), 10.0).distance_to(Point { x: -10.0 }) < 0.001
+  expect diagram.along(exit("A1"), 10.0).distance_to(Point { y: 10.0 }) < 0.001
+  expect diagram.along(exit("A2"), 10.0).distance_to(Point { x: -10.0 }) < 0.001
 }
 
 test "two corners that share one street face each other" {
-  curve = Diagram(sketch_of(3, 2, "A2-B1")).curve(exit("A2"), exit("B1"))
+  curve = Diagram(sketch_of(3, 2, "A3-B2")).curve(exit("A3"), exit("B2"))
   expect curve.from.distance_to(Point { x: 20.0 }) < 0.001
   expect curve.at(0.5).distance_to(Point { x: 75.0 }) < 0.001
   expect curve.to.distance_to(Point { x: 130.0 }) < 0.001
@@ -27,7 +27,7 @@ test "streets leave a corner in clockwise order, wherever the corners are" (plac
 }
 
 test "a trail that keeps turning one way doesn't land on itself" {
-  var sketch = Sketch(3), arrival = exit("A0")
+  var sketch = Sketch(3), arrival = exit("A1")
   for _ in 0..12 {
     loose = arrival.turned(1, 3)
     place = Diagram(sketch).room_beyond(loose)
@@ -37,17 +37,17 @@ test "a trail that keeps turning one way doesn't land on itself" {
 }
 
 test "a street that sets off the wrong way doesn't double back through its own corners" {
-  var sketch = sketch_of(3, 4, "A0-C0 A1-B0 A2-D0 B1-C2 B2-D1 C1-D2")
+  var sketch = sketch_of(3, 4, "A1-C1 A2-B1 A3-D1 B2-C3 B3-D2 C2-D3")
   places = [Point { x: -80.0 }, Point { x: 80.0 }, Point { y: -170.0 }, Point { y: 170.0 }]
   for corner, place in places { sketch.move_corner(corner, place) }
   diagram = Diagram(sketch)
-  expect diagram.bend(exit("C1"), exit("D2")) > 1.9
-  line = diagram.curve(exit("C1"), exit("D2")).line(40)
+  expect diagram.bend(exit("C2"), exit("D3")) > 1.9
+  line = diagram.curve(exit("C2"), exit("D3")).line(40)
   expect line[3..38].all(point => places.all(place => point.distance_to(place) > 28.0))
 }
 
 test "a street between a crossroads' opposite exits goes round the corner" {
-  line = Diagram(sketch_of(4, 1, "A0-A2")).curve(exit("A0"), exit("A2")).line(40)
+  line = Diagram(sketch_of(4, 1, "A1-A3")).curve(exit("A1"), exit("A3")).line(40)
   expect line[20].length() > loose_length
 }
 

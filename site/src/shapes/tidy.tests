@@ -1,6 +1,6 @@
 import ../planning/district { District }
 import ../planning/plan { plan_town }
-import ../rules/samples { sketch_of, wheel }
+import ../rules/samples { pyramid, sketch_of }
 
 // A true map of a town, with its corners in a row.
 fn tangle(district: District, seed: Int) -> Sketch {
@@ -20,8 +20,8 @@ fn closest_corners(sketch: Sketch) -> F64 {
   closest
 }
 
-test "a tangled wheel is drawn with no crossings" {
-  sketch = sketch_of(3, 4, wheel)
+test "a tangled pyramid is drawn with no crossings" {
+  sketch = sketch_of(3, 4, pyramid)
   expect crossings(Diagram(sketch)) > 0
   expect crossings(Diagram(tidied(sketch))) == 0
 }

@@ -1,10 +1,8 @@
 import test_tabs { BrowserTab, css, open_tab }
-import ../checking/maps { pyramid, souper_1, true_map }
+import ../rules/samples { churn_guess, clover_4, pyramid, souper_1, true_map }
 import ../helpers { advice, checked, clear, corners, drive, give_up, headline, places, with_round }
 
 with test_tabs
-
-const clover_4 = "A1-B1 A2-C1 A3-C4 A4-C3 B2-D1 B3-B4 C2-D2 D3-D4"
 
 // The notebook's lines from this stop on, such as "2 Back Found gold Took gold".
 fn lines_from(tab: BrowserTab, first: Size) -> List<Text> {
@@ -101,8 +99,7 @@ test "in a big town, each bottle is fetched by the map's shortest way" {
 }
 
 test "the advice, the check and a fetch all set out from the first start that fits" {
-  map = "A1-B1 A2-C1 A3-D1 B2-E2 B3-E1 C2-F2 C3-F1 D2-F3 D3-E3"
-  tab = with_round(:churn, 5, map, "G 1 B 1 2 2")
+  tab = with_round(:churn, 5, churn_guess, "G 1 B 1 2 2")
   expect advice(tab).contains("if you set out from B, and not from A")
   expect checked(tab) == "In doubt."
   expect tab.texts(css(".caption"))[0] == "Your map, setting out from road 2 of B"

@@ -4,7 +4,7 @@ import ../planning/district { District }
 import ../planning/plan { plan_town }
 import ../rules/game { Seed }
 import ../rules/round { Move }
-import ../rules/samples { game_with_map, moves_of, streets_of, tour }
+import ../rules/samples { game_with_map, moves_of, streets_of, tour, twisted, two_corners }
 import ../rules/streets { Exit, Ways, exits_of }
 import ../helpers { advice, with_round }
 
@@ -20,18 +20,18 @@ fn refusal(district: District, seed: Seed, streets: [(Exit, Exit)]) -> Text {
 }
 
 test "a map with too few corners is told so" {
-  expect refusal(:buttercup, 2, streets_of("A0-B0 A1-B2 A2-B1").pairs())
+  expect refusal(:buttercup, 2, streets_of(two_corners).pairs())
     == "The fog stays. There are more corners out there than on your map."
 }
 
 test "a map with too many corners is told so" {
-  prism = "A0-B1 B0-C1 C0-A1 D1-E0 E1-F0 F1-D0 A2-D2 B2-E2 C2-F2"
+  prism = "A1-B2 B1-C2 C1-A2 D2-E1 E2-F1 F2-D1 A3-D3 B3-E3 C3-F3"
   expect refusal(:buttercup, 2, streets_of(prism).pairs())
     == "The fog stays. Some of the corners on your map are really the same one."
 }
 
 test "a map with the right number of corners and the wrong streets is told so" {
-  expect refusal(:buttercup, 2, streets_of("A0-B0 A2-C0 A1-D0 B1-D2 C1-B2 D1-C2").pairs())
+  expect refusal(:buttercup, 2, streets_of(twisted).pairs())
     == "The fog stays. You have the right number of corners, but the streets don't join up that way."
 }
 
@@ -48,7 +48,7 @@ test "a mirror image is told so, with three roads to a corner or four" {
 }
 
 test "a true map that's drawn with A facing another way isn't called wrong" {
-  turned = "A0-D0 A1-B0 A2-C0 B1-E0 B2-E2 C1-F0 C2-D1 D2-F2 E1-F1"
+  turned = "A1-D1 A2-B1 A3-C1 B2-E1 B3-E3 C2-F1 C3-D2 D3-F3 E2-F2"
   var game = game_with_map(:churn, 2, streets_of(turned).pairs())
   for move in moves_of("G 2 2 2") { game.make(move) }
   tab = open_tab("/")
@@ -87,7 +87,7 @@ test "no true map is warned against, wherever it has the cart setting out" {
 }
 
 test "a finished map that fits from no start is still called wrong" {
-  var game = game_with_map(:buttercup, 2, streets_of("A0-B0 A1-B2 A2-B1").pairs())
+  var game = game_with_map(:buttercup, 2, streets_of(two_corners).pairs())
   for move in moves_of("G 1 1") { game.make(move) }
   tab = open_tab("/")
   tab.store(:unsent, "round", json.encode(game))
@@ -96,7 +96,7 @@ test "a finished map that fits from no start is still called wrong" {
 
 test "on a phone, the advice doesn't cover the reason for a wrong map" {
   set_time_limit(2m)
-  tab = with_round(:buttercup, 2, "A1-B1 A2-B3 A3-B2", "")
+  tab = with_round(:buttercup, 2, two_corners, "")
   tab.resize(390, 844)
   tab.click("Hand in map")
   (reason, below) = (tab.bounding_box(css(".refusal")), tab.bounding_box(css(".advice")))

@@ -1,7 +1,7 @@
 import random
 import test_tabs { BrowserTab, css, open_tab }
-import ../checking/maps { pyramid, ring, souper_1, souper_1_moves, twisted }
 import ../rules/game { Seed }
+import ../rules/samples { pyramid, ring, souper_1, souper_1_moves, twisted, two_corners }
 import ../helpers {
   advice, checked, draw_map, drive, give_up, headline, join, pick, places, street, with_round,
 }
@@ -60,7 +60,7 @@ test "a map is proved even if it only fits from another start" {
 
 test "a map that can't be right is told why, and can still be handed in" {
   (map, why) = each(
-    ("A1-B1 A2-B3 A3-B2", "has too few corners. The briefing says 4 three-way corners."),
+    (two_corners, "has too few corners. The briefing says 4 three-way corners."),
     ("{ring} E1-F1 E2-F3 E3-F2", "has too many corners. The briefing says 4 three-way corners."),
     ("A1-B1 A2-C1 A3-D1 B2-B3 C2-C3 D2-D3", "has a loop, and the briefing allows no loops here."),
     ("A1-B1 A2-B3 A3-B2 C1-D1 C2-D3 C3-D2", "isn't in one piece."),

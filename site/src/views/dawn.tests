@@ -1,4 +1,5 @@
 import test_tabs { BrowserTab, css, open_tab, wait }
+import ../rules/samples { two_corners }
 import ../shapes/point { Point }
 import ../helpers { choose, clear, corners, drive, join, map_first_town, pick }
 
@@ -19,7 +20,7 @@ test "a true map lifts the fog, and it stays lifted" {
 test "a wrong map is refused, counted once, and can be put right" {
   tab = open_tab("/")
   tab.click("Add corner")
-  join(tab, "A1-B1 A2-B3 A3-B2")
+  join(tab, two_corners)
   tab.click("Hand in map")
   expect tab.texts(css(".refusal"))
     == ["The fog stays. There are more corners out there than on your map."]
@@ -28,7 +29,7 @@ test "a wrong map is refused, counted once, and can be put right" {
   clear(tab)
   expect tab.count(css(".refusal")) == 0
 
-  // This is the wheel, with D at its hub, and it's drawn without driving a yard.
+  // This is the pyramid, with D at its tip, and it's drawn without driving a yard.
   for _ in 0..3 { tab.click("Add corner") }
   join(tab, "D2-C3 D3-A1 D1-B2 C1-B1 A2-C2 B3-A3")
   tab.click("Hand in map")

@@ -1,7 +1,7 @@
 import test_tabs { BrowserTab, css, open_blank_tab, open_tab, wait }
-import ../checking/maps { drawn, pyramid, ring, true_map }
 import ../checking/shape { Shape }
 import ../rules/game { Seed }
+import ../rules/samples { churn_guess, pyramid, ring, streets_of, true_map }
 import ../helpers { checked, corners, drive, headline, loose_end, with_round }
 
 with test_tabs
@@ -9,7 +9,7 @@ with test_tabs
 fn rival_in_words(tab: BrowserTab) -> Text { tab.attribute(css("#rival"), "aria-label") else "" }
 
 fn rival_streets(tab: BrowserTab) -> Streets {
-  drawn(rival_in_words(tab).replace("The rival's streets are ", "").cut('.').0)
+  streets_of(rival_in_words(tab).replace("The rival's streets are ", "").cut('.').0)
 }
 
 // The letter that's drawn nearest to a part of one picture.
@@ -34,7 +34,7 @@ test "the pyramid's rival is the ring, and two towns give the very same pictures
   [second, third] = [2, 3].map(town => {
     tab = with_round(:buttercup, Seed(town), pyramid, "")
     expect tab.count(css("#rival")) == 0 and checked(tab) == "In doubt."
-    expect Shape.of(3, rival_streets(tab)) == Shape.of(3, drawn(ring))
+    expect Shape.of(3, rival_streets(tab)) == Shape.of(3, streets_of(ring))
     expect tab.texts(css("#rival .letter")) == ["A", "B", "C", "D"]
     all = shown(tab)
     tab.close()
@@ -73,8 +73,7 @@ test "each picture has the cart and the bottles, which follow the test drive" {
 
 test "a map that fits from another start has the cart where that start puts it" {
   set_time_limit(2m)
-  map = "A1-B1 A2-C1 A3-D1 B2-E2 B3-E1 C2-F2 C3-F1 D2-F3 D3-E3"
-  tab = with_round(:churn, 5, map, "G 1 B 1")
+  tab = with_round(:churn, 5, churn_guess, "G 1 B 1")
   tab.click("Tidy")
   expect headline(tab) == "Your map fits your notebook" and checked(tab) == "In doubt."
   wait(1s)

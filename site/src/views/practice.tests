@@ -1,11 +1,8 @@
 import test_tabs { BrowserTab, css, open_tab }
+import ../rules/samples { pyramid, ring }
 import ../helpers { bests, drive, give_up, join }
 
 with test_tabs
-
-// The true maps of two towns in Buttercup Close.
-const town_2 = "A1-B1 A2-C1 A3-D1 B2-D3 B3-C2 C3-D2"
-const town_3 = "A1-B1 A2-B3 A3-C1 B2-D1 C2-D3 C3-D2"
 
 // Drives to and fro this many times, and then draws these streets and hands them in.
 fn hand_in(tab: BrowserTab, streets: Str, drives: Int) {
@@ -30,7 +27,7 @@ test "a town that was given up is only for practice, even after another round an
   tab.visit("/?district=buttercup&town=2")
   note = "Practice round You've seen this town before, so it can't earn a best score."
   expect tab.texts(css(".practice")) == [note]
-  hand_in(tab, town_2, 0)
+  hand_in(tab, pyramid, 0)
   tab.reload()
   expect tab.is_visible("The fog lifts!") and tab.texts(css(".verdict dd")) == ["0", "0"]
   expect tab.texts(css(".practice")) == [note] and bests(tab).is_empty()
@@ -39,28 +36,28 @@ test "a town that was given up is only for practice, even after another round an
 test "only a town's first true map counts toward the best" {
   set_time_limit(2m)
   tab = open_tab("/")
-  hand_in(tab, town_2, 20)
+  hand_in(tab, pyramid, 20)
   expect not is_practice(tab)
   tab.reload()
   expect not is_practice(tab) and tab.is_visible("Your best here: 20 streets · Not proved")
   tab.visit("/?district=buttercup&town=2")
-  hand_in(tab, town_2, 12)
+  hand_in(tab, pyramid, 12)
   expect is_practice(tab) and tab.texts(css(".verdict dd")) == ["12", "0"]
   expect tab.is_visible("Your best here: 20 streets · Not proved")
   tab.visit("/?district=buttercup&town=3")
-  hand_in(tab, town_3, 15)
+  hand_in(tab, ring, 15)
   expect not is_practice(tab) and tab.is_visible("Your best here: 15 streets · Not proved")
 }
 
 test "a wrong map or a round that's thrown away doesn't make a town seen" {
   tab = open_tab("/")
-  hand_in(tab, town_3, 0)
+  hand_in(tab, ring, 0)
   expect tab.count(css(".refusal")) == 1 and not is_practice(tab)
   tab.visit("/?district=churn&town=2")
   tab.click("Set out")
   give_up(tab)
   tab.visit("/?district=buttercup&town=2")
-  hand_in(tab, town_2, 1)
+  hand_in(tab, pyramid, 1)
   expect not is_practice(tab) and tab.is_visible("Your best here: 1 street · Not proved")
 }
 
@@ -68,7 +65,7 @@ test "a practice round counts its wrong maps, and says what it is when it's give
   tab = open_tab("/")
   give_up(tab)
   tab.visit("/?district=buttercup&town=2")
-  hand_in(tab, town_3, 2)
+  hand_in(tab, ring, 2)
   give_up(tab)
   expect is_practice(tab) and tab.texts(css(".verdict dd")) == ["2", "1"]
 }
@@ -86,7 +83,7 @@ test "a town that's seen in one tab is seen in another, even one that missed it"
   expect is_practice(tab) == is_heard
   drive(tab, "G")
   expect is_practice(tab)
-  hand_in(tab, town_2, 0)
+  hand_in(tab, pyramid, 0)
   expect is_practice(tab) and tab.is_visible("The fog lifts!") and bests(tab).is_empty()
 }
 
@@ -96,6 +93,6 @@ test "a town stays seen when the round and the scores can't be read" {
   for key in ["round", "scores"] { tab.store(:unsent, key, "\{oops") }
   tab.reload()
   expect is_practice(tab)
-  hand_in(tab, town_2, 0)
+  hand_in(tab, pyramid, 0)
   expect tab.is_visible("The fog lifts!") and tab.count(css(".best")) == 0
 }

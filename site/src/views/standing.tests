@@ -1,6 +1,6 @@
 // Whether a win is proved, at the round's end and among the bests.
 import test_tabs { BrowserTab, css, open_tab }
-import ../checking/maps { pyramid, ring }
+import ../rules/samples { churn_2, pyramid, ring, two_corners }
 import ../helpers { bests, clear, draw_map, drive, give_up }
 
 with test_tabs
@@ -39,7 +39,7 @@ test "bests go by wrong maps, then by proof, and then by streets" {
 test "a guess that wins after two wrong maps isn't proved" {
   set_time_limit(2m)
   tab = open_tab("/")
-  for wrong in ["A1-D1 A2-B1 A3-C1 B2-E1 B3-C2 C3-D2 D3-F1 E2-F3 E3-F2", "A1-B1 A2-B3 A3-B2"] {
+  for wrong in [churn_2, two_corners] {
     draw_map(tab, wrong)
     tab.click("Hand in map")
     clear(tab)

@@ -1,6 +1,6 @@
 import test_tabs { BrowserTab, css, open_tab }
-import ../checking/maps { pyramid, true_map }
 import ../planning/district { District }
+import ../rules/samples { churn_guess, pyramid, true_map }
 import ../helpers { advice, checked, draw_map, drive, headline, places, with_round }
 
 with test_tabs
@@ -57,8 +57,7 @@ test "by hand, the next step is marked, and Drive it does the rest" {
 }
 
 test "a drive stops early at what neither picture expects" {
-  map = "A1-B1 A2-C1 A3-D1 B2-E2 B3-E1 C2-F2 C3-F1 D2-F3 D3-E3"
-  tab = with_round(:churn, 5, map, "G 1 B")
+  tab = with_round(:churn, 5, churn_guess, "G 1 B")
   tab.click("Check my map")
   expect steps(tab).size == 2
   tab.click("Drive it")
