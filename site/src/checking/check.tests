@@ -3,11 +3,11 @@ import ../planning/district { District }
 import ../planning/plan { plan_town }
 import ../rules/game { Seed }
 import ../rules/samples {
-  clover_4, moves_of, pyramid, ring, souper_1, souper_1_moves, streets_of, twisted,
+  clover_4, evidence_in, moves_of, pyramid, ring, souper_1, souper_1_moves, streets_of, twisted,
 }
 import ../rules/round { Move, streets_driven, take_notes }
+import ../rules/shuffled { reflected, scrambled }
 import ../rules/town { Town }
-import ./maps { evidence_in, reflected, scrambled }
 
 fn answer(district: District, seed: Seed, moves: Str, map: Str) -> Answer {
   check_map(evidence_in(district, seed, moves), streets_of(map))

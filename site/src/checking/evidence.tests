@@ -2,8 +2,8 @@ import random
 import ../planning/plan { plan_town }
 import ../rules/game { Seed }
 import ../rules/round { Move, take_notes }
-import ../rules/samples { pyramid, ring, streets_of, twisted, two_corners }
-import ./maps { evidence_in, random_streets, reflected, scrambled }
+import ../rules/samples { evidence_in, pyramid, ring, streets_of, twisted, two_corners }
+import ../rules/shuffled { random_streets, reflected, scrambled }
 
 fn flaw_of(evidence: Evidence, streets: Streets) -> Flaw? {
   _ = evidence.examine(streets) catch flaw { return flaw }

@@ -6,13 +6,13 @@ import ../planning/plan { plan_town }
 import ../rules/game { Refusal, Seed }
 import ../rules/judge { find_fault }
 import ../rules/round { Note, take_notes }
-import ../rules/samples { sketch_of }
+import ../rules/samples { sketch_with }
+import ../rules/shuffled { random_moves, scrambled }
 import ../rules/sketch { Sketch }
 import ../rules/streets { Exit, Streets, Ways, exits_of }
 import ../rules/town { Town }
 import ./check { check_map }
 import ./evidence { Evidence }
-import ./maps { random_moves, scrambled }
 
 // Each town of this size that has these streets, flat or not, and once for each of its starts.
 fn towns_from(streets: Streets, ways: Ways, reached: Size, size: Size) -> List<Town> {
@@ -43,12 +43,6 @@ fn is_flat(town: Town) -> Bool {
 fn fits_briefing(town: Town, district: District) -> Bool {
   has_loops = town.streets.ends.any((near, far) => near.corner == far.corner)
   (district.loops > 0 or not has_loops) and is_flat(town)
-}
-
-fn sketch_with(ways: Ways, streets: Streets) -> Sketch {
-  var sketch = sketch_of(ways, streets.ends.size / ways, "")
-  for (near, far) in streets.pairs() { expect sketch.join(near, far) }
-  sketch
 }
 
 fn agrees(town: Town, notes: [Note], refusals: [Refusal]) -> Bool {

@@ -3,7 +3,7 @@ import ../planning/plan { plan_town }
 import ../rules/game { Seed }
 import ../rules/round { take_notes }
 import ../rules/samples { moves_of }
-import ./maps { random_moves }
+import ../rules/shuffled { random_moves }
 import ./picture { Picture }
 
 // The shape of each town that the search comes to, in order.

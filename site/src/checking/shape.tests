@@ -3,9 +3,9 @@ import ../planning/district { District }
 import ../planning/plan { plan_town }
 import ../rules/game { Seed }
 import ../rules/judge { find_fault }
-import ../rules/samples { pyramid, ring, sketch_of, streets_of, twisted }
+import ../rules/samples { pyramid, ring, sketch_with, streets_of, twisted }
+import ../rules/shuffled { random_streets, scrambled }
 import ../rules/town { Town }
-import ./maps { random_streets, scrambled }
 
 test "the pyramid and the ring are flat, and a twisted pyramid isn't" {
   shapes = [pyramid, ring, twisted].filter_map(text => Shape.of(3, streets_of(text)))
@@ -43,11 +43,7 @@ test "shapes are equal, or mirror images, just when the judge says so" (seed: In
   shape = Shape.of(ways, random_streets(ways, size, edit rng)) else return
   town = Town.of(ways, size, shape.streets()) else panic("a shape is a town")
   for _ in 0..10 {
-    var sketch = sketch_of(ways, size, "")
-    for (near, far) in random_streets(ways, size, edit rng).pairs() {
-      expect sketch.join(near, far)
-    }
-
+    sketch = sketch_with(ways, random_streets(ways, size, edit rng))
     other = Shape.of(ways, sketch.streets)
     expect find_fault(sketch, town)
       == if other == shape {

@@ -3,8 +3,8 @@ import ../planning/district { District }
 import ../planning/plan { plan_town }
 import ../rules/game { Seed }
 import ../rules/round { take_notes }
-import ../rules/samples { moves_of, pyramid, ring, streets_of }
-import ./maps { evidence_in, random_moves }
+import ../rules/samples { evidence_in, moves_of, pyramid, ring, streets_of }
+import ../rules/shuffled { random_moves }
 import ./search { Briefing, find_town }
 import ./shape { Shape }
 

@@ -1,11 +1,11 @@
 import random
-import ../checking/maps { random_moves, random_streets, scrambled }
 import ../checking/picture { Picture }
 import ../planning/district { District }
 import ../planning/plan { plan_town }
 import ./game { Seed }
 import ./round { take_notes }
 import ./samples { game_with_map, moves_of, pyramid, sketch_of, town_of }
+import ./shuffled { random_moves, random_streets, scrambled }
 
 // The way to the gold top by this map, after these moves in the pyramid.
 fn way_on(size: Size, streets: Str, moves: Str) -> Text {

@@ -1,11 +1,11 @@
 import random { Rng }
-import ../checking/maps { random_moves }
 import ../planning/district { District }
 import ../planning/plan { plan_town }
 import ./game { Seed }
 import ./round { Bottle, Move, real_stops, take_notes, turns_of }
 import ./samples { moves_of }
 import ./sheet { Sheet }
+import ./shuffled { random_moves }
 import ./streets { Turn, exits_of }
 import ./town { Town }
 import ./trail { follow, is_on_sheet }

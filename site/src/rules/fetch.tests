@@ -1,10 +1,10 @@
 import random { Rng }
-import ../checking/maps { random_moves, random_streets, scrambled }
 import ../planning/district { District }
 import ../planning/plan { plan_town }
 import ./game { Seed }
 import ./round { last_sight }
 import ./samples { churn_2, game_with_map, moves_of, pyramid, ring, streets_of }
+import ./shuffled { random_moves, random_streets, scrambled }
 import ./streets { Exit, Turn }
 import ./trail { fitting_start, follow }
 

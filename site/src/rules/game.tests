@@ -1,7 +1,8 @@
-import random { Rng }
+import random
 import ./round { Round, Sight }
 import ./samples { exit, game_with_map, moves_of, pyramid, streets_of, twisted }
-import ./streets { Exit, Turn, Ways, exits_of }
+import ./shuffled { random_streets, relettered }
+import ./streets { Exit, Turn, Ways }
 
 fn with_map(size: Size, streets: Str) -> Game {
   var game = Game(:buttercup, 2)
@@ -26,20 +27,6 @@ test "a wrong map is counted once, even if it's drawn again" {
   expect game.known_fault() == :wrong_streets and game.refusals.size == 1
 }
 
-// A finished map whose streets are laid at random. It may be in several pieces.
-fn random_map(ways: Ways, size: Size, edit rng: Rng) -> List<(Exit, Exit)> {
-  var ends = List.filled_by(size, corner => exits_of(corner, ways)).flat_map(exits => exits)
-  rng.shuffle(edit ends)
-  ends.chunks(2).map(pair => (pair[0], pair[1]))
-}
-
-// The same map, with each corner's first exit moved to where `firsts` says.
-fn redrawn(streets: [(Exit, Exit)], ways: Ways, firsts: [Exit]) -> List<(Exit, Exit)> {
-  streets.map(((a, b)) => {
-    (firsts[a.corner].turned(a.slot, ways), firsts[b.corner].turned(b.slot, ways))
-  })
-}
-
 // Every way to give this many corners their letters, and to turn each one.
 fn letterings(ways: Ways, size: Size) -> List<List<Exit>> {
   var all: List<List<Exit>> = [[]]
@@ -55,11 +42,11 @@ fn letterings(ways: Ways, size: Size) -> List<List<Exit>> {
 }
 
 // Hands in both maps, in a district that has more corners than either.
-fn wrong_maps(ways: Ways, first: [(Exit, Exit)], second: [(Exit, Exit)]) -> Int {
+fn wrong_maps(ways: Ways, first: Streets, second: Streets) -> Int {
   district = if ways == 3 { District.souper } else { District.curdle }
-  var game = game_with_map(district, 1, first)
+  var game = game_with_map(district, 1, first.pairs())
   game.hand_in()
-  game.restore(game_with_map(district, 1, second).sheet)
+  game.restore(game_with_map(district, 1, second.pairs()).sheet)
   game.hand_in()
   game.refusals.size
 }
@@ -70,12 +57,12 @@ test "two wrong maps count as one if and only if one is the other, lettered and 
   set_time_limit(2m)
   var rng = random.new(seed)
   (ways, size) = each((3, 2), (3, 4), (4, 1), (4, 2), (4, 3))
-  first = random_map(ways, size, edit rng)
-  same = letterings(ways, size).map(firsts => redrawn(first, ways, firsts))
+  first = random_streets(ways, size, edit rng)
+  same = letterings(ways, size).map(firsts => relettered(first, ways, firsts))
   expect wrong_maps(ways, first, same[rng.below(same.size)]) == 1
 
-  other = random_map(ways, size - 2 * rng.below((size + 1) / 2), edit rng)
-  is_same = same.any(map => map.all(((a, b)) => other.has((a, b)) or other.has((b, a))))
+  other = random_streets(ways, size - 2 * rng.below((size + 1) / 2), edit rng)
+  is_same = same.has(other)
   expect wrong_maps(ways, first, other) == if is_same { 1 } else { 2 }
   expect wrong_maps(ways, other, first) == if is_same { 1 } else { 2 }
 }

@@ -1,25 +1,15 @@
 import random
-import ./samples { exit, keyhole, pyramid, sketch_of, town_of, twisted, two_corners }
+import ./samples { exit, keyhole, pyramid, sketch_of, sketch_with, town_of, twisted, two_corners }
+import ./shuffled { scrambled }
 
 // This town isn't the same as its mirror image.
 const lopsided = "A1-B1 A2-C1 A3-A4 B2-C4 B3-B4 C2-D1 C3-D4 D2-D3"
 
-// Draws the town with its corners lettered in any order, and each facing any way.
-fn scrambled(town: Town, seed: Int) -> Sketch {
-  var rng = random.new(seed)
-  var pairing = List.filled_by(town.size, corner => Exit { corner, slot: rng.below(town.ways) })
-  rng.shuffle(edit pairing)
-  var sketch = sketch_of(town.ways, town.size, "")
-  for (near, far) in town.streets.pairs() {
-    expect sketch.join(drawn_exit(pairing, near, town.ways), drawn_exit(pairing, far, town.ways))
-  }
-
-  sketch
-}
-
 test "a true map is accepted, however it's lettered and turned" (seed: Int) {
+  var rng = random.new(seed)
   for town in [town_of(3, 4, pyramid), town_of(3, 4, keyhole), town_of(4, 4, lopsided)] {
-    expect find_fault(scrambled(town, seed), town) is none
+    sketch = sketch_with(town.ways, scrambled(town.streets, town.ways, edit rng))
+    expect find_fault(sketch, town) is none
   }
 }
 

@@ -1,8 +1,9 @@
 // Small towns and maps, written out by hand, for the other tests.
+import ../checking/evidence { Evidence }
 import ../planning/district { District }
 import ../shapes/point { Point }
 import ./game { Game, Seed }
-import ./round { Move }
+import ./round { Move, take_notes }
 import ./sketch { Sketch, letter }
 import ./streets { Exit, Streets, Turn, Ways, exits_of }
 import ./town { Town }
@@ -72,6 +73,11 @@ pub fn sketch_of(ways: Ways, size: Size, text: Str) -> Sketch {
   sketch
 }
 
+// The sketch of a finished map.
+pub fn sketch_with(ways: Ways, streets: Streets) -> Sketch {
+  sketch_of(ways, streets.ends.size / ways, written(streets))
+}
+
 // A round in which these streets, and the corners that they join, have been drawn by hand.
 pub fn game_with_map(district: District, seed: Seed, streets: [(Exit, Exit)]) -> Game {
   var game = Game(district, seed)
@@ -120,4 +126,17 @@ pub fn moves_of(text: Str) -> List<Move> {
     "b" => :collect(:blue)
     else => :drive(Int(word[0] - '0'))
   })
+}
+
+// What the player knows after making moves such as "G 1 1", and then handing in these maps.
+pub fn evidence_in(district: District, seed: Seed, moves: Str, wrong: [Streets] = []) -> Evidence {
+  var game = Game(district, seed)
+  for streets in wrong {
+    game.restore(game_with_map(district, seed, streets.pairs()).sheet)
+    game.hand_in()
+  }
+
+  expect not game.is_over()
+  notes = take_notes(game.address().plan().town, moves_of(moves))
+  Evidence { district, notes, refusals: game.refusals }
 }

@@ -1,14 +1,6 @@
 import ../planning/district { District }
 import ../planning/plan { plan_town }
-import ../rules/samples { pyramid, sketch_of }
-
-// A true map of a town, with its corners in a row.
-fn tangle(district: District, seed: Int) -> Sketch {
-  town = plan_town(district, seed).town
-  var sketch = sketch_of(town.ways, town.size, "")
-  for (near, far) in town.streets.pairs() { expect sketch.join(near, far) }
-  sketch
-}
+import ../rules/samples { pyramid, sketch_of, sketch_with }
 
 fn closest_corners(sketch: Sketch) -> F64 {
   places = sketch.corners.values()
@@ -29,7 +21,7 @@ test "a tangled pyramid is drawn with no crossings" {
 test "tidying keeps every street, and gives each corner room" {
   for district in District.all {
     for seed in 0..5 {
-      sketch = tangle(district, seed)
+      sketch = sketch_with(district.ways, plan_town(district, seed).town.streets)
       neat = tidied(sketch)
       expect neat.streets == sketch.streets and closest_corners(neat) > 80.0
     }

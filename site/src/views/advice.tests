@@ -5,7 +5,9 @@ import ../planning/plan { plan_town }
 import ../rules/game { Seed }
 import ../rules/round { Move }
 import ../rules/samples { game_with_map, moves_of, streets_of, tour, twisted, two_corners }
-import ../rules/streets { Exit, Ways, exits_of }
+import ../rules/shuffled { reflected, relettered }
+import ../rules/streets { Exit, Streets, exits_of }
+import ../rules/town { Town }
 import ../helpers { advice, with_round }
 
 with test_tabs
@@ -35,14 +37,9 @@ test "a map with the right number of corners and the wrong streets is told so" {
     == "The fog stays. You have the right number of corners, but the streets don't join up that way."
 }
 
-fn reflected(exit: Exit, ways: Int) -> Exit { Exit { ..exit, slot: (-exit.slot).floor_mod(ways) } }
-
 test "a mirror image is told so, with three roads to a corner or four" {
   district = each(District.souper, District.curdle)
-  streets = plan_town(district, 1).town.streets
-    .pairs()
-    .map(((a, b)) => { (reflected(a, district.ways), reflected(b, district.ways)) })
-
+  streets = reflected(plan_town(district, 1).town.streets, district.ways).pairs()
   expect refusal(district, 1, streets)
     == "The fog stays. Your map is a mirror image: its exits run counterclockwise."
 }
@@ -58,10 +55,12 @@ test "a true map that's drawn with A facing another way isn't called wrong" {
   expect tab.is_visible("The fog lifts!")
 }
 
-// The exit that this one becomes, when a map is lettered and turned so as to begin at `first`.
-fn begun_at(first: Exit, exit: Exit, ways: Ways) -> Exit {
-  if exit.corner == first.corner { return Exit { corner: 0, slot: first.turn_to(exit, ways) } }
-  if exit.corner == 0 { Exit { ..exit, corner: first.corner } } else { exit }
+// A town's map, lettered and turned so that `first` becomes A's first road.
+fn begun_at(town: Town, first: Exit) -> Streets {
+  var firsts = List.filled_by(town.size, corner => Exit { corner, slot: 0 })
+  firsts.swap(0, first.corner)
+  firsts[first.corner].slot = (-first.slot).floor_mod(town.ways)
+  relettered(town.streets, town.ways, firsts)
 }
 
 test "no true map is warned against, wherever it has the cart setting out" {
@@ -72,11 +71,7 @@ test "no true map is warned against, wherever it has the cart setting out" {
   tab = open_tab("/")
   for corner in 0..town.size {
     for first in exits_of(corner, town.ways) {
-      streets = town.streets.pairs().map(((a, b)) => {
-        (begun_at(first, a, town.ways), begun_at(first, b, town.ways))
-      })
-
-      var game = game_with_map(district, 2, streets)
+      var game = game_with_map(district, 2, begun_at(town, first).pairs())
       for move in moves { game.make(move) }
       tab.store(:unsent, "round", json.encode(game))
       expect tab.texts(css(".advice b")) is ["No loose ends!" | "Your map fits your notebook"]

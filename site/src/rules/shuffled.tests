@@ -1,11 +1,7 @@
-// Maps for the tests of the check.
+// Maps and moves that are made at random, and other ways to draw a map, for the other tests.
 import random { Rng }
-import ../planning/district { District }
-import ../rules/game { Game, Seed }
-import ../rules/round { Bottle, Move, take_notes }
-import ../rules/samples { game_with_map, moves_of }
-import ../rules/streets { Exit, Streets, Ways, exits_of }
-import ./evidence { Evidence }
+import ./round { Bottle, Move }
+import ./streets { Exit, Streets, Ways, exits_of }
 
 pub fn joined(pairs: [(Exit, Exit)]) -> Streets {
   var streets = Streets()
@@ -20,14 +16,19 @@ pub fn random_streets(ways: Ways, size: Size, edit rng: Rng) -> Streets {
   joined(ends.chunks(2).map(pair => (pair[0], pair[1])))
 }
 
+// The same map, with each corner's first exit moved to where `firsts` says.
+pub fn relettered(streets: Streets, ways: Ways, firsts: [Exit]) -> Streets {
+  joined(streets.pairs().map(((a, b)) => {
+    (firsts[a.corner].turned(a.slot, ways), firsts[b.corner].turned(b.slot, ways))
+  }))
+}
+
 // The same map, with its corners lettered in any order, and each facing any way.
 pub fn scrambled(streets: Streets, ways: Ways, edit rng: Rng) -> Streets {
   size = streets.ends.size / ways
   var firsts = List.filled_by(size, corner => Exit { corner, slot: rng.below(ways) })
   rng.shuffle(edit firsts)
-  joined(streets.pairs().map(((a, b)) => {
-    (firsts[a.corner].turned(a.slot, ways), firsts[b.corner].turned(b.slot, ways))
-  }))
+  relettered(streets, ways, firsts)
 }
 
 // The same connections, with every corner's exits in the opposite order.
@@ -35,19 +36,6 @@ pub fn reflected(streets: Streets, ways: Ways) -> Streets {
   joined(streets.pairs().map(((a, b)) => {
     (Exit { ..a, slot: ways - 1 - a.slot }, Exit { ..b, slot: ways - 1 - b.slot })
   }))
-}
-
-// What the player knows after making moves such as "G 1 1", and then handing in these maps.
-pub fn evidence_in(district: District, seed: Seed, moves: Str, wrong: [Streets] = []) -> Evidence {
-  var game = Game(district, seed)
-  for streets in wrong {
-    game.restore(game_with_map(district, seed, streets.pairs()).sheet)
-    game.hand_in()
-  }
-
-  expect not game.is_over()
-  notes = take_notes(game.address().plan().town, moves_of(moves))
-  Evidence { district, notes, refusals: game.refusals }
 }
 
 // Mostly drives. Those of the others that can't be made are left out of a notebook.
