@@ -1,7 +1,7 @@
 import json
 import test_tabs { BrowserTab, css, open_tab }
 import ./planning/district { District }
-import ./rules/samples { game_with_map, moves_of, streets_of, two_corners }
+import ./rules/samples { played, two_corners }
 import ./helpers {
   advice, checked, choose, corners, drive, has_streets, headline, join, map_first_town, places,
 }
@@ -170,14 +170,13 @@ test "a step that can't be undone is only taken in the round that the player was
   step = each(Step.all)
   is_blank = step is :clear | :new_round and each(true, false)
   tab = open_tab("/")
-  shown = game_with_map(:buttercup, 2, streets_of(two_corners).pairs())
+  shown = played(:buttercup, 2, two_corners, "")
   if not is_blank { tab.store(:unsent, "round", json.encode(shown)) }
   last_click = lead_up_to(tab, step, not is_blank)
 
   // Another tab starts again, here or elsewhere. This one misses that, or has a question open.
   (district, seed) = each((shown.district, 2), (shown.district, 3), (District.churn, 2))
-  var later = game_with_map(district, seed, streets_of("A1-A2 A3-B1 B2-B3").pairs())
-  for move in moves_of("1 2") { later.make(move) }
+  later = played(district, seed, "A1-A2 A3-B1 B2-B3", "1 2")
   is_heard = tab.count(css("dialog")) > 0 and not is_blank and each(true, false)
   tab.store(:unsent, "round", json.encode(later), is_heard: is_heard)
   tab.click(last_click)

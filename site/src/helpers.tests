@@ -4,7 +4,7 @@ import json
 import test_tabs { BrowserTab, css, open_tab, wait }
 import ./planning/district { District }
 import ./rules/game { Seed }
-import ./rules/samples { game_with_map, moves_of, streets_of }
+import ./rules/samples { played }
 
 // Makes moves such as "G 1 1 0 g", where a capital sets a bottle down and a small letter collects
 // it.
@@ -103,13 +103,10 @@ pub fn bests(tab: BrowserTab) -> List<Text> {
   found
 }
 
-// A round that's as if this map had been drawn, and these moves made.
+// Opens the page on the round that `played` gives.
 pub fn with_round(district: District, town: Seed, map: Str, moves: Str) -> BrowserTab {
-  var game = game_with_map(district, town, streets_of(map).pairs())
-  game.set_pencil(false)
-  for move in moves_of(moves) { game.make(move) }
   tab = open_tab("/")
-  tab.store(:unsent, "round", json.encode(game))
+  tab.store(:unsent, "round", json.encode(played(district, town, map, moves)))
   tab
 }
 

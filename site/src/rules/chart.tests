@@ -4,7 +4,7 @@ import ../planning/district { District }
 import ../planning/plan { plan_town }
 import ./game { Seed }
 import ./round { take_notes }
-import ./samples { game_with_map, moves_of, pyramid, sketch_of, town_of }
+import ./samples { moves_of, pyramid, sketch_of, sketch_with, town_of }
 import ./shuffled { random_moves, random_streets, scrambled }
 
 // The way to the gold top by this map, after these moves in the pyramid.
@@ -60,7 +60,7 @@ test "a finished map is used just when the check finds a start for it, and from 
   for _ in 0..10 {
     true_map = scrambled(town.streets, town.ways, edit rng)
     for streets in [true_map, random_streets(town.ways, town.size, edit rng)] {
-      sketch = game_with_map(district, town_seed, streets.pairs()).sheet.sketch
+      sketch = sketch_with(town.ways, streets)
       notes = take_notes(town, random_moves(town.ways, rng.below(40), edit rng))
       expect Chart.of_map(sketch, notes)?.cart
         == Picture.fitting(town.ways, streets, notes)?.stop.arrival

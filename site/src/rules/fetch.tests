@@ -3,17 +3,10 @@ import ../planning/district { District }
 import ../planning/plan { plan_town }
 import ./game { Seed }
 import ./round { last_sight }
-import ./samples { churn_2, game_with_map, moves_of, pyramid, ring, streets_of }
-import ./shuffled { random_moves, random_streets, scrambled }
+import ./samples { churn_2, moves_of, played, pyramid, ring, written }
+import ./shuffled { joined, random_moves, random_streets, scrambled }
 import ./streets { Exit, Turn }
 import ./trail { fitting_start, follow }
-
-fn played(district: District, seed: Seed, map: Str, moves: Str) -> Game {
-  var game = game_with_map(district, seed, streets_of(map).pairs())
-  game.set_pencil(map.is_empty())
-  for move in moves_of(moves) { game.make(move) }
-  game
-}
 
 fn fetching_gold(before: Game) -> List<Move> {
   var game = before
@@ -29,8 +22,7 @@ test "a short cut that isn't on the map isn't taken" {
 test "a true map that sets out from another corner is followed from there" {
   town = plan_town(:souper, 1).town
   var rng = random.new(1)
-  var game = game_with_map(:souper, 1, scrambled(town.streets, 3, edit rng).pairs())
-  for move in moves_of("G 2 2 B 1 2 1 1") { game.make(move) }
+  game = played(:souper, 1, written(scrambled(town.streets, 3, edit rng)), "G 2 2 B 1 2 1 1")
   expect fetching_gold(game) == moves_of("2 2 1 g")
 }
 
@@ -71,7 +63,9 @@ fn random_round(district: District, town_seed: Seed, edit rng: Rng) -> Game {
   }
 
   kept = [0, 2, 4, 4][rng.below(4)]
-  var game = game_with_map(district, town_seed, whole.pairs().filter(_ => rng.below(4) < kept))
+  map = joined(whole.pairs().filter(_ => rng.below(4) < kept))
+  var game = played(district, town_seed, written(map), "")
+  game.set_pencil(true)
   game.make(:set_down(Bottle.all[rng.below(2)]))
   for move in random_moves(town.ways, rng.below(16), edit rng) {
     game.make(move)
@@ -171,8 +165,7 @@ test "on a true map, a fetch goes on from each stop just as a new fetch would" (
   var rng = random.new(seed)
   town = plan_town(district, town_seed).town
   map = scrambled(town.streets, town.ways, edit rng)
-  var game = game_with_map(district, town_seed, map.pairs())
-  game.make(:set_down(:gold))
+  var game = played(district, town_seed, written(map), "G")
   for _ in 0..rng.below(12) { game.make(:drive(rng.below(town.ways))) }
   whole = fetching_gold(game)
   for at, move in whole[..max(0, whole.size - 1)] {

@@ -1,24 +1,17 @@
 import random
 import ./round { Round, Sight }
-import ./samples { exit, game_with_map, moves_of, pyramid, streets_of, twisted }
+import ./samples { exit, moves_of, played, pyramid, twisted, written }
 import ./shuffled { random_streets, relettered }
 import ./streets { Exit, Turn, Ways }
 
-fn with_map(size: Size, streets: Str) -> Game {
-  var game = Game(:buttercup, 2)
-  for _ in 1..size { game.draw(:add_corner) }
-  for (a, b) in streets_of(streets).pairs() { game.draw(:join(a, b)) }
-  game
-}
-
 test "an unfinished map can't be handed in, and costs nothing" {
-  var game = with_map(4, "A1-B1")
+  var game = played(:buttercup, 2, "A1-D1", "")
   game.hand_in()
   expect game.outcome == :foggy and game.refusals.is_empty()
 }
 
 test "a wrong map is counted once, even if it's drawn again" {
-  var game = with_map(4, twisted)
+  var game = played(:buttercup, 2, twisted, "")
   game.hand_in()
   game.draw(:rub_out_street(exit("A1")))
   expect game.known_fault() is none
@@ -44,9 +37,9 @@ fn letterings(ways: Ways, size: Size) -> List<List<Exit>> {
 // Hands in both maps, in a district that has more corners than either.
 fn wrong_maps(ways: Ways, first: Streets, second: Streets) -> Int {
   district = if ways == 3 { District.souper } else { District.curdle }
-  var game = game_with_map(district, 1, first.pairs())
+  var game = played(district, 1, written(first), "")
   game.hand_in()
-  game.restore(game_with_map(district, 1, second.pairs()).sheet)
+  game.restore(played(district, 1, written(second), "").sheet)
   game.hand_in()
   game.refusals.size
 }
@@ -68,18 +61,18 @@ test "two wrong maps count as one if and only if one is the other, lettered and 
 }
 
 test "a score counts each drive and each different wrong map, once the town is mapped" {
-  var game = with_map(4, twisted)
+  var game = played(:buttercup, 2, twisted, "")
   game.hand_in()
   game.hand_in()
   for move in moves_of("G 1 0 g 2") { game.make(move) }
   expect game.score() is none
-  game.restore(with_map(4, pyramid).sheet)
+  game.restore(played(:buttercup, 2, pyramid, "").sheet)
   game.hand_in()
   expect game.score() == Score { wrong_maps: 1, streets: 3 }
 }
 
 test "nothing changes once the fog has lifted" {
-  var game = with_map(4, pyramid)
+  var game = played(:buttercup, 2, pyramid, "")
   game.hand_in()
   expect game.outcome == :mapped
   finished = copy game

@@ -78,14 +78,17 @@ pub fn sketch_with(ways: Ways, streets: Streets) -> Sketch {
   sketch_of(ways, streets.ends.size / ways, written(streets))
 }
 
-// A round in which these streets, and the corners that they join, have been drawn by hand.
-pub fn game_with_map(district: District, seed: Seed, streets: [(Exit, Exit)]) -> Game {
+// The round once this map has been drawn by hand, and then these moves made. Auto-pencil is on only
+// if there's no map.
+pub fn played(district: District, seed: Seed, map: Str, moves: Str) -> Game {
   var game = Game(district, seed)
-  for (a, b) in streets {
+  game.set_pencil(map.is_empty())
+  for (a, b) in streets_of(map).pairs() {
     while game.sheet.sketch.corners.size <= max(a.corner, b.corner) { game.draw(:add_corner) }
     game.draw(:join(a, b))
   }
 
+  for move in moves_of(moves) { game.make(move) }
   game
 }
 
@@ -132,7 +135,7 @@ pub fn moves_of(text: Str) -> List<Move> {
 pub fn evidence_in(district: District, seed: Seed, moves: Str, wrong: [Streets] = []) -> Evidence {
   var game = Game(district, seed)
   for streets in wrong {
-    game.restore(game_with_map(district, seed, streets.pairs()).sheet)
+    game.restore(played(district, seed, written(streets), "").sheet)
     game.hand_in()
   }
 

@@ -1,6 +1,5 @@
 import ../planning/district { District }
-import ../planning/plan { plan_town }
-import ./samples { game_with_map }
+import ./samples { played, true_map }
 
 // There are few towns to choose from, so that they come round again.
 data Played { is_churn: Bool, is_town_2: Bool, gives_up: Bool }
@@ -15,7 +14,7 @@ test "a round scores just when it's mapped and no earlier one ended in its town"
     seed = if round.is_town_2 { 2 } else { 3 }
     is_repeat =
       rounds[..at].any(it => (it.is_churn, it.is_town_2) == (round.is_churn, round.is_town_2))
-    var game = game_with_map(district, seed, plan_town(district, seed).town.streets.pairs())
+    var game = played(district, seed, true_map(district, seed), "")
     expect seen.is_practice(game) == is_repeat
     if round.gives_up { game.give_up() } else { game.hand_in() }
     expect (seen.add(game) is none) == (is_repeat or round.gives_up)

@@ -1,7 +1,7 @@
 import ../planning/district { District }
 import ./game { Game, Seed }
 import ./round { real_stops, take_notes }
-import ./samples { exit, game_with_map, keyhole, moves_of, pyramid, sketch_of, town_of }
+import ./samples { exit, keyhole, moves_of, played, pyramid, sketch_of, town_of, true_map }
 
 // The trail on this sketch, after these moves in the pyramid.
 fn trail_on(size: Size, streets: Str, moves: Str) -> Trail {
@@ -53,7 +53,8 @@ test "a true map of any town follows the cart and the bottles exactly" (
   moves: List<Move>,
 ) {
   town = Game(district, seed).address().plan().town
-  var game = game_with_map(district, seed, town.streets.pairs())
+  var game = played(district, seed, true_map(district, seed), "")
+  game.set_pencil(true)
   drawn = copy game.sheet.sketch
   for move in moves { game.make(move) }
   trail = trace(game.sheet.sketch, take_notes(town, game.moves))

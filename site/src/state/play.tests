@@ -3,7 +3,7 @@ import test_tabs { BrowserTab, css, open_tab }
 import ../planning/plan { plan_town }
 import ../planning/scenery { Scenery }
 import ../rules/game { seed_count }
-import ../rules/samples { game_with_map, tour }
+import ../rules/samples { played, tour, true_map }
 import ../shapes/point { path_through }
 import ../helpers { drive, map_first_town }
 
@@ -36,7 +36,7 @@ test "a map of the town that the link names is accepted, and that town is reveal
   real = plan_town(chosen, seed)
   tab = open_town(chosen, seed)
   expect tab.stored(:unsent, "round") == json.encode(Game(chosen, seed))
-  tab.store(:unsent, "round", json.encode(game_with_map(chosen, seed, real.town.streets.pairs())))
+  tab.store(:unsent, "round", json.encode(played(chosen, seed, true_map(chosen, seed), "")))
   tab.click("Hand in map")
   expect tab.is_visible("The fog lifts!")
   streets = Scenery(real, seed).streets

@@ -2,7 +2,7 @@ import json
 import test_tabs { BrowserTab, css, open_tab }
 import ../planning/district { District }
 import ../planning/plan { plan_town }
-import ../rules/samples { game_with_map, tour }
+import ../rules/samples { played, tour, true_map }
 import ../rules/streets { Exit }
 import ../helpers { drive }
 
@@ -110,7 +110,7 @@ test "every corner looks the same, in any town, from any road, whatever the map 
 
     // On a blank sheet, the pencil draws new letters. On a true map, the cart follows the real
     // ones.
-    var game = game_with_map(district, 2, if district == first { [] } else { town.streets.pairs() })
+    var game = played(district, 2, if district == first { "" } else { true_map(district, 2) }, "")
     var tried = Set<Exit>()
     for (turn, arrival) in tour(town) {
       for each_turn in [turn, 0, 0] { game.make(:drive(each_turn)) }

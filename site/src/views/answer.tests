@@ -1,6 +1,5 @@
 import random
-import test_tabs { BrowserTab, css, open_tab }
-import ../rules/game { Seed }
+import test_tabs { css, open_tab }
 import ../rules/samples { pyramid, ring, souper_1, souper_1_moves, twisted, two_corners }
 import ../helpers {
   advice, checked, draw_map, drive, give_up, headline, join, pick, places, street, with_round,
@@ -8,14 +7,9 @@ import ../helpers {
 
 with test_tabs
 
-fn with_map(town: Seed, map: Str) -> BrowserTab {
-  tab = open_tab("/?district=buttercup&town={town}")
-  draw_map(tab, map)
-  tab
-}
-
 test "only a finished map can be checked, and that changes nothing in the round" {
-  tab = with_map(2, "A1-B1 A2-C1 A3-D1 B2-D3 B3-C2")
+  tab = open_tab("/")
+  draw_map(tab, "A1-B1 A2-C1 A3-D1 B2-D3 B3-C2")
   tab.press("c")
   expect not tab.is_visible("Check my map")
     and headline(tab) == "Map the neighborhood to lift the fog."
@@ -76,7 +70,7 @@ test "a map that can't be right is told why, and can still be handed in" {
 }
 
 test "a wrong map drops the answer, and then can't be right" {
-  tab = with_map(5, pyramid)
+  tab = with_round(:buttercup, 5, pyramid, "")
   expect checked(tab) == "In doubt."
   tab.click("Hand in map")
   expect advice(tab).starts_with("Undo a merge")
