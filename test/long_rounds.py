@@ -7,9 +7,8 @@ import time
 
 sys.dont_write_bytecode = True
 import chromium
+from maps import SOUPER_1
 
-SOUPER_1 = ("A1-B1 A2-C1 A3-D1 B2-E1 B3-C2 C3-D2 D3-F1 E2-G1 E3-G3 F2-H1 F3-I1 G2-J1 H2-J3 H3-K1"
-            " I2-L1 I3-L3 J2-K2 K3-M1 L2-N1 M2-N3 M3-N2")
 BOTTLES = {"G": {"set_down": "gold"}, "B": {"set_down": "blue"},
            "g": {"collect": "gold"}, "b": {"collect": "blue"}}
 

@@ -5,17 +5,13 @@ import sys
 
 sys.dont_write_bytecode = True
 import chromium
+from maps import CLOVER_4, PYRAMID, SOUPER_1
 
 # The layout changes between 800 and 801.
 WINDOWS = [(320, 568), (320, 1000), (390, 780), (390, 844), (700, 360), (800, 1100), (801, 576),
            (801, 1100), (1024, 768), (1920, 1080)]
 
-FINISHED_MAPS = {
-    "buttercup": "A1-B1 A2-C1 A3-D1 B2-D3 B3-C2 C3-D2",
-    "clover": "A1-B1 A2-C1 A3-C4 A4-C3 B2-D1 B3-B4 C2-D2 D3-D4",
-    "souper": "A1-B1 A2-C1 A3-D1 B2-E1 B3-C2 C3-D2 D3-F1 E2-G1 E3-G3 F2-H1 F3-I1 G2-J1 H2-J3 H3-K1"
-              " I2-L1 I3-L3 J2-K2 K3-M1 L2-N1 M2-N3 M3-N2",
-}
+FINISHED_MAPS = {"buttercup": PYRAMID, "clover": CLOVER_4, "souper": SOUPER_1}
 
 # What's wrong with each mark, on each sheet. The least sizes are in pixels.
 FAULTS = """[...document.querySelectorAll('.paper')].flatMap(paper => {

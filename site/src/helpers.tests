@@ -65,6 +65,19 @@ pub fn has_streets(tab: BrowserTab, streets: Str) -> Bool {
     and names.all(name => tab.count(street(name)) == 1)
 }
 
+// The distance between the middles of two elements.
+pub fn gap(tab: BrowserTab, first: Str, second: Str) -> F64 {
+  (a, b) = (tab.bounding_box(first), tab.bounding_box(second))
+  (a.x - b.x + (a.width - b.width) / 2.0).hypot(a.y - b.y + (a.height - b.height) / 2.0)
+}
+
+// The letter that's drawn nearest to a part of a picture, which is "#map" or "#rival".
+pub fn nearest_corner(tab: BrowserTab, picture: Str, part: Str) -> Text? {
+  tab.texts(css("{picture} .letter")).min_by(name => {
+    gap(tab, css("{picture} {part}"), css("{picture} .letter", text: name)).to_int_clamped()
+  })
+}
+
 pub fn advice(tab: BrowserTab) -> Text { tab.texts(css(".advice p")).join(" ") }
 
 // Picks the way round that has this caption, in the dialog for a merge.

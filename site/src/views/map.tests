@@ -1,6 +1,7 @@
-import test_tabs { BrowserTab, css, open_blank_tab, open_tab, wait }
+import test_tabs { css, open_blank_tab, open_tab, wait }
 import ../helpers {
-  advice, choose, clear, corners, drive, has_streets, join, loose_end, pick, places, street,
+  advice, choose, clear, corners, drive, gap, has_streets, join, loose_end, nearest_corner, pick,
+  places, street,
 }
 
 with test_tabs
@@ -172,25 +173,15 @@ test "the cart, its exits and the bottles are drawn at the right corners" {
   tab = open_tab("/")
   drive(tab, "1 G 2 B 1 0")
   wait(1s)
-  expect nearest_corner(tab, css("#map .top-gold")) == "B"
-  expect nearest_corner(tab, css("#map .top-blue")) == "C"
-  expect nearest_corner(tab, css("#map .token")) == "C"
+  expect nearest_corner(tab, "#map", ".top-gold") == "B"
+  expect nearest_corner(tab, "#map", ".top-blue") == "C"
+  expect nearest_corner(tab, "#map", ".token") == "C"
 
   // The cart came back from D, so exit 2 is the street to B and exit 1 is the loose end.
   (one, two) = (css(".exit-number", text: "1"), css(".exit-number", text: "2"))
   expect gap(tab, two, "Corner B") < gap(tab, one, "Corner B")
   expect gap(tab, one, loose_end("C3")) < gap(tab, two, loose_end("C3"))
   expect gap(tab, css("#map .token"), "Corner D") < gap(tab, "Corner C", "Corner D")
-}
-
-// The distance between the middles of two elements.
-fn gap(tab: BrowserTab, first: Str, second: Str) -> F64 {
-  (a, b) = (tab.bounding_box(first), tab.bounding_box(second))
-  (a.x - b.x + (a.width - b.width) / 2.0).hypot(a.y - b.y + (a.height - b.height) / 2.0)
-}
-
-fn nearest_corner(tab: BrowserTab, target: Str) -> Text? {
-  tab.texts(css("#map .letter")).min_by(name => gap(tab, target, "Corner {name}").to_int_clamped())
 }
 
 test "a full sheet stops the pencil, and a merge makes room to go on" {

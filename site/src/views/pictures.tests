@@ -2,7 +2,7 @@ import test_tabs { BrowserTab, css, open_blank_tab, open_tab, wait }
 import ../checking/shape { Shape }
 import ../rules/game { Seed }
 import ../rules/samples { churn_guess, pyramid, ring, streets_of, true_map }
-import ../helpers { checked, corners, drive, headline, loose_end, with_round }
+import ../helpers { checked, corners, drive, gap, headline, loose_end, nearest_corner, with_round }
 
 with test_tabs
 
@@ -10,16 +10,6 @@ fn rival_in_words(tab: BrowserTab) -> Text { tab.attribute(css("#rival"), "aria-
 
 fn rival_streets(tab: BrowserTab) -> Streets {
   streets_of(rival_in_words(tab).replace("The rival's streets are ", "").cut('.').0)
-}
-
-// The letter that's drawn nearest to a part of one picture.
-fn corner_by(tab: BrowserTab, picture: Str, part: Str) -> Text? {
-  box = tab.bounding_box(css("{picture} {part}"))
-  tab.texts(css("{picture} .letter")).min_by(name => {
-    at = tab.bounding_box(css("{picture} .letter", text: name))
-    across = box.x - at.x + (box.width - at.width) / 2.0
-    across.hypot(box.y - at.y + (box.height - at.height) / 2.0).to_int_clamped()
-  })
 }
 
 // Where each of the rival's streets is drawn, and all the words on the sheet.
@@ -67,8 +57,10 @@ test "each picture has the cart and the bottles, which follow the test drive" {
   expect rival_in_words(tab)
     == "The rival's streets are A1-B1 A2-C1 A3-B2 B3-D1 C2-D3 C3-D2. The cart came in by road 1 of A."
       + " The gold top is at A. The blue top is on the cart."
-  expect corner_by(tab, "#rival", ".token") == "A" and corner_by(tab, "#rival", ".top-gold") == "A"
-  expect corner_by(tab, "#map", ".token") == "B" and corner_by(tab, "#map", ".top-gold") == "A"
+  expect nearest_corner(tab, "#rival", ".token") == "A"
+    and nearest_corner(tab, "#rival", ".top-gold") == "A"
+  expect nearest_corner(tab, "#map", ".token") == "B"
+    and nearest_corner(tab, "#map", ".top-gold") == "A"
 }
 
 test "a map that fits from another start has the cart where that start puts it" {
@@ -78,8 +70,9 @@ test "a map that fits from another start has the cart where that start puts it" 
   expect headline(tab) == "Your map fits your notebook" and checked(tab) == "In doubt."
   wait(1s)
   expect tab.texts(css(".caption"))[0] == "Your map, setting out from road 2 of B"
-  expect corner_by(tab, "#map", ".top-gold") == "B" and corner_by(tab, "#map", ".top-blue") == "E"
-  expect corner_by(tab, "#map", ".token") == "B"
+  expect nearest_corner(tab, "#map", ".top-gold") == "B"
+    and nearest_corner(tab, "#map", ".top-blue") == "E"
+  expect nearest_corner(tab, "#map", ".token") == "B"
 }
 
 test "dragging a corner keeps the rival and the drive" {
@@ -138,10 +131,9 @@ test "on a phone, the marks can be read at the end of a long trail, and don't hi
   wait(1s)
   expect corners(tab).size == 10
   expect_readable(tab, ".paper")
-  knob = tab.bounding_box(css("[aria-label='{loose_end("J2")}'] .knob"))
-  number = tab.bounding_box(css(".exit-number", text: "1"))
-  across = knob.x - number.x + (knob.width - number.width) / 2.0
-  expect across.hypot(knob.y - number.y + (knob.height - number.height) / 2.0) > number.width / 2.0
+  knob = css("[aria-label='{loose_end("J2")}'] .knob")
+  number = css(".exit-number", text: "1")
+  expect gap(tab, knob, number) > tab.bounding_box(number).width / 2.0
 }
 
 fn overlap(tab: BrowserTab, first: Str, second: Str) -> Bool {
