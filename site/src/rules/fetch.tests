@@ -6,7 +6,6 @@ import ./round { last_sight }
 import ./samples { churn_2, moves_of, played, pyramid, ring, written }
 import ./shuffled { joined, random_moves, random_streets, scrambled }
 import ./streets { Exit, Turn }
-import ./trail { fitting_start, follow }
 
 fn fetching_gold(before: Game) -> List<Move> {
   var game = before
@@ -77,14 +76,33 @@ fn random_round(district: District, town_seed: Seed, edit rng: Rng) -> Game {
 
 fn notes_of(game: Game) -> List<Note> { take_notes(game.address().plan().town, game.moves) }
 
-// The slow model is written from README's words, and shares no code with the chart or the errand.
-// It gives the map's corners where the bottle has been seen, or none if the map is contradicted.
+// The slow model is written from README.md's words. It follows the notebook and picks its start by
+// itself, and shares no code with the fetch.
+
+// The exit that the cart comes in by at each stop. Past a loose end, it makes up a new corner.
+fn arrivals(sketch: Sketch, from: Exit, turns: [Turn]) -> List<Exit> {
+  var ends = copy sketch.streets.ends, stops: List<Exit> = [from]
+  for at, turn in turns {
+    leaving = Exit { ..stops[at], slot: (stops[at].slot + turn) % sketch.ways }
+    if not ends.has(leaving) {
+      made_up = Exit { corner: 1000 + at, slot: 0 }
+      ends[leaving] = made_up
+      ends[made_up] = leaving
+    }
+
+    stops.push(ends[leaving])
+  }
+
+  stops
+}
+
+// The map's corners where the bottle has been seen, or none if the map is contradicted.
 fn seen_at(sketch: Sketch, from: Exit, notes: [Note], bottle: Bottle) -> List<Size>? {
   var turns = List<Turn>(), looks = List<(Bottle, Size, Bool)>()
   for note in notes {
     if note.move is :drive(turn) { turns.push(turn) }
     if note.move is :collect(taken) { looks.retain(look => look.0 != taken) }
-    corner = follow(sketch, turns, from: from)[turns.size].corner
+    corner = arrivals(sketch, from, turns)[turns.size].corner
     for it in Bottle.all.filter(it => note.sight.of(it) != :on_cart) {
       is_here = note.sight.of(it) == :here
       if looks.has((it, corner, not is_here)) { return none }
@@ -97,15 +115,22 @@ fn seen_at(sketch: Sketch, from: Exit, notes: [Note], bottle: Bottle) -> List<Si
   looks.filter(look => look.0 == bottle and look.2).map(look => look.1)
 }
 
+// The first exit of a finished map from which it isn't contradicted.
+fn first_start(sketch: Sketch, notes: [Note]) -> Exit? {
+  fitting =
+    sketch.streets.ends.keys().filter(from => seen_at(sketch, from, notes, :gold) is not none)
+  fitting.min_by(from => (from.corner, from.slot))
+}
+
 // Tries every drive that never turns round on the way, the shortest and lowest first.
 fn first_turn(sketch: Sketch, from: Exit, notes: [Note], goals: [Size]) -> Turn {
   driven = notes.filter_map(note => if note.move is :drive(turn) { turn } else { none })
-  known = follow(sketch, driven, from: from).map(stop => stop.corner) + sketch.corners.keys()
+  known = arrivals(sketch, from, driven).map(stop => stop.corner) + sketch.corners.keys()
   var ways = List.filled_by(sketch.ways, turn => List.filled(1, Turn(turn)))
   loop {
     var longer = List<List<Turn>>()
     for way in ways {
-      end = follow(sketch, driven + way, from: from)[driven.size + way.size].corner
+      end = arrivals(sketch, from, driven + way)[driven.size + way.size].corner
       if goals.has(end) { return way[0] }
       if not known.has(end) { continue }
       for turn in 1..sketch.ways { longer.push(way + [turn]) }
@@ -123,7 +148,7 @@ fn modeled(before: Game, bottle: Bottle) -> Game {
   loop {
     notes = take_notes(town, game.moves)
     if last_sight(notes).of(bottle) == :here { break }
-    setting_out = if map.loose_ends().is_empty() { fitting_start(map, notes) } else { first }
+    setting_out = if map.loose_ends().is_empty() { first_start(map, notes) } else { first }
     turn = if setting_out is some(from) and seen_at(map, from, notes, bottle) is some(goals) {
       first_turn(map, from, notes, goals)
     } else {
