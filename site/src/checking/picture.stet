@@ -1,6 +1,5 @@
 // A finished map with the cart and the bottles on it, and what it expects the driver to see.
-import ../rules/round { Bottles, Move, Note, Place, Seen, Sight, Stop }
-import ../rules/rulebook { in_sight }
+import ../rules/round { Bottles, Move, Note, Place, Stop }
 import ../rules/streets { Exit, Streets, Ways }
 import ./replay { a_miss_is_final, at_start, fits_some_start, replayed, stepped }
 
@@ -47,7 +46,7 @@ pub fn Picture.after(self, notes: [Note]) -> Stop? {
 
     proof a_miss_is_final(@ways, @streets, @stop, notes, at + 1)
     stop = try @moved(stop, note.move)
-    if sight_at(stop) != note.sight { return none }
+    if stop.sight() != note.sight { return none }
   }
 
   stop
@@ -75,18 +74,4 @@ pub fn Picture.moved(self, from: Stop, move: Move) -> Stop? {
   }
 
   stop
-}
-
-pub fn sight_at(stop: Stop) -> Sight {
-  claim result == in_sight(stop)
-
-  corner = stop.arrival.corner
-  Sight { gold: seen_from(corner, stop.bottles.gold), blue: seen_from(corner, stop.bottles.blue) }
-}
-
-fn seen_from(corner: Size, place: Place) -> Seen {
-  match place {
-    :on_cart => :on_cart
-    :at(left_at) => if left_at == corner { :here } else { :out_of_sight }
-  }
 }

@@ -1,6 +1,6 @@
 // The shortest drive that tells two pictures apart.
 import ../rules/round { Bottle, Move, Note, Sight, Stop }
-import ./picture { Picture, sight_at }
+import ./picture { Picture }
 import ./replay { replayed }
 
 // Both pictures expect the notes in `agreed`. They differ on what the last move shows.
@@ -49,7 +49,7 @@ fn shortest(map: Picture, rival: Picture, bottle: Bottle) -> TestDrive? {
     for move in moves {
       on_map = map.moved(trial.on_map, move) else continue
       on_rival = rival.moved(trial.on_rival, move) else continue
-      (map_expects, rival_expects) = (sight_at(on_map), sight_at(on_rival))
+      (map_expects, rival_expects) = (on_map.sight(), on_rival.sight())
       if map_expects != rival_expects {
         return TestDrive { agreed: trial.notes, last: move, map_expects, rival_expects }
       }

@@ -49,6 +49,20 @@ pub fn Sight.of(self, bottle: Bottle) -> Seen {
   }
 }
 
+// What the driver sees from here.
+pub fn Stop.sight(self) -> Sight {
+  claim result == in_sight(self)
+
+  Sight { gold: @look_for(@bottles.gold), blue: @look_for(@bottles.blue) }
+}
+
+fn Stop.look_for(self, place: Place) -> Seen {
+  match place {
+    :on_cart => :on_cart
+    :at(corner) => if corner == @arrival.corner { :here } else { :out_of_sight }
+  }
+}
+
 // `cart` is the exit that the cart came in by, at the corner where it stands. The fields are
 // private, so that the rest of the page has to go by `sight`, as the driver does.
 pub type Round { town: Town, cart: Exit, bottles: Bottles }
@@ -90,14 +104,7 @@ pub fn Round.sight(self) -> Sight {
       and (result.of(bottle) == :on_cart) == (@bottles.place(bottle) == :on_cart)
   }
 
-  Sight { gold: @look_for(@bottles.gold), blue: @look_for(@bottles.blue) }
-}
-
-fn Round.look_for(self, place: Place) -> Seen {
-  match place {
-    :on_cart => :on_cart
-    :at(corner) => if corner == @cart.corner { :here } else { :out_of_sight }
-  }
+  @stop().sight()
 }
 
 // Returns false, and changes nothing, if the move can't be made.
