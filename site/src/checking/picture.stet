@@ -1,4 +1,7 @@
 // A finished map with the cart and the bottles on it, and what it expects the driver to see.
+//
+// A true map needn't have the cart setting out by A's first road. So the check, the advice and the
+// fetch all go by the first start that fits the notebook, which `Picture.fitting` finds.
 import ../rules/round { Bottles, Move, Note, Place, Stop }
 import ../rules/streets { Exit, Streets, Ways }
 import ./replay { a_miss_is_final, at_start, fits_some_start, replayed, stepped }
@@ -23,7 +26,19 @@ pub fn Picture.fitting(ways: Ways, streets: Streets, notes: [Note]) -> Picture? 
     picture.ways == ways and identical(picture.streets, streets) and picture.follows_from(notes)
   }
 
-  starts = streets.ends.keys().sorted()
+  first_to_fit(ways, streets, starts_of(streets), notes)
+}
+
+// The same, for notes that this picture has stopped fitting. A start that has been ruled out never
+// fits again, so only the later ones are tried.
+pub fn Picture.next_fitting(self, notes: [Note]) -> Picture? {
+  first_to_fit(@ways, @streets, starts_of(@streets).filter(start => start > @start), notes)
+}
+
+// In order of their letters, and then of their roads.
+fn starts_of(streets: Streets) -> List<Exit> { streets.ends.keys().sorted() }
+
+fn first_to_fit(ways: Ways, streets: Streets, starts: [Exit], notes: [Note]) -> Picture? {
   for at, start in starts {
     invariant every i in 0..at { replayed(ways, streets, at_start(starts[i]), notes) is none }
 
@@ -60,16 +75,17 @@ pub fn Picture.having_made(self, notes: [Note]) -> Picture? {
 }
 
 // Returns none if the move can't be made.
-pub fn Picture.moved(self, from: Stop, move: Move) -> Stop? {
-  claim result == stepped(@ways, @streets, from, move)
+pub fn Picture.moved(self, take stop: Stop, move: Move) -> Stop? {
+  claim result == stepped(@ways, @streets, old stop, move)
 
-  var stop = from
-  here = Place.at(from.arrival.corner)
+  corner = stop.arrival.corner
   match move {
     :drive(turn) if turn < @ways =>
-      stop.arrival = try @streets.far_end(from.arrival.turned(turn, @ways))
-    :set_down(bottle) if from.bottles.place(bottle) == :on_cart => stop.bottles.put(bottle, here)
-    :collect(bottle) if from.bottles.place(bottle) == here => stop.bottles.put(bottle, :on_cart)
+      stop.arrival = try @streets.far_end(stop.arrival.turned(turn, @ways))
+    :set_down(bottle) if stop.bottles.place(bottle) == :on_cart =>
+      stop.bottles.put(bottle, :at(corner))
+    :collect(bottle) if stop.bottles.place(bottle) == :at(corner) =>
+      stop.bottles.put(bottle, :on_cart)
     else => return none
   }
 

@@ -1,60 +1,35 @@
-// What the driver has to steer by: a map's streets, the trail wherever it runs off them, and where
-// the bottles have been seen. It's made from the notebook, and never sees the town.
+// An unfinished map, the trail wherever it runs off that, and where the bottles have been seen.
+//
+// Such a map may have one corner under several letters, so a bottle that turns up at a second
+// letter doesn't contradict it. Only a bottle that's both seen and missed at one corner does.
 import ./round { Bottle, Note, start }
-import ./sketch { Sketch, max_corners }
-import ./streets { Exit, Streets, Turn, Ways }
+import ./sketch { Sketch }
+import ./streets { Exit, Streets, Ways }
+import ./trail { drive_out }
 
-// `first` is the exit that the cart stood at when it set out, and `cart` is the one that it came in
-// by. `sightings` says whether a bottle was at a corner, for each corner where the cart has been
-// since that bottle was set down.
+// `cart` is the exit that the cart came in by. `sightings` says whether a bottle was at a corner,
+// for each corner where the cart has been since that bottle was set down.
 pub type Chart {
-  ways: Ways,
-  streets: Streets,
-  is_finished: Bool,
-  pub readonly first: Exit,
-  cart: Exit,
+  pub readonly ways: Ways,
+  pub readonly streets: Streets,
+  pub readonly cart: Exit = start,
   sightings: Map<(Bottle, Size), Bool> = Map(),
 }
 
-// Sets out from the first start that fits the notebook, or the first after `ruled_out`. Returns
-// none if there's none. Only a finished map may start away from A.
-pub fn Chart.of_map(sketch: Sketch, notes: [Note], ruled_out: Exit? = none) -> Chart? {
-  is_finished = sketch.loose_ends().is_empty()
-  starts: List<Exit> = if is_finished { sketch.streets.ends.keys().sorted() } else { [start] }
-  for first in starts {
-    if ruled_out is some(last) and first <= last { continue }
-    var chart = Chart {
-      ways: sketch.ways,
-      streets: copy sketch.streets,
-      is_finished,
-      first,
-      cart: first,
-    }
-
-    if chart.follow_all(notes) { return chart }
-  }
-
-  none
-}
-
-// This takes no two corners to be the same unless the cart came back by the way it went, so it's
-// right in any town.
-pub fn Chart.of_trail(ways: Ways, notes: [Note]) -> Chart {
-  Chart.of_map(Sketch(ways), notes) else panic("nothing contradicts a blank sheet")
-}
-
-fn Chart.follow_all(edit self, notes: [Note]) -> Bool {
+// Sets out from A. Returns none if the notebook contradicts the map.
+pub fn Chart.of(sketch: Sketch, notes: [Note]) -> Chart? {
+  var chart = Chart { ways: sketch.ways, streets: copy sketch.streets }
   for note in notes {
-    if not @follow(note) { return false }
+    if not chart.follow(note) { return none }
   }
 
-  true
+  chart
 }
 
 // Returns false if the note contradicts the chart, which is then of no more use.
 pub fn Chart.follow(edit self, note: Note) -> Bool {
   match note.move {
-    :drive(turn) => @drive(turn)
+    :drive(turn) => @cart = drive_out(edit @streets, @cart.turned(turn, @ways))
     :set_down(bottle) => @sightings[(bottle, @cart.corner)] = true
     :collect(bottle) => @sightings.retain((key, _) => key.0 != bottle)
   }
@@ -62,53 +37,12 @@ pub fn Chart.follow(edit self, note: Note) -> Bool {
   for bottle in Bottle.all {
     if note.sight.of(bottle) == :on_cart { continue }
     is_here = note.sight.of(bottle) == :here
-
-    // An unfinished map may have one corner under several letters, so the bottle may be at any.
-    expected = @sightings.get_or_insert((bottle, @cart.corner), is_here and not @is_finished)
-    if expected != is_here { return false }
+    if @sightings.get_or_insert((bottle, @cart.corner), is_here) != is_here { return false }
   }
 
   true
 }
 
-// A loose end leads to a corner that's numbered from after the last letter.
-fn Chart.drive(edit self, turn: Turn) {
-  leaving = @cart.turned(turn, @ways)
-  unseen = Exit { corner: max_corners + @streets.ends.size, slot: 0 }
-  @cart = @streets.far_end(leaving) else unseen
-  if @cart == unseen { _ = @streets.join(leaving, unseen) }
-}
-
-// A corner that the search has come to, by taking `turn` at the one that's numbered `from`.
-data Reached { arrival: Exit, from: Size = 0, turn: Turn = 0 }
-
-// The turns to the nearest corner where the bottle has been seen, or none if it's on the cart. The
-// search spreads a street at a time and tries the lowest exits first, which is what breaks a tie.
-pub fn Chart.way_to(self, bottle: Bottle) -> List<Turn>? {
-  var reached: List<Reached> = [Reached { arrival: @cart }]
-  var corners = Set.of([@cart.corner]), at = 0
-  while at < reached.size {
-    arrival = copy reached[at].arrival
-    if @sightings.get((bottle, arrival.corner)) == true { return turns_to(reached, at) }
-    for turn in 0..@ways {
-      far = @streets.far_end(arrival.turned(turn, @ways)) else continue
-      if corners.has(far.corner) { continue }
-      corners.add(far.corner)
-      reached.push(Reached { arrival: far, from: at, turn })
-    }
-
-    at += 1
-  }
-
-  none
-}
-
-fn turns_to(reached: [Reached], goal: Size) -> List<Turn> {
-  var turns = List<Turn>(), at = goal
-  while at > 0 {
-    turns.push(reached[at].turn)
-    at = reached[at].from
-  }
-
-  turns.reversed()
+pub fn Chart.has_seen(self, bottle: Bottle, corner: Size) -> Bool {
+  @sightings.get((bottle, corner)) == true
 }

@@ -2,8 +2,9 @@ import random { Rng }
 import ../planning/district { District }
 import ../planning/plan { plan_town }
 import ./game { Seed }
+import ./guide { Guide }
 import ./round { last_sight }
-import ./samples { churn_2, moves_of, played, pyramid, ring, written }
+import ./samples { churn_2, moves_of, played, pyramid, ring, sketch_with, written }
 import ./shuffled { joined, random_moves, random_streets, scrambled }
 import ./streets { Exit, Turn }
 
@@ -122,9 +123,13 @@ fn first_start(sketch: Sketch, notes: [Note]) -> Exit? {
   fitting.min_by(from => (from.corner, from.slot))
 }
 
+fn turns_in(notes: [Note]) -> List<Turn> {
+  notes.filter_map(note => if note.move is :drive(turn) { turn } else { none })
+}
+
 // Tries every drive that never turns round on the way, the shortest and lowest first.
 fn first_turn(sketch: Sketch, from: Exit, notes: [Note], goals: [Size]) -> Turn {
-  driven = notes.filter_map(note => if note.move is :drive(turn) { turn } else { none })
+  driven = turns_in(notes)
   known = arrivals(sketch, from, driven).map(stop => stop.corner) + sketch.corners.keys()
   var ways = List.filled_by(sketch.ways, turn => List.filled(1, Turn(turn)))
   loop {
@@ -177,6 +182,30 @@ test "whatever the map, a fetch gets the bottle, and leaves the round as the mod
       streets = fetch(edit game, bottle)
       expect game == modeled(before, bottle) and streets == game.moves.size - before.moves.size - 1
       expect last_sight(notes_of(game)).of(bottle) == :on_cart
+    }
+  }
+}
+
+test "a finished map is used just when the model finds a start for it, and from that start" (
+  district: District,
+  town_seed: Seed,
+  seed: Int,
+) {
+  set_time_limit(2m)
+  var rng = random.new(seed)
+  town = plan_town(district, town_seed).town
+  for _ in 0..10 {
+    true_map = scrambled(town.streets, town.ways, edit rng)
+    for streets in [true_map, random_streets(town.ways, town.size, edit rng)] {
+      sketch = sketch_with(town.ways, streets)
+      notes = take_notes(town, random_moves(town.ways, rng.below(40), edit rng))
+      some(:finished(picture)) = Guide.of_map(sketch, notes) else {
+        expect Guide.of_map(sketch, notes) is none and first_start(sketch, notes) is none
+        continue
+      }
+
+      expect picture.start == first_start(sketch, notes)
+      expect picture.stop.arrival == arrivals(sketch, picture.start, turns_in(notes)).last()
     }
   }
 }

@@ -1,8 +1,9 @@
-// Follows the notebook across the sketch, to work out where the sketch puts the cart and the
-// bottles, and where the two disagree. It knows only what the player does, and never sees the town.
-import ./round { Bottle, Bottles, Move, Note, start, turns_of }
+// Follows the notebook across the sketch from A, to work out where the sketch puts the cart and the
+// bottles. It goes on past any stop where the two disagree, since the page has to show the whole
+// trail. It knows only what the player does, and never sees the town.
+import ./round { Bottle, Bottles, Note, start, turns_of }
 import ./sketch { Sketch, max_corners }
-import ./streets { Exit, Turn, exits_of }
+import ./streets { Exit, Streets, Turn }
 
 // A bottle was found at a corner other than the one where it was left, so those two are the same.
 // `arrival` is the exit that the cart came in by when it found the bottle.
@@ -20,27 +21,32 @@ pub data Trail {
   clash: Clash? = none,
 }
 
-// Past a loose end, the trail goes on through unseen corners, which are numbered from after the
-// last letter. That lets it find its way back onto the sheet if the driver turns round.
+// Where a cart that leaves by this exit comes in. A loose end leads to an unseen corner, which is
+// numbered from after the last letter. Its street is added, so that the cart finds its way back
+// onto the sheet if the driver turns round.
+pub fn drive_out(edit streets: Streets, leaving: Exit) -> Exit {
+  if streets.far_end(leaving) is some(far) { return far }
+  unseen = Exit { corner: max_corners + streets.ends.size / 2, slot: 0 }
+  _ = streets.join(leaving, unseen)
+  unseen
+}
+
 pub fn is_on_sheet(corner: Size) -> Bool { corner < max_corners }
 
 // The exit that the cart comes in by at each stop, if it makes these turns.
-pub fn follow(sketch: Sketch, turns: [Turn], from: Exit = start) -> List<Exit> {
-  var stops: List<Exit> = [from], cart = from, streets = copy sketch.streets
+pub fn follow(sketch: Sketch, turns: [Turn]) -> List<Exit> {
+  var stops: List<Exit> = [start], cart = start, streets = copy sketch.streets
   for turn in turns {
-    leaving = cart.turned(turn, sketch.ways)
-    unseen = Exit { corner: max_corners + stops.size, slot: 0 }
-    cart = streets.far_end(leaving) else unseen
-    if cart == unseen { _ = streets.join(leaving, unseen) }
+    cart = drive_out(edit streets, cart.turned(turn, sketch.ways))
     stops.push(cart)
   }
 
   stops
 }
 
-pub fn trace(sketch: Sketch, notes: [Note], from: Exit = start) -> Trail {
+pub fn trace(sketch: Sketch, notes: [Note]) -> Trail {
   turns = turns_of(notes.map(note => note.move))
-  var trail = Trail { stops: follow(sketch, turns, from: from) }, stop = 0
+  var trail = Trail { stops: follow(sketch, turns) }, stop = 0
   for note in notes {
     match note.move {
       :drive(_) => {
@@ -53,15 +59,6 @@ pub fn trace(sketch: Sketch, notes: [Note], from: Exit = start) -> Trail {
   }
 
   trail
-}
-
-// A true map needn't have the cart setting out by A's first road. This finds the first exit from
-// which a finished map would have every bottle where it was seen, and nowhere else.
-pub fn fitting_start(sketch: Sketch, notes: [Note]) -> Exit? {
-  exits = sketch.corners.keys().sorted().flat_map(corner => exits_of(corner, sketch.ways))
-  exits.first_where(
-    exit => trace(sketch, notes, from: exit) is Trail { lead: none, clash: none, .. }
-  )
 }
 
 // Where the cart is now, or none if it's off the edge of the map.

@@ -1,6 +1,6 @@
 import ../planning/district { District }
 import ./game { Game, Seed }
-import ./round { real_stops, take_notes }
+import ./round { Move, real_stops, take_notes }
 import ./samples { exit, keyhole, moves_of, played, pyramid, sketch_of, town_of, true_map }
 
 // The trail on this sketch, after these moves in the pyramid.

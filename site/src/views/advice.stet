@@ -1,9 +1,10 @@
 // The strip under the map, which says what can be done next.
+import ../checking/picture { Picture }
 import ../rules/judge { Fault }
 import ../rules/round { Sight, start }
 import ../rules/sketch { letter }
 import ../rules/streets { Exit }
-import ../rules/trail { Clash, Lead, fitting_start }
+import ../rules/trail { Clash, Lead }
 import ../state/checker
 import ../state/desk { Mark }
 import ../state/play
@@ -19,7 +20,7 @@ table explain(fault: Fault) -> Str {
 
 pub view Advice() {
   live fits_from = if play.game.can_hand_in() {
-    fitting_start(play.sketch, play.notes)
+    Picture.fitting(play.sketch.ways, play.sketch.streets, play.notes)?.start
   } else {
     none
   }

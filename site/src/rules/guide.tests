@@ -1,17 +1,11 @@
-import random
-import ../checking/picture { Picture }
-import ../planning/district { District }
-import ../planning/plan { plan_town }
-import ./game { Seed }
 import ./round { take_notes }
-import ./samples { moves_of, pyramid, sketch_of, sketch_with, town_of }
-import ./shuffled { random_moves, random_streets, scrambled }
+import ./samples { moves_of, pyramid, sketch_of, town_of }
 
 // The way to the gold top by this map, after these moves in the pyramid.
 fn way_on(size: Size, streets: Str, moves: Str) -> Text {
   notes = take_notes(town_of(3, 4, pyramid), moves_of(moves))
-  chart = Chart.of_map(sketch_of(3, size, streets), notes) else return "contradicted"
-  turns = chart.way_to(:gold) else return "on the cart"
+  guide = Guide.of_map(sketch_of(3, size, streets), notes) else return "contradicted"
+  turns = guide.way_to(:gold) else return "on the cart"
   turns.map(turn => "{turn}").join(" ")
 }
 
@@ -48,22 +42,4 @@ test "a bottle that was both seen and missed at one corner contradicts the map" 
 
   // Here it's missed at C and then seen there, and was left at neither.
   expect way_on(3, "A2-B1 B2-C1 C2-C3", "G 1 1 1") == "contradicted"
-}
-
-test "a finished map is used just when the check finds a start for it, and from that start" (
-  district: District,
-  town_seed: Seed,
-  seed: Int,
-) {
-  var rng = random.new(seed)
-  town = plan_town(district, town_seed).town
-  for _ in 0..10 {
-    true_map = scrambled(town.streets, town.ways, edit rng)
-    for streets in [true_map, random_streets(town.ways, town.size, edit rng)] {
-      sketch = sketch_with(town.ways, streets)
-      notes = take_notes(town, random_moves(town.ways, rng.below(40), edit rng))
-      expect Chart.of_map(sketch, notes)?.cart
-        == Picture.fitting(town.ways, streets, notes)?.stop.arrival
-    }
-  }
 }
