@@ -1,11 +1,11 @@
 // Says whether a finished map is the only town that agrees with what the player has been told. It
 // isn't handed the town, so it can't give anything away.
-import ../rules/round { Note, Sight }
 import ../rules/streets { Streets }
 import ./evidence { Evidence, Flaw }
+import ./legs { Leg, after_longest_stretch, legs_of }
 import ./picture { Picture }
 import ./replay { fits_some_start }
-import ./search { Briefing, find_town, step_limit }
+import ./search { Briefing, TooTangled, find_town, step_limit }
 import ./shape { Shape, count_corners }
 import ./test_drive { TestDrive, plan_test_drive }
 
@@ -29,52 +29,48 @@ pub fn check_map(evidence: Evidence, streets: Streets) -> Answer {
 
   // Only one town is the mirror image of a given map.
   if evidence.refusals.any(refusal => refusal.fault == :mirrored) { return :proved }
-  var no_rivals = refused_shapes(evidence)
-  no_rivals.add(map.shape)
-  briefing = narrowed(evidence)
-  found = find_town(briefing, evidence.notes, shape => not no_rivals.has(shape)) catch _ {
-    return if later_moves_prove(briefing, evidence.notes, no_rivals) {
-      :proved
-    } else {
-      :too_tangled
-    }
-  }
-
+  found = find_rival(evidence, map.shape) catch _ { return :too_tangled }
   other = found else return :proved
   rival = evidence.examine(other) catch _ { panic("the search only finds possible towns") }
   drive = plan_test_drive(map.picture, rival.picture) else panic("flat towns can be told apart")
   :in_doubt(Doubt { map: map.picture, rival: rival.picture, drive })
 }
 
-// A town that fits the notebook also fits its later moves, so if those leave no rival there's none.
-// One that they do leave may not fit the rest, and settles nothing. Each search has half the steps
-// of the one before, so that together they take less than twice as long as the first.
-fn later_moves_prove(briefing: Briefing, notes: [Note], no_rivals: Set<Shape>) -> Bool {
-  var later = notes, limit = step_limit
-  loop {
-    later = after_longest_stretch(later) else return false
-    found = find_town(briefing, later, shape => not no_rivals.has(shape), limit: limit) catch _ {
-      limit /= 2
-      continue
-    }
+// One go at the search. `is_whole` says that it has the whole notebook to go by.
+data Attempt { legs: [Leg], steps: Int = step_limit, is_whole: Bool = true }
 
-    return found is none
+// What to try when this gives up: the moves after its longest stretch. The attempts get 20, 20, 10,
+// 5 million steps and so on, which is under 60 million in all.
+fn Attempt.next(self) -> Attempt? {
+  Attempt {
+    legs: try after_longest_stretch(@legs),
+    steps: if @is_whole { @steps } else { @steps / 2 },
+    is_whole: false,
   }
 }
 
-// The notes after the longest stretch of streets with both bottles on the cart, and the latest if
-// they tie. The search already skips the stretch that a notebook begins with, so that doesn't
-// count.
-fn after_longest_stretch(notes: [Note]) -> [Note]? {
-  first = try notes.find_where(note => note.move is :drive(_) and note.sight != Sight {})
-  var streets = 0, longest = 0, end = 0
-  for at in first..notes.size {
-    if notes[at].move is not :drive(_) { continue }
-    streets = if notes[at].sight == Sight {} { streets + 1 } else { 0 }
-    if streets >= longest { (longest, end) = (streets, at + 1) }
-  }
+// A possible town that hasn't the map's shape, or none if there's none.
+fn find_rival(evidence: Evidence, map: Shape) -> Streets? fails TooTangled {
+  var no_rivals = refused_shapes(evidence)
+  no_rivals.add(map)
+  (briefing, legs) = (narrowed(evidence), legs_of(evidence.notes))
+  var attempt = Attempt { legs }
+  loop {
+    found = find_town(
+      briefing,
+      attempt.legs,
+      shape => not no_rivals.has(shape),
+      limit: attempt.steps,
+    ) catch tangled {
+      attempt = attempt.next() else fail tangled
+      continue
+    }
 
-  if longest > 0 { notes[end..] } else { none }
+    // A town that fits the notebook also fits its later moves, so if those leave no rival there's
+    // none. One that they do leave may not fit the rest, and settles nothing.
+    if found is not none and not attempt.is_whole { fail TooTangled {} }
+    return found
+  }
 }
 
 // The briefing, and what the wrong maps have shown of the number of corners.

@@ -3,9 +3,9 @@ import ../planning/district { District }
 import ../planning/plan { plan_town }
 import ../rules/game { Seed }
 import ../rules/samples {
-  clover_4, evidence_in, moves_of, pyramid, ring, souper_1, souper_1_moves, streets_of, twisted,
+  clover_4, evidence_in, pyramid, ring, souper_1, souper_1_moves, streets_of, twisted,
 }
-import ../rules/round { Move, streets_driven, take_notes }
+import ../rules/round { Move, Note, Sight, both_on_cart, streets_driven, take_notes }
 import ../rules/shuffled { reflected, scrambled }
 import ../rules/town { Town }
 
@@ -107,21 +107,17 @@ test "in any town, test drives prove the true map and no other" (district: Distr
   expect streets_to_prove(district, town, town.streets) <= 150
 }
 
-test "the later moves are those after the longest stretch, and the latest if they tie" {
-  (moves, later) = each(
-    ("G 1 0 g 1 1 G 2 0 g 2 B 1", some("G 2 0 g 2 B 1")),
-    ("G 1 0 g 1 G 2 0 g 2 2 B 1", some("B 1")),
-    ("G 1 0 g 1 1 G 2 0 g 2 2 B 1", some("B 1")),
-    ("G 1 0 g 1 1 1 G 2 0 g 2 2 G g 2 2 B 1", some("B 1")),
-    ("G 1 0 g 1 B 1 1 1 1", some("B 1 1 1 1")),
-    ("1 1 1 G 1 0 g 2 B 1", some("B 1")),
-    ("G 1 0 g 1", some("")),
-    ("1 1 G 1 0 g B 1", none),
-    ("", none),
-  )
+test "all the attempts together get under 60 million steps, however many there are" {
+  moves = List.filled_by(40, at => "G 1 0 g " + "1 ".repeat(40 - at)).join("")
+  legs = legs_of(evidence_in(:souper, 1, moves).notes)
+  var attempt = Attempt { legs }, steps = List<Int>()
+  loop {
+    steps.push(attempt.steps)
+    attempt = attempt.next() else break
+  }
 
-  notes = evidence_in(:souper, 1, moves).notes
-  expect after_longest_stretch(notes)?.map(note => note.move) == later.map(text => moves_of(text))
+  expect steps.size == 41 and steps.sum() < 60_000_000
+  expect steps[..4] == [20_000_000, 20_000_000, 10_000_000, 5_000_000]
 }
 
 fn wander(streets: Size, edit rng: Rng) -> Text {
@@ -171,7 +167,7 @@ test "a map that only the opening rules out isn't proved by the moves after it" 
   round_a_loop = [
     Note { move: :set_down(:gold), sight: Sight { gold: :here } },
     Note { move: :drive(1), sight: Sight { gold: :here } },
-    Note { move: :collect(:gold), sight: Sight {} },
+    Note { move: :collect(:gold), sight: both_on_cart },
   ]
 
   expect check_map(end, streets_of(souper_1)) == :proved

@@ -5,8 +5,9 @@
 // any other street would cross one that's there. It tries each, and drops a draft as soon as a
 // bottle is in the wrong place. Once the notebook runs out, it joins up the rest in the same way.
 import ../planning/district { District }
-import ../rules/round { Note, Seen, Sight }
-import ../rules/streets { Streets, Turn, Ways }
+import ../rules/round { Seen }
+import ../rules/streets { Streets, Ways }
+import ./legs { Leg }
 import ./shape { Shape, streets_with, turned }
 
 // Work is counted in steps, and not by the clock, so that every machine gives the same answer. A
@@ -30,35 +31,17 @@ pub fn Briefing.of(district: District) -> Briefing {
 // Returns the first town whose shape is wanted, or none if there's no such town.
 pub fn find_town(
   briefing: Briefing,
-  notes: [Note],
+  legs: [Leg],
   is_wanted: fn(Shape) -> Bool,
   limit: Int = step_limit,
 ) -> Streets? fails TooTangled {
-  var search = Search { briefing, legs: legs_of(notes), steps_left: limit }
+  var search = Search { briefing, legs, steps_left: limit }
   search.add_corner()
   if search.explore(Progress {}, briefing.ways % 2, is_wanted) {
     streets_with(briefing.ways, search.ends)
   } else {
     none
   }
-}
-
-// One drive, with what was in sight as it began and as it ended.
-data Leg { turn: Turn, before: Sight, after: Sight }
-
-// The cart may have set out from anywhere, so the drives before it left a bottle behind say
-// nothing.
-fn legs_of(notes: [Note]) -> List<Leg> {
-  var legs = List<Leg>(), before = Sight {}
-  for note in notes {
-    if note.move is :drive(turn) and (before != Sight {} or not legs.is_empty()) {
-      legs.push(Leg { turn, before, after: note.sight })
-    }
-
-    before = note.sight
-  }
-
-  legs
 }
 
 // How many legs have been followed, the exit that the cart came in by, and the corners where the

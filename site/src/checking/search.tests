@@ -1,15 +1,15 @@
 import random
 import ../planning/plan { plan_town }
 import ../rules/game { Seed }
-import ../rules/round { take_notes }
-import ../rules/samples { moves_of }
+import ../rules/round { Note, both_on_cart, take_notes }
 import ../rules/shuffled { random_moves }
+import ./legs { legs_of }
 import ./picture { Picture }
 
 // The shape of each town that the search comes to, in order.
 fn shapes_found(briefing: Briefing, notes: [Note]) -> List<Shape> {
   var shapes = List<Shape>()
-  expect find_town(briefing, notes, shape => {
+  expect find_town(briefing, legs_of(notes), shape => {
     shapes.push(shape)
     false
   }) is none
@@ -55,12 +55,6 @@ test "it gives up at its limit" {
   expect find_town(Briefing.of(:souper), [], _ => false, limit: 10_000) fails TooTangled {}
 }
 
-test "driving about before the first bottle is left costs nothing" {
-  town = plan_town(:souper, 1).town
-  notes = take_notes(town, moves_of("G g " + "1 2 2 ".repeat(100)))
-  expect legs_of(notes).is_empty()
-}
-
 // Dairy Hill has the most drafts that can be finished, which is 4 + 32 + 336 + 4,096. Each takes
 // at most 1,000 steps to follow, 24 * 24 for its shape and 49 for each of its 12 streets. That's
 // under 10 million in all.
@@ -69,7 +63,7 @@ test "the first four districts are within the limit, even if no draft is ever dr
   district = each(District.all[..4])
   var rng = random.new(1)
   legs = List.filled_by(1000, _ => {
-    Leg { turn: rng.below(district.ways), before: Sight {}, after: Sight {} }
+    Leg { turn: rng.below(district.ways), before: both_on_cart, after: both_on_cart }
   })
 
   var search = Search { briefing: Briefing.of(district), legs, steps_left: step_limit }

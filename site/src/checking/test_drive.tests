@@ -2,9 +2,10 @@ import random
 import ../planning/district { District }
 import ../planning/plan { plan_town }
 import ../rules/game { Seed }
-import ../rules/round { take_notes }
+import ../rules/round { both_on_cart, take_notes }
 import ../rules/samples { evidence_in, moves_of, pyramid, ring, streets_of }
 import ../rules/shuffled { random_moves }
+import ./legs { legs_of }
 import ./search { Briefing, find_town }
 import ./shape { Shape }
 
@@ -38,7 +39,7 @@ test "any two flat towns can be told apart, wherever the bottles have been left"
   town = plan_town(district, seed).town
   moves = random_moves(town.ways, rng.below(16), edit rng)
   notes = take_notes(town, moves)
-  other = find_town(Briefing.of(district), notes, shape => {
+  other = find_town(Briefing.of(district), legs_of(notes), shape => {
     shape != Shape.of(town.ways, town.streets) and rng.chance(0.3)
   }) else return
 
@@ -61,7 +62,7 @@ test "what's seen decides how a drive ends, and any other move drops it" {
   expect drive.progress([]) == :next(0) and drive.progress([set_down, first]) == :next(2)
   expect drive.progress([set_down, first, last]) == :ended(:rival)
   expect drive.progress([set_down, first, Note { ..last, sight: found }]) == :ended(:map)
-  expect drive.progress([set_down, first, Note { ..last, sight: Sight {} }]) == :ended(:both)
+  expect drive.progress([set_down, first, Note { ..last, sight: both_on_cart }]) == :ended(:both)
   expect drive.progress([set_down, Note { ..first, sight: found }]) == :ended(:both)
   expect drive.progress([set_down, Note { ..first, sight: found }, last]) is none
   expect drive.progress([first]) is none and drive.progress([set_down, last]) is none

@@ -40,6 +40,8 @@ pub type Seen = on_cart | here | out_of_sight
 // All that the fog lets the driver see. It has nothing that says which corner this is.
 pub data Sight { gold: Seen = :on_cart, blue: Seen = :on_cart }
 
+pub const both_on_cart = Sight { gold: :on_cart, blue: :on_cart }
+
 pub fn Sight.of(self, bottle: Bottle) -> Seen {
   claim result == if bottle == :gold { @gold } else { @blue }
 
@@ -201,7 +203,7 @@ pub fn real_stops(town: Town, moves: [Move]) -> List<Stop> {
   stops
 }
 
-pub fn last_sight(notes: [Note]) -> Sight { notes.last()?.sight else Sight {} }
+pub fn last_sight(notes: [Note]) -> Sight { notes.last()?.sight else both_on_cart }
 
 pub fn streets_driven(notes: [Note]) -> Int { notes.count(note => note.move is :drive(_)) }
 

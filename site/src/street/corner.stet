@@ -1,6 +1,6 @@
 // The corner where the cart stands, seen from above. It's drawn from the driver's notes alone, with
 // the road just used at the bottom, so it can't give away where the cart is or which way it faces.
-import ../rules/round { Bottle, Move, Note, Sight, last_sight, streets_driven }
+import ../rules/round { Bottle, Move, Note, Sight, both_on_cart, last_sight, streets_driven }
 import ../rules/streets { Turn, Ways }
 import ../views/art { BottleArt, CartArt, HouseArt, TreeArt }
 
@@ -24,7 +24,7 @@ fn bearing(turn: Turn, ways: Ways) -> Int { turn * 360 / ways }
 pub view Corner(ways: Ways, notes: List<Note>, next: Move?, on.drive: Turn) {
   live stop = streets_driven(notes)
   live sight = last_sight(notes)
-  live arrival = notes.last_where(note => note.move is :drive(_))?.sight else Sight {}
+  live arrival = notes.last_where(note => note.move is :drive(_))?.sight else both_on_cart
   live found = Bottle.all.filter(bottle => @arrival.of(bottle) == :here)
 
   <div class="corner">

@@ -1,7 +1,7 @@
 // The strip under the map, which says what can be done next.
 import ../checking/picture { Picture }
 import ../rules/judge { Fault }
-import ../rules/round { Sight, start }
+import ../rules/round { both_on_cart, start }
 import ../rules/sketch { letter }
 import ../rules/streets { Exit }
 import ../rules/trail { Clash, Lead }
@@ -58,10 +58,10 @@ pub view Advice() {
 
 view Tip() {
   <p>
-    if play.stop == 0 and play.sight == Sight {} {
+    if play.stop == 0 and play.sight == both_on_cart {
       <b>"Map the neighborhood to lift the fog."</b>
       " Every corner looks just like this one, so set down a bottle to know it again. Then take an exit."
-    } else if play.sight == Sight {} {
+    } else if play.sight == both_on_cart {
       <b>"Both bottles are on the cart."</b>
       " Until you leave one, you can't tell a new corner from an old one."
     } else if play.sketch.corners.size > play.district.most {
