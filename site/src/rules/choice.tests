@@ -70,7 +70,7 @@ test "for any two corners, a way round fits just if every find can then be merge
   guess = (Exit { corner: rng.below(size), slot: 0 }, Size(rng.below(size)))
   for (road, kept) in (finds(sketch, notes) else []) + [guess] {
     for choice in ways_round(sketch, notes, road, kept) {
-      expect choice.fits()
+      expect choice.verdict.is_open()
         == (merged(sketch, road, choice.kept) is some(fold)
           and can_all_be_merged(fold.sketch, notes))
     }
@@ -86,9 +86,10 @@ test "a player who only takes ways that fit is never told that none does" (
   var rng = random.new(seed)
   var (sketch, notes) = random_drive(plan_town(district, town_seed).town, edit rng)
   while trace(sketch, notes).lead is some(lead) {
-    offered = ways_round(sketch, notes, lead.arrival, lead.left_at).filter(way => way.fits())
+    offered =
+      ways_round(sketch, notes, lead.arrival, lead.left_at).filter(way => way.verdict.is_open())
     expect not offered.is_empty()
-    sketch = offered[rng.below(offered.size)].result?.sketch else panic("it fits")
+    sketch = offered[rng.below(offered.size)].verdict.fold()?.sketch else panic("it fits")
   }
 }
 
@@ -112,8 +113,8 @@ test "on a map with no mistake, the true way round is never ruled out" (
     if not sketch.has(drawn[a]) or not sketch.has(drawn[b]) { continue }
     kept = drawn[b].turned(real[b].turn_to(real[a], town.ways), town.ways)
     choice = Choice.of(sketch, notes, drawn[a], kept)
-    expect choice.fits()
-    sketch = choice.result?.sketch else panic("it fits")
+    expect choice.verdict.is_open()
+    sketch = choice.verdict.fold()?.sketch else panic("it fits")
   }
 }
 
@@ -125,5 +126,6 @@ test "a way round that the limit leaves unsettled still fits, with its if" {
   (sketch, notes) = penciled(plan_town(:curdle, 3).town, moves)
   lead = trace(sketch, notes).lead else panic("there's a find")
   ways = ways_round(sketch, notes, lead.arrival, lead.left_at)
-  expect ways.count(way => way.fits()) == fitting and ways.all(way => way.lead is not none)
+  expect ways.count(way => way.verdict.is_open()) == fitting
+    and ways.all(way => way.verdict is :fits_if(_, _) | :dead_end(_, _))
 }

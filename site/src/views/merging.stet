@@ -1,7 +1,7 @@
 // Asks which way round two corners should be merged. A bottle says which corner it's at, but not
 // which of that corner's roads is which.
 import widgets/dialog
-import ../rules/choice { Choice }
+import ../rules/choice { Choice, Verdict }
 import ../rules/sketch { Sketch, letter }
 import ../rules/streets { Exit, exits_of }
 import ../shapes/diagram { Diagram }
@@ -44,7 +44,7 @@ pub view MergeDialog(merging: Merging) {
     </div>
     <footer>
       <p>
-        match @choices.count(choice => choice.fits()) {
+        match @choices.count(choice => choice.verdict.is_open()) {
           0 => "No way fits. Either these are different corners, or there's a mistake elsewhere on your map."
           1 => "Only one way fits what you've seen."
           else => "More than one way fits so far. Take the likeliest, or drive on: a bottle left next to {@kept} can show which road is which."
@@ -58,33 +58,29 @@ pub view MergeDialog(merging: Merging) {
 view ChoiceCard(road: Exit, choice: Choice) {
   <button
     class="plain choice"
-    class.partial={choice.lead is not none}
-    disabled={not choice.fits()}
+    class.partial={choice.verdict is :fits_if(_, _)}
+    disabled={not choice.verdict.is_open()}
     on.click={desk.draw(:merge(road, choice.kept))}
   >
     <span class="picture">
-      if choice.result is some(result) {
-        <Thumbnail diagram={Diagram(tidied(result.sketch))} stressed={result.road}/>
+      if choice.verdict.fold() is some(fold) {
+        <Thumbnail diagram={Diagram(tidied(fold.sketch))} stressed={fold.road}/>
       } else {
         <span class="cross" aria-hidden="true">"×"</span>
       }
     </span>
     <b>"{letter(choice.kept.corner)}'s {describe(play.sketch, choice.kept)}"</b>
-    <small>
-      if choice.result is none {
-        "The streets can't lie that way"
-      } else if choice.clash is some(clash) {
-        "Ruled out: no {clash.bottle.name} top at stop {clash.stop}"
-      } else if choice.lead is some(lead) {
-        (found, left) = (letter(lead.arrival.corner), letter(lead.left_at))
-        if choice.is_dead_end {
-          "Ruled out: {found} must be {left} too, but can't be"
-        } else {
-          "Fits, if {found} is {left} too"
-        }
-      } else {
-        "Fits your notebook"
-      }
-    </small>
+    <small>{in_words(choice.verdict)}</small>
   </button>
+}
+
+fn in_words(verdict: Verdict) -> Text {
+  match verdict {
+    :fits(_) => "Fits your notebook"
+    :fits_if(_, lead) => "Fits, if {letter(lead.arrival.corner)} is {letter(lead.left_at)} too"
+    :dead_end(_, lead) =>
+      "Ruled out: {letter(lead.arrival.corner)} must be {letter(lead.left_at)} too, but can't be"
+    :clashes(_, clash) => "Ruled out: no {clash.bottle.name} top at stop {clash.stop}"
+    :cannot_lie_that_way => "The streets can't lie that way"
+  }
 }
