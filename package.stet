@@ -7,7 +7,8 @@ limits site
   only site/src/rules/game may use site/src/planning/plan.plan_town
   // Every corner looks the same, so site/src/street/ can't ask about the round or the map.
   only site/src/app, site/src/state/, site/src/views/ may use site/src/state/
-  only site/src/state/play may use Storage
+  only site/src/state/saves may use Storage
+  only site/src/state/play may use site/src/state/saves.stet
   // A best only changes by way of the list of towns that have been seen.
   only site/src/state/play may use site/src/rules/scores.Scores.add
   only site/src/app, site/src/views/ may use site/src/views/ except site/src/views/art.stet

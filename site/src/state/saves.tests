@@ -1,7 +1,6 @@
 // What the page makes of the saves that it finds.
 import json
 import test_tabs { BrowserTab, TabStorageArea, css, open_blank_tab, open_tab, wait }
-import ../rules/game { Game }
 import ../helpers { bests, drive, has_streets, map_first_town, places }
 
 with test_tabs
