@@ -7,10 +7,14 @@ limits site
   only site/src/rules/game may use site/src/planning/plan.plan_town
   // Every corner looks the same, so site/src/street/ can't ask about the round or the map.
   only site/src/app, site/src/state/, site/src/views/ may use site/src/state/
+  // One file touches what's saved, and three change it by way of that one.
   only site/src/state/saves may use Storage
-  only site/src/state/play may use site/src/state/saves.stet
-  // A best only changes by way of the list of towns that have been seen.
-  only site/src/state/play may use site/src/rules/scores.Scores.add
+  only site/src/state/play, site/src/state/drawing, site/src/state/records may use site/src/state/saves.stet
+  only site/src/state/play, site/src/state/saves may use site/src/state/drawing.forget_edits
+  // A best only changes by way of the list of towns that have been seen, as a round ends.
+  only site/src/state/records may use site/src/rules/scores.Scores.add
+  only site/src/state/records may use site/src/state/saves.change_scores, site/src/state/saves.change_seen_towns
+  only site/src/state/play may use site/src/state/records.record_ending
   only site/src/app, site/src/views/ may use site/src/views/ except site/src/views/art.stet
 
 ui site/

@@ -3,6 +3,7 @@ import ../rules/round { start }
 import ../rules/sheet { Edit }
 import ../rules/streets { Exit }
 import ../shapes/point { Point }
+import ./drawing
 import ./play
 
 const nudge_length = 40.0
@@ -30,7 +31,7 @@ pub fn put_down() {
 
 pub fn draw(change: Edit) {
   put_down()
-  play.draw(change)
+  drawing.draw(change)
 }
 
 // Picks a mark, or finishes what picking the last one began.
@@ -56,7 +57,7 @@ pub fn begin_merge(first: Size, second: Size) {
 pub fn nudge(direction: Point) {
   some(:corner(corner)) = copy @picked else return
   place = play.sketch.corners.get(corner) else return
-  play.draw(:move(corner, place + direction * nudge_length))
+  drawing.draw(:move(corner, place + direction * nudge_length))
 }
 
 pub live can_rub_out = match @picked {

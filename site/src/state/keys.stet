@@ -5,6 +5,7 @@ import ../rules/streets { Turn }
 import ../shapes/point { Point }
 import ./checker
 import ./desk
+import ./drawing
 import ./easel
 import ./play
 
@@ -72,7 +73,7 @@ pub fn press(event: KeyEvent) {
       easel.let_go()
     }
     :tidy => desk.draw(:tidy)
-    :undo => play.undo_edit()
-    :redo => play.redo_edit()
+    :undo => drawing.undo_edit()
+    :redo => drawing.redo_edit()
   }
 }

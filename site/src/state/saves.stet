@@ -5,7 +5,7 @@ import widgets/toasts
 import ../rules/game { Game }
 import ../rules/scores { Scores }
 import ../rules/seen_towns { SeenTowns }
-import ./play
+import ./drawing
 
 // Everyone's first round is in the same small town.
 const first_round = Game(:buttercup, 2)
@@ -13,7 +13,7 @@ const first_round = Game(:buttercup, 2)
 // Each is saved by itself, so that losing one doesn't lose the others. `:unsent` is the area that
 // outlasts a killed browser.
 live round_slot =
-  storage.slot("round", first_round, area: :unsent, on.outside_change: play.forget_edits())
+  storage.slot("round", first_round, area: :unsent, on.outside_change: drawing.forget_edits())
 
 live scores_slot = storage.slot("scores", Scores(), area: :unsent)
 live seen_slot = storage.slot("seen", SeenTowns(), area: :unsent)

@@ -2,6 +2,7 @@
 import icons { Icon }
 import ../shapes/diagram { Diagram }
 import ../state/play
+import ../state/records
 import ../state/rounds
 import ./ink { Thumbnail }
 import ./practice { PracticeNote }
@@ -34,8 +35,8 @@ pub view Dawn() {
       <div><dt>"Streets driven"</dt><dd>"{play.stop}"</dd></div>
       <div><dt>"Wrong maps"</dt><dd>"{play.game.refusals.size}"</dd></div>
     </dl>
-    if play.is_practice { <PracticeNote/> }
-    if play.scores.best.get(play.district) is some(best) {
+    if records.is_practice { <PracticeNote/> }
+    if records.scores.best.get(play.district) is some(best) {
       <p class="best">"Your best here: {best.summary()}"</p>
     }
     <figure>

@@ -1,7 +1,7 @@
 // The choice of where to deliver next.
 import widgets/dialog
 import ../planning/district { District }
-import ../state/play
+import ../state/records
 import ../state/rounds
 
 pub view DistrictDialog(on.close) {
@@ -18,9 +18,9 @@ pub view DistrictDialog(on.close) {
               on.close()
             }
           >
-            <Emblem ways={district.ways} is_mapped={play.scores.best.has(district)}/>
+            <Emblem ways={district.ways} is_mapped={records.scores.best.has(district)}/>
             <span><b>{district.title}</b><small>{district.briefing()}</small></span>
-            if play.scores.best.get(district) is some(best) {
+            if records.scores.best.get(district) is some(best) {
               <span class="best">"Best: {best.summary()}"</span>
             }
           </button>

@@ -2,6 +2,7 @@
 import widgets/dialog
 import ../state/checker
 import ../state/play
+import ../state/records
 import ./practice { PracticeNote }
 
 action give_up() {
@@ -34,5 +35,5 @@ pub view Heading() {
       "Hand in map"
     </button>
   </header>
-  if play.is_practice { <div class="note"><PracticeNote/></div> }
+  if records.is_practice { <div class="note"><PracticeNote/></div> }
 }

@@ -2,6 +2,7 @@
 import icons { Icon }
 import widgets/dialog
 import ../state/desk
+import ../state/drawing
 import ../state/play
 
 action clear() {
@@ -21,15 +22,15 @@ action clear() {
   }
 
   desk.put_down()
-  play.clear(seen)
+  drawing.clear(seen)
 }
 
 pub view Toolbar() {
   <div class="toolbar">
-    <Tool label="Undo" disabled={not play.history.can_undo()} on.click={play.undo_edit()}>
+    <Tool label="Undo" disabled={not drawing.history.can_undo()} on.click={drawing.undo_edit()}>
       <Icon name={icons.undo_2}/>
     </Tool>
-    <Tool label="Redo" disabled={not play.history.can_redo()} on.click={play.redo_edit()}>
+    <Tool label="Redo" disabled={not drawing.history.can_redo()} on.click={drawing.redo_edit()}>
       <Icon name={icons.redo_2}/>
     </Tool>
     <Tool label="Add corner" disabled={play.sketch.is_full()} on.click={desk.draw(:add_corner)}>
@@ -42,7 +43,7 @@ pub view Toolbar() {
         type="checkbox"
         role="switch"
         checked={play.game.has_pencil}
-        on.change={play.set_pencil(checked)}
+        on.change={drawing.set_pencil(checked)}
       />
       "Auto-pencil"
     </label>
