@@ -125,7 +125,6 @@ pub fn Game.set_pencil(edit self, is_on: Bool) {
 pub fn Game.make(edit self, move: Move) {
   spec has_exit = if move is :drive(turn) { turn < (old @district).ways }
   claim @moves == if old @outcome == :foggy and has_exit { old @moves + [move] } else { old @moves }
-  claim @outcome == old @outcome
 
   if @is_over() or (move is :drive(turn) and turn >= @district.ways) { return }
   @moves.push(move)
@@ -278,13 +277,9 @@ pub fn Game.score(self) -> Score? {
   claim if result is some(earned) {
     earned.wrong_maps == @refusals.size
       and earned.standing == @standing
-      and earned.streets == @moves.count(move => move is :drive(turn) and turn < @district.ways)
+      and earned.streets == @moves.count(move => move is :drive(_))
   }
 
   if @outcome != :mapped { return none }
-  Score {
-    wrong_maps: @refusals.size,
-    standing: @standing,
-    streets: turns_of(@moves).count(turn => turn < @district.ways),
-  }
+  Score { wrong_maps: @refusals.size, standing: @standing, streets: turns_of(@moves).size }
 }

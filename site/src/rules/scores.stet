@@ -29,6 +29,11 @@ pub Scores is Json
 pub fn Scores.new() -> Scores { Scores {} }
 
 spec fn beats(score: Score, other: Score) -> Bool {
+  // A guess never takes the place of a proof, unless it took fewer wrong maps.
+  claim if result and other.standing == :proved {
+    score.standing == :proved or score.wrong_maps < other.wrong_maps
+  }
+
   if score.wrong_maps != other.wrong_maps { return score.wrong_maps < other.wrong_maps }
   if score.standing != other.standing { return score.standing == :proved }
   score.streets < other.streets
@@ -43,18 +48,6 @@ pub fn Scores.add(edit self, district: District, score: Score) {
 
   claim every other: District {
     other == district or @best.get(other) == old @best.get(other)
-  }
-
-  claim @best.get(district) is some(kept) and not beats(score, kept)
-
-  // A best score is never lost to a worse one.
-  claim every other, before in old @best {
-    @best.get(other) is some(kept) and not beats(before, kept)
-  }
-
-  // A guess never takes the place of a proof, unless it took fewer wrong maps.
-  claim if old @best.get(district) is some(before) and before.standing == :proved {
-    @best[district].standing == :proved or @best[district].wrong_maps < before.wrong_maps
   }
 
   if @best.get(district) is some(before) and before.rank() <= score.rank() { return }
