@@ -1,5 +1,5 @@
-// The check, beside a slow model that's written from the ticket's words. The model makes every town
-// there is, and asks the round and the judge about each. It shares no code with the check.
+// The check, beside a slow model of what README.md calls a possible town. The model makes every
+// town there is, and asks the round and the judge about each. It shares no code with the check.
 import random { Rng }
 import ../planning/district { District }
 import ../planning/plan { plan_town }

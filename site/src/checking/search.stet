@@ -37,7 +37,7 @@ pub fn find_town(
 ) -> Streets? fails TooTangled {
   var search = Search { briefing, legs, steps_left: limit }
   search.add_corner()
-  if search.explore(Progress {}, briefing.ways % 2, is_wanted) {
+  if search.explore(Position {}, briefing.ways % 2, is_wanted) {
     streets_with(briefing.ways, search.ends)
   } else {
     none
@@ -46,7 +46,7 @@ pub fn find_town(
 
 // How many legs have been followed, the exit that the cart came in by, and the corners where the
 // bottles were last in sight.
-data Progress { legs: Size = 0, cart: Size = 0, gold: Size = 0, blue: Size = 0 }
+data Position { legs: Size = 0, cart: Size = 0, gold: Size = 0, blue: Size = 0 }
 
 // `ends` is the draft, whose exits are numbered as a Shape's are. A loose end is its own far end.
 type Search { briefing: Briefing, legs: List<Leg>, ends: List<Size> = [], steps_left: Int }
@@ -58,14 +58,14 @@ type Search { briefing: Briefing, legs: List<Leg>, ends: List<Size> = [], steps_
 // another three-way corner, and `odd_blocks` counts those.
 fn Search.explore(
   edit self,
-  before: Progress,
+  before: Position,
   odd_blocks: Int,
   is_wanted: fn(Shape) -> Bool,
 ) -> Bool fails TooTangled {
   if not @has_room(odd_blocks) { return false }
   if @steps_left < 0 { fail TooTangled {} }
-  progress = @follow(before) else return false
-  near = @next_loose_end(progress) else return @is_finished_as(is_wanted)
+  position = @follow(before) else return false
+  near = @next_loose_end(position) else return @is_finished_as(is_wanted)
   others = @loose_ends_after(near)
   elsewhere = odd_blocks - (others.size + 1) % 2
   ways = @briefing.ways
@@ -73,7 +73,7 @@ fn Search.explore(
   first_new = @ends.size
   @add_corner()
   @join(near, first_new)
-  if @explore(progress, elsewhere + (others.size + ways - 1) % 2, is_wanted) { return true }
+  if @explore(position, elsewhere + (others.size + ways - 1) % 2, is_wanted) { return true }
   @ends.truncate(first_new)
 
   for passed, far in others {
@@ -82,7 +82,7 @@ fn Search.explore(
     // This splits the block in two.
     @join(near, far)
     odd_parts = passed % 2 + (others.size - 1 - passed) % 2
-    if @explore(progress, elsewhere + odd_parts, is_wanted) { return true }
+    if @explore(position, elsewhere + odd_parts, is_wanted) { return true }
     @ends[far] = far
   }
 
@@ -97,7 +97,7 @@ fn Search.has_room(self, odd_blocks: Int) -> Bool {
 
 // Drives on as far as the draft's streets go. Returns none if that puts a bottle in the wrong
 // place.
-fn Search.follow(edit self, from: Progress) -> Progress? {
+fn Search.follow(edit self, from: Position) -> Position? {
   ways = @briefing.ways
   var (done, cart, gold, blue) = (from.legs, from.cart, from.gold, from.blue)
   while done < @legs.size {
@@ -117,7 +117,7 @@ fn Search.follow(edit self, from: Progress) -> Progress? {
     done += 1
   }
 
-  Progress { legs: done, cart, gold, blue }
+  Position { legs: done, cart, gold, blue }
 }
 
 fn agrees(seen: Seen, was_left_here: Bool) -> Bool {
@@ -125,9 +125,9 @@ fn agrees(seen: Seen, was_left_here: Bool) -> Bool {
 }
 
 // The one that the cart takes next, or any once the notebook has run out.
-fn Search.next_loose_end(edit self, progress: Progress) -> Size? {
-  if @legs.get(progress.legs) is some(leg) {
-    return turned(progress.cart, leg.turn, @briefing.ways)
+fn Search.next_loose_end(edit self, position: Position) -> Size? {
+  if @legs.get(position.legs) is some(leg) {
+    return turned(position.cart, leg.turn, @briefing.ways)
   }
 
   @steps_left -= @ends.size

@@ -68,6 +68,6 @@ test "the first four districts are within the limit, even if no draft is ever dr
 
   var search = Search { briefing: Briefing.of(district), legs, steps_left: step_limit }
   search.add_corner()
-  expect not search.explore(Progress {}, district.ways % 2, _ => false)
+  expect not search.explore(Position {}, district.ways % 2, _ => false)
   expect search.steps_left > step_limit / 2
 }

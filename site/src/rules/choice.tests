@@ -27,8 +27,8 @@ fn ways_round(sketch: Sketch, notes: [Note], road: Exit, kept: Size) -> List<Cho
   exits_of(kept, sketch.ways).map(exit => Choice.of(sketch, notes, road, exit))
 }
 
-// The slow model is written from README's words, and shares only the merging and the trail's stops.
-// It gives each find that's still to merge, as an arrival and a corner, or none for a
+// The slow model is written from README.md's words, and shares only the merging and the trail's
+// stops. It gives each find that's still to merge, as an arrival and a corner, or none for a
 // contradiction.
 fn finds(sketch: Sketch, notes: [Note]) -> List<(Exit, Size)>? {
   stops = follow(sketch, turns_of(notes.map(note => note.move)))

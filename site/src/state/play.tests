@@ -9,7 +9,7 @@ import ../helpers { drive, map_first_town }
 
 with test_tabs
 
-// A seed that's far from the first town's, and different in each chosen.
+// A seed that's far from the first town's, and different in each district.
 fn late_seed(chosen: District) -> Seed { seed_count - 1 - 111_111 * Int(chosen) }
 
 fn open_town(chosen: District, seed: Seed) -> BrowserTab {

@@ -75,6 +75,9 @@ view Stroke(from: Point, to: Point) {
   </g>
 }
 
+// A mark that has a `pointermove` handler, even an empty one, keeps the pointer that pressed it, so
+// a drag can leave the sheet. Its moves bubble up to the `<svg>`, which does the work.
+//
 // `touch-action` does nothing on a part of an `<svg>`, so scrolling is stopped at `touchmove`.
 view Pickable(mark: Mark, label: Str, children: view()) {
   <g

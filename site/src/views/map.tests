@@ -129,6 +129,16 @@ test "a dragged corner lands under the pointer, and one dropped on another asks 
   expect tab.is_visible("If C is B, which way round is it?")
 }
 
+test "a drag that's let go outside the sheet still ends" {
+  set_time_limit(2m)
+  tab = open_tab("/")
+  tab.hover("Corner A")
+  tab.pointer_down()
+  tab.point_at(css(".street"), 20.0, 20.0)
+  tab.pointer_up()
+  expect tab.is_enabled("Undo")
+}
+
 test "a corner still follows the pointer when the map is zoomed in" {
   set_time_limit(2m)
   tab = open_tab("/")

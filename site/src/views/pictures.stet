@@ -2,7 +2,6 @@
 import extra/zoomable { Zoom, Zoomable }
 import ../checking/picture { Picture }
 import ../checking/shape { count_corners }
-import ../checking/test_drive { RuledOut }
 import ../rules/round { Bottle, start }
 import ../rules/sketch { Sketch, letter }
 import ../rules/streets { Exit, Streets, Ways }
@@ -19,7 +18,7 @@ pub view Pictures() {
     <div class="paper">
       <MapView key={play.game.seed}/>
       if checker.pictures is some((map, _)) {
-        <Caption side={:map}>
+        <Caption is_ruled_out={checker.progress is some(:ended(:map | :both))}>
           <b>"Your map"</b>
           if map.start != start { ", setting out from {road_name(map.start)}" }
         </Caption>
@@ -28,18 +27,17 @@ pub view Pictures() {
     if checker.pictures is some((_, rival)) {
       <div class="paper rival">
         <Rival picture={rival}/>
-        <Caption side={:rival}><b>"The rival"</b></Caption>
+        <Caption is_ruled_out={checker.progress is some(:ended(:rival | :both))}>
+          <b>"The rival"</b>
+        </Caption>
       </div>
     }
   </div>
 }
 
-view Caption(side: RuledOut, children: view()) {
-  live is_out =
-    checker.progress is some(:ended(ruled_out)) and (ruled_out == side or ruled_out == :both)
-
+view Caption(is_ruled_out: Bool, children: view()) {
   <p class="caption">
-    children() if @is_out { " " <strong>"Ruled out"</strong> }
+    children() if is_ruled_out { " " <strong>"Ruled out"</strong> }
   </p>
 }
 

@@ -47,6 +47,13 @@ test "the picture that's ruled out is marked, and both go with the answer" {
   expect tab.count(css(".caption, #rival")) == 0
 }
 
+test "both pictures are marked when neither expected what was seen" {
+  tab = with_round(:churn, 5, churn_guess, "G 1 B")
+  tab.click("Check my map")
+  tab.click("Drive it")
+  expect tab.texts(css(".caption strong")) == ["Ruled out", "Ruled out"]
+}
+
 test "each picture has the cart and the bottles, which follow the test drive" {
   set_time_limit(2m)
   tab = with_round(:buttercup, 2, pyramid, "")
