@@ -51,9 +51,9 @@ Two things always hold:
 So "as short a way as it can" is the shortest that you could have traced yourself:
 
 - **It goes by your map's streets and those that you've driven,** to the nearest corner where the bottle has been seen since you set it down. It merges nothing for you. Where ways tie, it takes the lowest exit at the first corner where they part, and going back counts as 0.
-- **It believes your map, proved or not, until the notebook contradicts it.** An unfinished map sets out from A, and is contradicted if a bottle that stayed put was both seen and missed at one of its corners. A finished map sets out from the first start that fits the notebook, as in Check my map, and is contradicted only if there's none.
+- **It believes your map, even one that has been refused, until the notebook contradicts it.** An unfinished map sets out from A, and is contradicted if a bottle that stayed put was both seen and missed at one of its corners. A finished map sets out from the first start that fits the notebook, as in Check my map, and is contradicted only if there's none.
 - **If that start stops fitting on the way, the cart goes on by the first that still fits,** just as a new fetch from that stop would. The right start can't be known, so even a true map, or one that's proved, can send the cart a longer way.
-- **If the map is contradicted, before the fetch or on the way, the cart retraces your trail,** leaving out each there-and-back. That always finds the bottle, but it may be a long way, and every street counts.
+- **If the map is contradicted, before the fetch or on the way, the cart retraces your trail,** leaving out each there-and-back. That always finds the bottle, but it may be a long way, it doesn't ask first, and every street counts.
 - **It ends as soon as the cart comes upon the bottle,** and leaves the other where it is. A notice says how many streets it took. If the round has changed in another tab, it makes no move, and says that it couldn't.
 
 ## Checking a map
@@ -86,7 +86,7 @@ The answer comes within two seconds, even with 10,000 moves:
 - **The rival** is laid out as Tidy would, so its drawing may have a crossing that the town doesn't need. On a phone it's below your map.
 - **A test drive** can be made in both pictures, which agree on what you'd see until its last stop. Its moves are ordinary ones, whether you make them or press Drive it. It stops early if you see what neither picture expects, and then both are ruled out.
 - **The answer is dropped** by any other move, by a change to the map's corners or streets, by a wrong map and by a reload. Moving a corner and Tidy keep it.
-- **A winning map is proved** if the check would have said so as it was handed in, whether or not you pressed it. A round that's given up is called neither. A round or a best that an older page saved is not proved, and a win in a tab that still has that page saves all the bests as not proved.
+- **A winning map is proved** if the check would have said so as it was handed in, whether or not you pressed it. A round that's given up is called neither. A round or a best that an older page saved is not proved, and a win in a tab that still has that page saves all the bests as not proved, with no notice.
 
 ## Your work and your scores
 
@@ -102,6 +102,8 @@ They come down to these rules:
 - **A notice says when a save can't be read.** If it's the round, the page starts at the first town. A round whose sheet or drives don't fit its district's number of roads is one that can't be read. The best scores have a notice of their own, and losing one doesn't lose the other. So does the list of towns that you've seen, which then starts afresh. A notice comes each time that the page opens, until that save has been replaced.
 - **Nothing is repaired,** and any other save that was edited by hand is believed, even a forged win or a shortened list of towns.
 - **A town that has been seen earns no best score.** A town is a district and a number. It's seen once its fog has lifted in this browser, by a true map or by giving up, and it stays seen. Playing it again is a practice round, which says so, and is judged and counted as ever. Of the rounds from before there were practice rounds, only the saved one counts as seen, and only if it's over. Their scores stay.
+- **Leaving a town before its fog lifts doesn't make it seen.** If you come back by a link, the count starts afresh, and can earn a best.
+- **If storage is blocked or full,** a notice says so, and the round goes on unsaved.
 - **Clear asks first,** unless the sheet has only corner A and no street. The notebook and the bottles stay, and Undo brings the map back. If the round changed while the question was open, nothing is cleared.
 - **A link replaces a finished round without asking,** as New round does.
 - **What an older version of the page saved is taken over once.** If you play on in a tab that still has that version, it isn't kept, and a notice says so the next time that the page opens.
@@ -163,7 +165,7 @@ package.stet has these limits:
 - **That the merge question rules out just the ways round that it should, and never the true one.** It's compared with a slow model, and with the real town, on generated drives in every district. That it isn't handed the town can be seen in rules/choice.stet. test/long_rounds.py times it on a knotty drive, with up to 10,000 moves.
 - **That a fetch always gets its bottle, by the shortest way that you know and with ties broken as described.** It's compared with a slow model in generated rounds of every district, with maps that are blank, partial, true, relettered and wrong. On true maps, it's also compared with a new fetch from each of its stops.
 - What a fetch does to the check's answer and to Undo, and its notices.
-- A fetch's speed. In test/long_rounds.py, one takes 0.2 s on a notebook of 10,000 moves, and 1 s to retrace all 10,000. If Auto-pencil is on and the sheet has both room and loose ends, retracing is slower: by hand we timed 0.3 s for 1,000 streets, and 40 s for 10,000.
+- A fetch's speed. In test/long_rounds.py, one takes 0.2 s on a notebook of 10,000 moves, and 1 s to retrace all 10,000. If Auto-pencil is on and the sheet has both room and loose ends, retracing is slower, and the page freezes meanwhile: by hand we timed 0.3 s for 1,000 streets, and 40 s for 10,000.
 - The two seconds. test/long_rounds.py times the built page on notebooks of 10,000 moves.
 - That the cart, the bottles and the exit numbers can be read on a phone, and that no mark is under the zoom buttons or cut off while the whole map is shown. test/marks_in_view.py measures the map and the check's pictures in ten windows, from 320 pixels wide.
 - **That every corner looks the same.** The street's markup is compared on arriving by every exit of four towns, with both bottles on the cart. The test reads a fixed list of attributes, and not the pixels.
@@ -184,7 +186,8 @@ package.stet has these limits:
 - Two streets may join the same corners, and in later districts a street may loop back to its own. There are no bridges or dead ends.
 - A mirror image is a wrong map. A wrong map doesn't end the round, and the same one is counted only once, however it's lettered and turned.
 - Scores are compared by wrong maps, then proved before not proved, and then by streets driven.
-- Undo takes back drawing, but never driving, and it's forgotten at a reload.
+- Undo takes back drawing, but never driving, and it's forgotten at a reload. With Auto-pencil off, it also takes back all that the pencil drew since the last edit.
+- Pencil in my trail is only offered while the cart is off the map, even if an earlier part of the trail is missing.
 - A sheet holds 26 corners. Corner A is where you set out, and can't be rubbed out.
 - The cart on your map, and the warnings, go by that start. If a finished map only fits your notebook from another start, the page says so, and doesn't call it wrong.
 
