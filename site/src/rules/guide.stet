@@ -6,8 +6,8 @@ import ./round { Bottle, Note }
 import ./sketch { Sketch }
 import ./streets { Exit, Streets, Turn, Ways }
 
-// A finished map is believed just as the check believes it. The trail alone is the chart of a blank
-// sheet, and so is an unfinished map too.
+// A finished map is followed just as the check follows it, from the first start that fits. An
+// unfinished one sets out from A.
 pub type Guide = finished(Picture) | unfinished(Chart)
 
 // Returns none if the notebook contradicts the map.
@@ -19,8 +19,8 @@ pub fn Guide.of_map(sketch: Sketch, notes: [Note]) -> Guide? {
   }
 }
 
-// This takes no two corners to be the same unless the cart came back by the way it went, so it's
-// right in any town.
+// The trail alone is the chart of a blank sheet. It takes no two corners to be the same unless the
+// cart came back by the way it went, so it's right in any town.
 pub fn Guide.of_trail(ways: Ways, notes: [Note]) -> Guide {
   Guide.of_map(Sketch(ways), notes) else panic("nothing contradicts a blank sheet")
 }
