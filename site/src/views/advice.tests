@@ -5,8 +5,7 @@ import ../planning/plan { plan_town }
 import ../rules/game { Seed }
 import ../rules/samples { played, tour, twisted, two_corners, written }
 import ../rules/shuffled { reflected, relettered }
-import ../rules/streets { Exit, Streets, exits_of }
-import ../rules/town { Town }
+import ../rules/streets { Exit, exits_of }
 import ../helpers { advice, with_round }
 
 with test_tabs
@@ -50,14 +49,6 @@ test "a true map that's drawn with A facing another way isn't called wrong" {
   expect tab.is_visible("The fog lifts!")
 }
 
-// A town's map, lettered and turned so that `first` becomes A's first road.
-fn begun_at(town: Town, first: Exit) -> Streets {
-  var firsts = List.filled_by(town.size, corner => Exit { corner, slot: 0 })
-  firsts.swap(0, first.corner)
-  firsts[first.corner].slot = (-first.slot).floor_mod(town.ways)
-  relettered(town.streets, town.ways, firsts)
-}
-
 test "no true map is warned against, wherever it has the cart setting out" {
   set_time_limit(3m)
   district = each(District.churn, District.clover)
@@ -66,7 +57,11 @@ test "no true map is warned against, wherever it has the cart setting out" {
   tab = open_tab("/")
   for corner in 0..town.size {
     for first in exits_of(corner, town.ways) {
-      var game = played(district, 2, written(begun_at(town, first)), moves)
+      // The map is lettered and turned so that `first` becomes A's first road.
+      var firsts = List.filled_by(town.size, it => Exit { corner: it, slot: 0 })
+      firsts.swap(0, corner)
+      firsts[corner].slot = (-first.slot).floor_mod(town.ways)
+      var game = played(district, 2, written(relettered(town.streets, town.ways, firsts)), moves)
       tab.store(:unsent, "round", json.encode(game))
       expect tab.texts(css(".advice b")) is ["No loose ends!" | "Your map fits your notebook"]
       game.hand_in()
